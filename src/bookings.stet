@@ -1,0 +1,70 @@
+// One day's bookings, as read from the operator's file.
+import json { Json }
+import time
+import unicode
+import ./flights { Flight, FlightNumber, Route }
+import ./parties { Party, Reference, Travelers }
+
+pub data BookingsFile is Json { date: time.Date, flights: List<Flight>, bookings: List<Booking> }
+pub data Booking { reference: Reference, flights: List<FlightNumber>, travelers: Travelers }
+
+pub type FileError =
+  | repeated_flight(FlightNumber)
+  | repeated_booking(Reference)
+  | unknown_flight(Reference, FlightNumber)
+  | flight_count(Reference)
+  | only_infants(Reference)
+
+pub FileError is Shown {
+  fn text(self) -> LogLine {
+    match self {
+      :repeated_flight(number) => "flight {number} is listed twice"
+      :repeated_booking(reference) => "booking {reference} is listed twice"
+      :unknown_flight(reference, number) => "booking {reference} has an unknown flight, {number}"
+      :flight_count(reference) => "booking {reference} must have 1 to {flights.max_flights} flights"
+      :only_infants(reference) => "booking {reference} has nobody but infants"
+    }
+  }
+}
+
+pub type Bookings { pub readonly date: time.Date, parties: Map<Text, Party> }
+
+pub fn Bookings.new(file: BookingsFile) -> Bookings {
+  var schedule = Map<Text, Flight>()
+  for flight in file.flights {
+    if schedule.has(flight.number) { fail FileError.repeated_flight(flight.number) }
+    schedule[flight.number] = flight
+  }
+
+  var by_reference = Map<Text, Party>()
+  for booking in file.bookings {
+    if by_reference.has(booking.reference) { fail FileError.repeated_booking(booking.reference) }
+    by_reference[booking.reference] = party_of(booking, schedule)
+  }
+
+  Bookings { date: file.date, parties: by_reference }
+}
+
+fn party_of(booking: Booking, schedule: Map<Text, Flight>) -> Party {
+  Booking { reference, flights: numbers, travelers } = booking
+  if travelers.all(traveler => traveler.fare is :infant) { fail FileError.only_infants(reference) }
+
+  var legs = List<Flight>()
+  for number in numbers {
+    legs.push(schedule.get(number) else fail FileError.unknown_flight(reference, number))
+  }
+
+  route = Route.of(legs) else fail FileError.flight_count(reference)
+  Party { references: [reference], route, travelers }
+}
+
+// Finds a booking by its reference and the surname of anyone on it, in any case.
+pub fn Bookings.find(self, reference: Str, surname: Str) -> Party? {
+  party = try @parties.get(reference.upper_ascii())
+  key = unicode.name_key(surname)
+  if party.travelers.any(traveler => unicode.name_key(traveler.surname) == key) {
+    party
+  } else {
+    none
+  }
+}

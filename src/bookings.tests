@@ -1,0 +1,26 @@
+import ./samples { bookings_json, sample_bookings }
+
+// Loads the sample file with one piece of its text replaced.
+fn load_with(from: Str, to: Str) -> Bookings {
+  Bookings(json.decode<BookingsFile>(bookings_json.replace(from, to)))
+}
+
+test "a booking is found by its reference and a surname, in any case" {
+  day = sample_bookings()
+  expect day.find("k7qx2m", "RIVERA")?.travelers.size == 3
+  expect day.find("P3LD9W", "De Groot") is not none
+  expect day.find("B5ZN4T", "MÜLLER") is not none
+  expect day.find("K7QX2M", "de Groot") is none
+  expect day.find("K7QX2M", "") is none
+  expect day.find("AAAAAA", "Rivera") is none
+}
+
+test "a file that contradicts itself is refused" {
+  expect load_with(`"number": "KA88"`, `"number": "KA410"`) fails :repeated_flight("KA410")
+  expect load_with("P3LD9W", "K7QX2M") fails :repeated_booking("K7QX2M")
+  expect load_with(`["KA12",`, `["KA13",`) fails :unknown_flight("B5ZN4T", "KA13")
+  expect load_with(`["KA12", "KA700", "KA702"]`, "[]") fails :flight_count("B5ZN4T")
+  expect load_with("business", "infant") fails :only_infants("B5ZN4T")
+}
+
+test "a name can't hold a line break" { expect load_with("Ana", `Ana\nOK`) fails json.Error { .. } }

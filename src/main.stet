@@ -1,0 +1,38 @@
+// kiosk --listen HOST:PORT --bookings FILE
+//
+// Takes an airline's kiosks through checking in a party's bags. README.md has the protocol.
+import cli
+import net
+import settings
+import system
+import tasks
+import server/config
+import server/listener
+import ./bookings { Bookings, BookingsFile }
+import ./talk
+
+data Options is cli.Cli {
+  listen: net.Address,  // where kiosks connect
+  bookings: cli.File,   // the JSON file with the day's flights and bookings
+}
+
+fn run_listener(address: net.Address, day: Bookings) {
+  has_listened = listener.serve(
+    address.host,
+    address.port,
+    talk.options,
+    port => Console.line("listening on {address.line_with_port(port)}"),
+    connection => talk.handle_connection(edit connection, day),
+    talk.send_goodbye,
+  )
+  if not has_listened { tasks.quit(1) }
+}
+
+// The exit code is 2 for a bad option or bookings file, and 1 for any other failure.
+fn main() {
+  system.private_file_modes()  // so that this machine's other users can't read what it saves
+  options = cli.read<Options>("kiosk")
+  file = settings.json_file<BookingsFile>(options.bookings.path())
+  day = Bookings(file) catch e { fail config.exit_error(2, "bad bookings file: {e}") }
+  run_listener(options.listen, day)
+}

@@ -1,0 +1,88 @@
+// These tests run the real main on a simulated network, disk and clock.
+import server/scenarios { checkpoint, send_sigterm, wait, write_bytes }
+import ./samples { bookings_json }
+
+with scenarios
+
+fn with_server(scenario: fn()) {
+  scenarios.run(
+    main,
+    settings: ["--listen", "127.0.0.1:8090", "--bookings", "bookings.json"],
+    files: [("bookings.json", bookings_json)],
+    scenario,
+  )
+}
+
+// Sends a request from the named kiosk, whose connection stays open. Returns the reply, which is
+// empty if there wasn't one.
+fn send(kiosk: Str, request: Str) -> Text {
+  write_bytes(kiosk, "{request}\n", 10s).bytes().utf8_lossy().trim_end()
+}
+
+// Returns the first two words of the reply's last line, such as "ERR not_found".
+fn status(kiosk: Str, request: Str) -> Text {
+  reply = send(kiosk, request)
+  words = (reply.lines().last() else "").words().list()
+  words.first_items(2).join(" ")
+}
+
+// ## Connections
+
+test "a line that isn't a command closes the connection, and the lines after it aren't run" {
+  with_server(() => {
+    reply = write_bytes("stranger", "HELLO\nPARTY K7QX2M Rivera\n", 1s)
+    expect reply.bytes() == "ERR unknown_command That isn't a command.\n"
+    expect reply.is_closed()
+  })
+}
+
+test "QUIT and an overlong line each close the connection" {
+  with_server(() => {
+    quit = write_bytes("a", "QUIT\r\n", 1s)
+    expect quit.bytes() == "OK goodbye\n" and quit.is_closed()
+
+    long = write_bytes("b", "PARTY K7QX2M {"x".repeat(600)}\n", 1s)
+    expect long.bytes().starts_with("ERR line_too_long") and long.is_closed()
+  })
+}
+
+test "a kiosk may be silent for a quarter of an hour" {
+  with_server(() => {
+    expect status("a", "PARTY K7QX2M Rivera") == "OK party"
+    wait(14m, jumps: 10)
+    expect status("a", "PARTY K7QX2M Rivera") == "OK party"
+    wait(16m, jumps: 10)
+    expect write_bytes("a", "", 1s).bytes().starts_with("ERR timed_out")
+  })
+}
+
+test "a shutdown doesn't wait for an idle kiosk" {
+  with_server(() => {
+    expect status("a", "PARTY K7QX2M Rivera") == "OK party"
+    since = checkpoint()
+    send_sigterm()
+    expect since.exit_codes() == [0]
+    expect checkpoint().at - since.at < 1000
+  })
+}
+
+// ## Identifying the party
+
+test "PARTY lists the flights and the travelers" {
+  with_server(() => {
+    expect send("a", "PARTY p3ld9w DE GROOT") == """
+      FLIGHT KA410 MAN-ORD max_kg=32.0 max_cm=280
+      FLIGHT KA88 ORD-ASE max_kg=30.0 max_cm=203
+      TRAVELER 1 fare=standard name=Tom de Groot
+      OK party
+      """
+  })
+}
+
+test "a wrong surname looks the same as a wrong reference" {
+  with_server(() => {
+    expect status("a", "PARTY K7QX2M Smith") == "ERR not_found"
+    expect send("a", "PARTY K7QX2M Smith") == send("a", "PARTY ZZZZZZ Smith")
+    expect status("a", "PARTY K7QX2M") == "ERR bad_arguments"
+  })
+}

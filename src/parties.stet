@@ -1,0 +1,22 @@
+// A party is the people who check their bags in together.
+import ./flights { is_code, Route }
+
+pub const max_travelers = 12
+
+pub type Reference = Text where it.size == 6 and is_code(it), "must be six capitals or digits"
+pub type Name = Text where is_name(it), "must be 1 to 100 bytes of printable text"
+
+// A name is sent as part of a line, so it mustn't be able to end one.
+fn is_name(text: Str) -> Bool {
+  not text.is_blank() and text.size <= 100 and not text.chars.any(c => c.is_unsafe_to_print())
+}
+
+pub type Fare = basic | standard | plus | business | infant
+
+pub data Traveler { given_name: Name, surname: Name, fare: Fare, child: Bool = false }
+
+pub fn Traveler.full_name(self) -> Text { "{@given_name} {@surname}" }
+
+pub type Travelers = List<Traveler> where 1 <= it.size <= max_travelers
+
+pub data Party { references: List<Reference>, route: Route, travelers: Travelers }

@@ -1,0 +1,9 @@
+// Why a request was refused. The kiosk gets "ERR", the case's name and the explanation.
+pub table Refusal | explanation: Str {
+  unknown_command | "That isn't a command."
+  bad_arguments   | "An argument is missing, malformed or out of range."
+  not_found       | "No booking has that reference and surname."
+  line_too_long   | "The line is too long."
+  timed_out       | "The kiosk was silent for too long."
+  busy            | "The server has too many connections."
+}

@@ -1,7 +1,22 @@
 // Test data that several modules' tests share.
 import json
+import ./bags { Bag, Label }
 import ./bookings { Bookings, BookingsFile }
+import ./measures { Weight }
+import ./parties { Fare, Traveler }
 
 pub const bookings_json: [u8] = embed "../sample/bookings.json"
 
 pub fn sample_bookings() -> Bookings { Bookings(json.decode<BookingsFile>(bookings_json)) }
+
+pub fn traveler(fare: Fare) -> Traveler { Traveler { given_name: "Sam", surname: "Lee", fare } }
+
+// A bag of an ordinary size.
+pub fn bag(label: Label, weight: Weight) -> Bag {
+  Bag { label, kind: :bag, weight, length: 70, width: 45, height: 28 }
+}
+
+// A stroller that would be oversize as a bag.
+pub fn stroller(label: Label, weight: Weight) -> Bag {
+  Bag { label, kind: :stroller, weight, length: 95, width: 50, height: 30 }
+}

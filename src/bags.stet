@@ -1,0 +1,22 @@
+// A bag or a stroller, as the kiosk measured it.
+import ./measures { Centimeters, Weight }
+
+// The kiosk chooses each bag's label, and uses it again to reweigh that bag.
+pub type Label = Text where is_label(it)
+
+fn is_label(text: Str) -> Bool {
+  1 <= text.size <= 20 and text.bytes.all(c => c is 'a'..='z' | '0'..='9' | '-')
+}
+
+pub type Kind = bag | stroller
+
+pub data Bag {
+  label: Label,
+  kind: Kind,
+  weight: Weight,
+  length: Centimeters,
+  width: Centimeters,
+  height: Centimeters,
+}
+
+pub fn Bag.total_cm(self) -> Int { @length + @width + @height }

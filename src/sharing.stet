@@ -10,17 +10,55 @@ import ./tariff { Place }
 // This is more than any sharing costs, so the solver never chooses a pair that's given it.
 const prohibitive_cost = 1_000_000_000
 
+// Each bag has a place of its own, which accepts it.
+pub spec fn is_sharing(bags: [Bag], places: [Place], chosen: [Size]) -> Bool {
+  chosen.size == bags.size
+    and (every i, at in chosen { at < places.size and places[at].accepts(bags[i]) })
+    and is_distinct(chosen)
+}
+
+spec fn is_distinct(chosen: [Size]) -> Bool {
+  every i in 0..chosen.size {
+    every j in 0..i { chosen[j] != chosen[i] }
+  }
+}
+
+// What the first `count` bags pay.
+pub spec fn fees(bags: [Bag], places: [Place], chosen: [Size], count: Int) -> Int {
+  if count <= 0 or count > min(bags.size, chosen.size) { return 0 }
+  place = places.get(chosen[count - 1]) else return 0
+  fees(bags, places, chosen, count - 1) + fee(bags[count - 1], place)
+}
+
 // Returns the position of each bag's place. There have to be enough places that accept the bags.
 pub fn cheapest(bags: [Bag], places: [Place]) -> List<Size> {
+  claim is_sharing(bags, places, result)
+
+  // No sharing of these bags costs less, in this order or any other.
+  claim every reordered: [Bag] {
+    every other: [Size] {
+      if is_permutation(bags, reordered) and is_sharing(reordered, places, other) {
+        fees(bags, places, result, bags.size) <= fees(reordered, places, other, reordered.size)
+      }
+    }
+  }
+
   chosen = propose(bags, places)
   rents = find_rents(bags, places, chosen)
   if not is_cheapest(bags, places, chosen, rents) { panic("the sharing isn't the cheapest") }
+  proof none_is_cheaper(bags, places, chosen, rents)
   chosen
 }
 
 pub fn total_fee(bags: [Bag], places: [Place], chosen: [Size]) -> Int {
+  claim result == fees(bags, places, chosen, bags.size)
+
   var total = 0
-  for index, bag in bags { total += fee(bag, places[chosen[index]]) }
+  for index, bag in bags {
+    invariant total == fees(bags, places, chosen, index) and index <= chosen.size
+
+    total += fee(bag, places[chosen[index]])
+  }
 
   total
 }
@@ -62,10 +100,18 @@ fn find_rents(bags: [Bag], places: [Place], chosen: [Size]) -> List<Size> {
 }
 
 fn is_cheapest(bags: [Bag], places: [Place], chosen: [Size], rents: [Size]) -> Bool {
+  claim if result { is_settled(bags, places, chosen, rents) }
+
   if chosen.size != bags.size or rents.size != places.size { return false }
 
   var rent_paid = 0
   for index, at in chosen {
+    invariant rent_paid == rent_of(chosen, rents, index)
+    invariant every i in 0..index { is_best(bags[i], places, chosen[i], rents) }
+    invariant every i in 0..index {
+      every j in 0..i { chosen[j] != chosen[i] }
+    }
+
     if at >= places.size or chosen[..index].has(at) { return false }
     if not is_best_place(bags[index], places, at, rents) { return false }
     rent_paid += rents[at]
@@ -75,6 +121,9 @@ fn is_cheapest(bags: [Bag], places: [Place], chosen: [Size], rents: [Size]) -> B
 }
 
 fn is_best_place(bag: Bag, places: [Place], at: Size, rents: [Size]) -> Bool {
+  require rents.size == places.size
+  claim if result { is_best(bag, places, at, rents) }
+
   if not places[at].accepts(bag) { return false }
 
   paid = fee(bag, places[at]) + rents[at]
@@ -83,4 +132,108 @@ fn is_best_place(bag: Bag, places: [Place], at: Size, rents: [Size]) -> Bool {
   }
 
   true
+}
+
+// ## Why the check is enough
+
+spec fn is_best(bag: Bag, places: [Place], at: Int, rents: [Size]) -> Bool {
+  0 <= at < places.size
+    and rents.size == places.size
+    and places[at].accepts(bag)
+    and every other, place in places {
+      if place.accepts(bag) {
+        fee(bag, places[at]) + rents[at] <= fee(bag, place) + rents[other]
+      }
+    }
+}
+
+// The rent of the first `count` bags' places.
+spec fn rent_of(chosen: [Size], rents: [Size], count: Int) -> Int {
+  if count <= 0 or count > chosen.size { return 0 }
+  rent_of(chosen, rents, count - 1) + (rents.get(chosen[count - 1]) else 0)
+}
+
+spec fn is_settled(bags: [Bag], places: [Place], chosen: [Size], rents: [Size]) -> Bool {
+  is_sharing(bags, places, chosen)
+    and rents.size == places.size
+    and (every i, bag in bags { is_best(bag, places, chosen[i], rents) })
+    and rent_of(chosen, rents, chosen.size) == rents.sum()
+}
+
+// The least that a bag could pay in fee and rent together, in one of the first `count` places.
+spec fn least_paid(bag: Bag, places: [Place], rents: [Size], count: Int) -> Int? {
+  claim if count <= places.size == rents.size {
+    every at in 0..count {
+      if places[at].accepts(bag) {
+        result is some(least) and least <= fee(bag, places[at]) + rents[at]
+      }
+    }
+  }
+
+  claim if result is some(least) {
+    count <= places.size == rents.size and any at in 0..count {
+      places[at].accepts(bag) and least == fee(bag, places[at]) + rents[at]
+    }
+  }
+
+  if count <= 0 or count > places.size or places.size != rents.size { return none }
+  earlier = least_paid(bag, places, rents, count - 1)
+  if not places[count - 1].accepts(bag) { return earlier }
+  paid = fee(bag, places[count - 1]) + rents[count - 1]
+  min(paid, earlier else paid)
+}
+
+// This doesn't depend on any sharing, or on the order of the bags.
+spec fn floor_of(bags: [Bag], places: [Place], rents: [Size]) -> Int {
+  bags.sum(bag => least_paid(bag, places, rents, places.size) else 0)
+}
+
+// In fees and rent together, every sharing pays at least the floor, and a settled one pays just
+// that.
+proof fn pays_the_floor(bags: [Bag], places: [Place], chosen: [Size], rents: [Size], count: Int) {
+  require is_sharing(bags, places, chosen), rents.size == places.size, 0 <= count <= bags.size
+
+  spec paid = fees(bags, places, chosen, count) + rent_of(chosen, rents, count)
+  claim paid >= floor_of(bags[..count], places, rents)
+  claim if is_settled(bags, places, chosen, rents) {
+    paid == floor_of(bags[..count], places, rents)
+  }
+
+  if count > 0 { pays_the_floor(bags, places, chosen, rents, count - 1) }
+}
+
+// No place is used twice, so a sharing pays at most all the rents.
+proof fn rent_is_paid_once(chosen: [Size], rents: [Size], count: Int) {
+  require is_distinct(chosen), 0 <= count <= chosen.size, every at in chosen { at < rents.size }
+  claim rent_of(chosen, rents, count) <= rents.sum()
+
+  if count > 0 {
+    last = chosen[count - 1]
+    rest = rents.with_item_at(last, 0)
+    rent_is_paid_once(chosen, rest, count - 1)
+    same_rent(chosen, rents, rest, count - 1)
+  }
+}
+
+proof fn same_rent(chosen: [Size], a: [Size], b: [Size], count: Int) {
+  require 0 <= count <= chosen.size, every i in 0..count { a.get(chosen[i]) == b.get(chosen[i]) }
+  claim rent_of(chosen, a, count) == rent_of(chosen, b, count)
+
+  if count > 0 { same_rent(chosen, a, b, count - 1) }
+}
+
+proof fn none_is_cheaper(bags: [Bag], places: [Place], chosen: [Size], rents: [Size]) {
+  require is_settled(bags, places, chosen, rents)
+  claim every reordered: [Bag] {
+    every other: [Size] {
+      if is_permutation(bags, reordered) and is_sharing(reordered, places, other) {
+        fees(bags, places, chosen, bags.size) <= fees(reordered, places, other, reordered.size)
+      }
+    }
+  } by {
+    pays_the_floor(bags, places, chosen, rents, bags.size)
+    pays_the_floor(reordered, places, other, rents, reordered.size)
+    rent_is_paid_once(other, rents, other.size)
+    permutation_sum(bags, reordered, bag => least_paid(bag, places, rents, places.size) else 0)
+  }
 }

@@ -74,6 +74,7 @@ test "PARTY lists the flights and the travelers" {
       FLIGHT KA410 MAN-ORD max_kg=32.0 max_cm=280
       FLIGHT KA88 ORD-ASE max_kg=30.0 max_cm=203
       TRAVELER 1 fare=standard name=Tom de Groot
+      ASK packed Did you pack all these bags yourselves?
       OK party
       """
   })
@@ -84,5 +85,31 @@ test "a wrong surname looks the same as a wrong reference" {
     expect status("a", "PARTY K7QX2M Smith") == "ERR not_found"
     expect send("a", "PARTY K7QX2M Smith") == send("a", "PARTY ZZZZZZ Smith")
     expect status("a", "PARTY K7QX2M") == "ERR bad_arguments"
+  })
+}
+
+test "a failed lookup still ends the last party's visit" {
+  with_server(() => {
+    expect status("a", "PARTY K7QX2M Rivera") == "OK party"
+    expect status("a", "PARTY K7QX2M Smith") == "ERR not_found"
+    expect status("a", "ANSWER packed yes") == "ERR no_party"
+  })
+}
+
+// ## Questions
+
+test "each question is asked until it gets the safe answer" {
+  with_server(() => {
+    expect status("a", "PARTY K7QX2M Rivera") == "OK party"
+    expect send("a", "ANSWER packed yes").starts_with("ASK others ")
+    expect send("a", "ANSWER others no").starts_with("ASK dangerous ")
+    expect send("a", "ANSWER dangerous yes") == """
+      ADVICE dangerous Please take them out.
+      ASK dangerous Do the bags hold spare batteries, fuel or gas?
+      OK answered
+      """
+    expect send("a", "ANSWER dangerous no") == "OK answered"
+    expect send("a", "ANSWER packed no").contains("ASK packed ")
+    expect status("a", "ANSWER packed maybe") == "ERR bad_arguments"
   })
 }

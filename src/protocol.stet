@@ -1,7 +1,8 @@
 // Parses a line into a request. README.md lists the commands.
+import ./questions { Answer, Question }
 import ./refusals { Refusal }
 
-pub type Request = party(Lookup) | quit
+pub type Request = party(Lookup) | answer(Question, Answer) | quit
 
 pub data Lookup { reference: Text, surname: Text }
 
@@ -10,8 +11,12 @@ pub fn parse(line: [u8]) -> Request {
   words = text.words().list()
   match words {
     ["PARTY", reference, _, ..] => :party(Lookup { reference, surname: words[2..].join(" ") })
+    ["ANSWER", question, answer] => :answer(
+      Question.from_name(question) else fail Refusal.bad_arguments,
+      Answer.from_name(answer) else fail Refusal.bad_arguments,
+    )
     ["QUIT"] => :quit
-    ["PARTY" | "QUIT", ..] => fail Refusal.bad_arguments
+    ["PARTY" | "ANSWER" | "QUIT", ..] => fail Refusal.bad_arguments
     else => fail Refusal.unknown_command
   }
 }

@@ -3,6 +3,7 @@ pub table Refusal | explanation: Str {
   unknown_command | "That isn't a command."
   bad_arguments   | "An argument is missing, malformed or out of range."
   not_found       | "No booking has that reference and surname."
+  no_party        | "Identify the party first."
   line_too_long   | "The line is too long."
   timed_out       | "The kiosk was silent for too long."
   busy            | "The server has too many connections."

@@ -2,7 +2,8 @@
 import net
 import server/listener
 import ./bookings { Bookings }
-import ./protocol { Request }
+import ./dialogue { Dialogue }
+import ./protocol
 import ./refusals { Refusal }
 import ./replies
 
@@ -15,6 +16,7 @@ pub const options: listener.Options = listener.Options {
 }
 
 pub fn handle_connection(edit connection: listener.Connection, day: Bookings) {
+  var kiosk = Dialogue()
   loop {
     connection.mark_idle()  // A shutdown doesn't wait for a connection that is between requests.
     line = connection.read_line(max_line_size)
@@ -26,18 +28,8 @@ pub fn handle_connection(edit connection: listener.Connection, day: Bookings) {
       continue
     }
 
-    connection.send(respond(day, request) catch reason { replies.refused(reason) })
+    connection.send(kiosk.respond(day, request) catch reason { replies.refused(reason) })
     if request is :quit { return }
-  }
-}
-
-fn respond(day: Bookings, request: Request) -> Text {
-  match request {
-    :party(lookup) => {
-      party = day.find(lookup.reference, lookup.surname) else fail Refusal.not_found
-      replies.identified(party)
-    }
-    :quit => replies.goodbye
   }
 }
 

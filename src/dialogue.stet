@@ -17,6 +17,16 @@ pub fn Dialogue.respond(edit self, day: Bookings, request: Request) -> Text fail
       visit.answer(question, answer)
       replies.answered(visit, question)
     }
+    :weigh(bag) => {
+      edit visit = @current_visit()
+      visit.weigh(bag)
+      replies.weighed(visit, bag)
+    }
+    :remove(label) => {
+      edit visit = @current_visit()
+      visit.remove(label)
+      replies.removed(visit)
+    }
     :quit => replies.goodbye
   }
 }

@@ -1,4 +1,5 @@
 // Flights, and what they can carry.
+import ./bags { Bag }
 import ./measures { Centimeters, Weight }
 
 pub const max_flights = 8
@@ -18,6 +19,9 @@ pub data Flight {
   max_cm: Centimeters,    // The same, for a bag's length, width and height added together.
   customs: Bool = false,  // Whether passengers take their bags through customs on arrival.
 }
+
+pub fn Flight.allows_weight(self, bag: Bag) -> Bool { bag.weight <= @max_kg }
+pub fn Flight.allows_size(self, bag: Bag) -> Bool { bag.total_cm() <= @max_cm }
 
 // The flights of one journey, in order.
 pub type Route = List<Flight> where 1 <= it.size <= max_flights

@@ -113,3 +113,41 @@ test "each question is asked until it gets the safe answer" {
     expect status("a", "ANSWER packed maybe") == "ERR bad_arguments"
   })
 }
+
+// ## Weighing
+
+test "a label names one bag, which can be reweighed or removed" {
+  with_server(() => {
+    expect status("a", "BAG red 20 70x45x28") == "ERR no_party"
+    expect status("a", "PARTY K7QX2M Rivera") == "OK party"
+    expect send("a", "BAG red 20 70x45x28") == "OK weighed bags=1"
+    expect send("a", "STROLLER pram 8.5 95x50x30") == "OK weighed bags=2"
+    expect send("a", "BAG red 21 70x45x28") == "OK weighed bags=2"
+    expect send("a", "REMOVE red") == "OK removed bags=1"
+    expect status("a", "REMOVE red") == "ERR no_such_bag"
+  })
+}
+
+test "weighing a bag names each flight whose limit it's over" {
+  with_server(() => {
+    expect status("a", "PARTY K7QX2M Rivera") == "OK party"
+    expect send("a", "BAG red 30 103x50x50") == "OK weighed bags=1"
+    expect send("a", "BAG red 30.1 104x50x50") == """
+      LIMIT red flight=KA88 max_kg=30.0
+      LIMIT red flight=KA88 max_cm=203
+      OK weighed bags=1
+      """
+  })
+}
+
+test "a party with the most bags can still reweigh one" {
+  with_server(() => {
+    expect status("a", "PARTY K7QX2M Rivera") == "OK party"
+    for index in 0..24 {
+      expect status("a", "BAG b{index} 20 70x45x28") == "OK weighed"
+    }
+
+    expect status("a", "BAG another 20 70x45x28") == "ERR too_many_bags"
+    expect send("a", "BAG b0 21 70x45x28") == "OK weighed bags=24"
+  })
+}

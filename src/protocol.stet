@@ -1,8 +1,10 @@
 // Parses a line into a request. README.md lists the commands.
+import ./bags { Bag, Kind, Label }
+import ./measures { Centimeters, Kg, Weight }
 import ./questions { Answer, Question }
 import ./refusals { Refusal }
 
-pub type Request = party(Lookup) | answer(Question, Answer) | quit
+pub type Request = party(Lookup) | answer(Question, Answer) | weigh(Bag) | remove(Label) | quit
 
 pub data Lookup { reference: Text, surname: Text }
 
@@ -15,8 +17,27 @@ pub fn parse(line: [u8]) -> Request {
       Question.from_name(question) else fail Refusal.bad_arguments,
       Answer.from_name(answer) else fail Refusal.bad_arguments,
     )
+    ["BAG", label, weight, size] =>
+      :weigh(parse_bag(:bag, label, weight, size) else fail Refusal.bad_arguments)
+    ["STROLLER", label, weight, size] =>
+      :weigh(parse_bag(:stroller, label, weight, size) else fail Refusal.bad_arguments)
+    ["REMOVE", label] => :remove(Label.of(label) else fail Refusal.bad_arguments)
     ["QUIT"] => :quit
-    ["PARTY" | "ANSWER" | "QUIT", ..] => fail Refusal.bad_arguments
+    ["PARTY" | "ANSWER" | "BAG" | "STROLLER" | "REMOVE" | "QUIT", ..] => fail Refusal.bad_arguments
     else => fail Refusal.unknown_command
   }
 }
+
+fn parse_bag(kind: Kind, label: Str, weight: Str, size: Str) -> Bag? {
+  [length, width, height] = size.split('x').list() else return none
+  Bag {
+    label: try Label.of(label),
+    kind,
+    weight: try Weight.of(try Kg.read(weight)),
+    length: try parse_centimeters(length),
+    width: try parse_centimeters(width),
+    height: try parse_centimeters(height),
+  }
+}
+
+fn parse_centimeters(word: Str) -> Centimeters? { Centimeters.of(try word.parse_digits(10)) }

@@ -4,6 +4,8 @@ pub table Refusal | explanation: Str {
   bad_arguments   | "An argument is missing, malformed or out of range."
   not_found       | "No booking has that reference and surname."
   no_party        | "Identify the party first."
+  no_such_bag     | "No bag has that label."
+  too_many_bags   | "A kiosk takes no more bags for one party. Please see an agent."
   line_too_long   | "The line is too long."
   timed_out       | "The kiosk was silent for too long."
   busy            | "The server has too many connections."

@@ -1,5 +1,7 @@
 // The text that kiosks are sent. A reply is any number of lines of detail, and then one that begins
 // with OK or ERR. A line has at most one field that may contain spaces, and it comes last.
+import ./bags { Bag }
+import ./flights { Flight }
 import ./questions { Question }
 import ./refusals { Refusal }
 import ./visits { Visit }
@@ -31,4 +33,21 @@ pub fn answered(visit: Visit, question: Question) -> Text {
 fn ask_next(visit: Visit) -> Text {
   question = visit.next_question() else return ""
   "ASK {question.name} {question.wording}\n"
+}
+
+pub fn weighed(visit: Visit, bag: Bag) -> Text {
+  broken_limits(visit.party.route, bag) + "OK weighed bags={visit.bags.size}\n"
+}
+
+pub fn removed(visit: Visit) -> Text { "OK removed bags={visit.bags.size}\n" }
+
+fn broken_limits(route: [Flight], bag: Bag) -> Text {
+  var reply = ""
+  for flight in route {
+    prefix = "LIMIT {bag.label} flight={flight.number}"
+    if not flight.allows_weight(bag) { reply.add("{prefix} max_kg={flight.max_kg}\n") }
+    if not flight.allows_size(bag) { reply.add("{prefix} max_cm={flight.max_cm}\n") }
+  }
+
+  reply
 }

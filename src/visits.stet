@@ -1,14 +1,25 @@
 // One party's visit to a kiosk, from being identified until it accepts a quote.
+import ./bags { Bag }
 import ./parties { Party }
 import ./questions { Answer, Question }
+import ./refusals { Refusal }
+
+pub const max_bags = 24
 
 pub type Visit {
   pub readonly party: Party,
   pub readonly cleared: Set<Question> = Set(),  // Those whose latest answer was the safe one.
+  pub readonly bags: List<Bag> = [],
 }
+  claim @bags.size <= max_bags
+
+  // A bag is only listed once, however often it's weighed.
+  claim every i in 0..@bags.size {
+    every j in 0..i { @bags[j].label != @bags[i].label }
+  }
 
 pub fn Visit.new(take party: Party) -> Visit {
-  claim result.party == party and result.cleared.is_empty()
+  claim result.party == party and result.cleared.is_empty() and result.bags.is_empty()
 
   Visit { party }
 }
@@ -30,4 +41,33 @@ pub fn Visit.answer(edit self, question: Question, answer: Answer) {
   } else {
     @cleared.swap_remove(question)
   }
+}
+
+// Adds a bag, or replaces the one that has its label.
+pub fn Visit.weigh(edit self, bag: Bag) {
+  spec is_known = (old @bags).any(each => each.label == bag.label)
+  claim succeeds == (is_known or old @bags.size < max_bags)
+  claim if fails { identical(self, old self) }
+  claim if succeeds {
+    every each: Bag {
+      @bags.has(each) == if each.label == bag.label { each == bag } else { (old @bags).has(each) }
+    }
+  }
+
+  if @bags.find_where(each => each.label == bag.label) is some(at) {
+    @bags[at] = bag
+  } else {
+    if @bags.size >= max_bags { fail Refusal.too_many_bags }
+    @bags.push(bag)
+  }
+}
+
+pub fn Visit.remove(edit self, label: Str) {
+  claim succeeds == (old @bags).any(each => each.label == label)
+  claim every each: Bag {
+    @bags.has(each) == ((old @bags).has(each) and each.label != label)
+  }
+
+  at = @bags.find_where(each => each.label == label) else fail Refusal.no_such_bag
+  _ = @bags.remove(at)
 }

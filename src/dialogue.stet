@@ -5,7 +5,10 @@ import ./refusals { Refusal }
 import ./replies
 import ./visits { Visit }
 
-pub type Dialogue { visit: Visit? = none }
+pub type Dialogue {
+  visit: Visit? = none,
+  quotes_made: Int = 0,  // This outlasts a visit, so no two quotes on a connection share a number.
+}
 
 pub fn Dialogue.new() -> Dialogue { Dialogue {} }
 
@@ -27,6 +30,7 @@ pub fn Dialogue.respond(edit self, day: Bookings, request: Request) -> Text fail
       visit.remove(label)
       replies.removed(visit)
     }
+    :quote => @quote()
     :quit => replies.goodbye
   }
 }
@@ -43,4 +47,12 @@ fn Dialogue.begin(edit self, day: Bookings, lookup: Lookup) -> Text {
   party = day.find(lookup.reference, lookup.surname) else fail Refusal.not_found
   @visit = Visit(party)
   replies.identified(@current_visit())
+}
+
+fn Dialogue.quote(edit self) -> Text {
+  number = @quotes_made + 1
+  edit visit = @current_visit()
+  offer = visit.make_offer(number) catch :over_limit { return replies.over_limit(visit) }
+  @quotes_made = number
+  replies.quoted(offer)
 }

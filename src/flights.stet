@@ -23,5 +23,7 @@ pub data Flight {
 pub fn Flight.allows_weight(self, bag: Bag) -> Bool { bag.weight <= @max_kg }
 pub fn Flight.allows_size(self, bag: Bag) -> Bool { bag.total_cm() <= @max_cm }
 
+pub fn Flight.allows(self, bag: Bag) -> Bool { @allows_weight(bag) and @allows_size(bag) }
+
 // The flights of one journey, in order.
 pub type Route = List<Flight> where 1 <= it.size <= max_flights

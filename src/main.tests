@@ -26,6 +26,21 @@ fn status(kiosk: Str, request: Str) -> Text {
   words.first_items(2).join(" ")
 }
 
+// Identifies a party, and gives the safe answer to each question.
+fn begin(kiosk: Str, booking: Str) {
+  expect status(kiosk, "PARTY {booking}") == "OK party"
+  answer_safely(kiosk)
+}
+
+fn answer_safely(kiosk: Str) {
+  for answer in ["packed yes", "others no", "dangerous no"] {
+    expect status(kiosk, "ANSWER {answer}") == "OK answered"
+  }
+}
+
+// Weighs a bag of an ordinary size, given as its label and weight.
+fn weigh(kiosk: Str, bag: Str) { expect status(kiosk, "BAG {bag} 70x45x28") == "OK weighed" }
+
 // ## Connections
 
 test "a line that isn't a command closes the connection, and the lines after it aren't run" {
@@ -149,5 +164,46 @@ test "a party with the most bags can still reweigh one" {
 
     expect status("a", "BAG another 20 70x45x28") == "ERR too_many_bags"
     expect send("a", "BAG b0 21 70x45x28") == "OK weighed bags=24"
+  })
+}
+
+// ## Quotes
+
+test "a quote says whose allowance each bag uses, and what it pays" {
+  with_server(() => {
+    begin("a", "K7QX2M Rivera")
+    for bag in ["red 20", "small 9.5"] { weigh("a", bag) }
+    expect status("a", "BAG skis 29 160x20x20") == "OK weighed"
+    expect send("a", "QUOTE") == """
+      ASSIGN red kg=20.0 traveler=1 allowance=included extra=0 overweight=0 oversize=0
+      ASSIGN small kg=9.5 traveler=3 allowance=included extra=0 overweight=0 oversize=0
+      ASSIGN skis kg=29.0 traveler=1 allowance=included extra=0 overweight=45 oversize=80
+      OK quote number=1 fee=125
+      """
+  })
+}
+
+test "a quote needs every answer and a bag" {
+  with_server(() => {
+    begin("a", "P3LD9W de Groot")
+    expect status("a", "QUOTE") == "ERR no_bags"
+    weigh("a", "red 20")
+    expect status("a", "ANSWER others yes") == "OK answered"
+    expect status("a", "QUOTE") == "ERR unanswered"
+    expect status("a", "ANSWER others no") == "OK answered"
+    expect send("a", "QUOTE").ends_with("OK quote number=1 fee=0")
+  })
+}
+
+test "there's no quote while a bag is over the second flight's limit" {
+  with_server(() => {
+    begin("a", "P3LD9W de Groot")
+    weigh("a", "red 30.1")
+    expect send("a", "QUOTE") == """
+      LIMIT red flight=KA88 max_kg=30.0
+      ERR over_limit A bag is over a flight's limit. Repack it or remove it.
+      """
+    weigh("a", "red 30")
+    expect send("a", "QUOTE").ends_with("OK quote number=1 fee=45")
   })
 }

@@ -4,7 +4,13 @@ import ./measures { Centimeters, Kg, Weight }
 import ./questions { Answer, Question }
 import ./refusals { Refusal }
 
-pub type Request = party(Lookup) | answer(Question, Answer) | weigh(Bag) | remove(Label) | quit
+pub type Request =
+  | party(Lookup)
+  | answer(Question, Answer)
+  | weigh(Bag)
+  | remove(Label)
+  | quote
+  | quit
 
 pub data Lookup { reference: Text, surname: Text }
 
@@ -22,8 +28,10 @@ pub fn parse(line: [u8]) -> Request {
     ["STROLLER", label, weight, size] =>
       :weigh(parse_bag(:stroller, label, weight, size) else fail Refusal.bad_arguments)
     ["REMOVE", label] => :remove(Label.of(label) else fail Refusal.bad_arguments)
+    ["QUOTE"] => :quote
     ["QUIT"] => :quit
-    ["PARTY" | "ANSWER" | "BAG" | "STROLLER" | "REMOVE" | "QUIT", ..] => fail Refusal.bad_arguments
+    ["PARTY" | "ANSWER" | "BAG" | "STROLLER" | "REMOVE" | "QUOTE" | "QUIT", ..] =>
+      fail Refusal.bad_arguments
     else => fail Refusal.unknown_command
   }
 }

@@ -6,6 +6,9 @@ pub table Refusal | explanation: Str {
   no_party        | "Identify the party first."
   no_such_bag     | "No bag has that label."
   too_many_bags   | "A kiosk takes no more bags for one party. Please see an agent."
+  unanswered      | "Answer the questions first."
+  no_bags         | "Weigh a bag first."
+  over_limit      | "A bag is over a flight's limit. Repack it or remove it."
   line_too_long   | "The line is too long."
   timed_out       | "The kiosk was silent for too long."
   busy            | "The server has too many connections."

@@ -4,7 +4,8 @@ import ./bags { Bag }
 import ./flights { Flight }
 import ./questions { Question }
 import ./refusals { Refusal }
-import ./visits { Visit }
+import ./tariff { Allowance }
+import ./visits { Offer, Visit }
 
 pub const goodbye = "OK goodbye\n"
 
@@ -50,4 +51,29 @@ fn broken_limits(route: [Flight], bag: Bag) -> Text {
   }
 
   reply
+}
+
+pub fn over_limit(visit: Visit) -> Text {
+  visit.bags.map(bag => broken_limits(visit.party.route, bag)).join("") + refused(:over_limit)
+}
+
+pub fn quoted(offer: Offer) -> Text {
+  var reply = ""
+  for index, bag in offer.quote.bags {
+    place = offer.quote.place_of(index)
+    charges = place.charges(bag)
+    reply.add("ASSIGN {bag.label} kg={bag.weight} traveler={place.traveler + 1}")
+    reply.add(" allowance={allowance_name(place.allowance)} extra={charges.extra}")
+    reply.add(" overweight={charges.overweight} oversize={charges.oversize}\n")
+  }
+
+  reply + "OK quote number={offer.number} fee={offer.quote.fee}\n"
+}
+
+fn allowance_name(allowance: Allowance) -> Str {
+  match allowance {
+    :included(_) => "included"
+    :extra(_) => "extra"
+    :stroller => "stroller"
+  }
 }

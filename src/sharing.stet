@@ -30,18 +30,21 @@ pub spec fn fees(bags: [Bag], places: [Place], chosen: [Size], count: Int) -> In
   fees(bags, places, chosen, count - 1) + fee(bags[count - 1], place)
 }
 
-// Returns the position of each bag's place. There have to be enough places that accept the bags.
-pub fn cheapest(bags: [Bag], places: [Place]) -> List<Size> {
-  claim is_sharing(bags, places, result)
-
-  // No sharing of these bags costs less, in this order or any other.
-  claim every reordered: [Bag] {
+// No sharing of these bags costs less than `total`, in this order or any other.
+pub spec fn is_lowest(total: Int, bags: [Bag], places: [Place]) -> Bool {
+  every reordered: [Bag] {
     every other: [Size] {
       if is_permutation(bags, reordered) and is_sharing(reordered, places, other) {
-        fees(bags, places, result, bags.size) <= fees(reordered, places, other, reordered.size)
+        total <= fees(reordered, places, other, reordered.size)
       }
     }
   }
+}
+
+// Returns the position of each bag's place. There have to be enough places that accept the bags.
+pub fn cheapest(bags: [Bag], places: [Place]) -> List<Size> {
+  claim is_sharing(bags, places, result)
+  claim is_lowest(fees(bags, places, result, bags.size), bags, places)
 
   chosen = propose(bags, places)
   rents = find_rents(bags, places, chosen)

@@ -2,15 +2,28 @@
 import ./bags { Bag }
 import ./parties { Party }
 import ./questions { Answer, Question }
+import ./quotes { Quote }
 import ./refusals { Refusal }
 
 pub const max_bags = 24
+
+// A quote, with the number that the kiosk accepts it by.
+pub data Offer { number: Int, quote: Quote }
 
 pub type Visit {
   pub readonly party: Party,
   pub readonly cleared: Set<Question> = Set(),  // Those whose latest answer was the safe one.
   pub readonly bags: List<Bag> = [],
+  pub readonly offer: Offer? = none,
 }
+  // A quote that still stands is for this party's bags as they are now, and every question has had
+  // its safe answer.
+  claim if @offer is some(offer) {
+    offer.quote.party == @party
+      and offer.quote.bags == @bags
+      and every question: Question { @cleared.has(question) }
+  }
+
   claim @bags.size <= max_bags
 
   // A bag is only listed once, however often it's weighed.
@@ -36,6 +49,7 @@ pub fn Visit.answer(edit self, question: Question, answer: Answer) {
     other == question or @cleared.has(other) == (old @cleared).has(other)
   }
 
+  @offer = none
   if answer == question.safe_answer {
     @cleared.add(question)
   } else {
@@ -47,7 +61,7 @@ pub fn Visit.answer(edit self, question: Question, answer: Answer) {
 pub fn Visit.weigh(edit self, bag: Bag) {
   spec is_known = (old @bags).any(each => each.label == bag.label)
   claim succeeds == (is_known or old @bags.size < max_bags)
-  claim if fails { identical(self, old self) }
+  claim if succeeds { @offer is none } else { identical(self, old self) }
   claim if succeeds {
     every each: Bag {
       @bags.has(each) == if each.label == bag.label { each == bag } else { (old @bags).has(each) }
@@ -60,6 +74,8 @@ pub fn Visit.weigh(edit self, bag: Bag) {
     if @bags.size >= max_bags { fail Refusal.too_many_bags }
     @bags.push(bag)
   }
+
+  @offer = none
 }
 
 pub fn Visit.remove(edit self, label: Str) {
@@ -70,4 +86,20 @@ pub fn Visit.remove(edit self, label: Str) {
 
   at = @bags.find_where(each => each.label == label) else fail Refusal.no_such_bag
   _ = @bags.remove(at)
+  @offer = none
+}
+
+// Prices the bags. The new quote replaces any earlier one.
+pub fn Visit.make_offer(edit self, number: Int) -> Offer {
+  claim succeeds
+    == ((every question: Question { @cleared.has(question) })
+      and not @bags.is_empty()
+      and every bag in @bags { quotes.can_fly(bag, @party.route) })
+  claim if succeeds { result.number == number and @offer == result }
+
+  if @next_question() is not none { fail Refusal.unanswered }
+  if @bags.is_empty() { fail Refusal.no_bags }
+  offer = Offer { number, quote: Quote(@party, @bags) else fail Refusal.over_limit }
+  @offer = offer
+  offer
 }

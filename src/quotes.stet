@@ -1,0 +1,54 @@
+// What a party would pay for its bags, and whose allowance each one would use.
+import ./bags { Bag }
+import ./flights { Flight }
+import ./parties { Party }
+import ./sharing { fees, is_sharing }
+import ./tariff { Place }
+
+pub type Quote {
+  pub readonly party: Party,
+  pub readonly bags: List<Bag>,
+  pub readonly fee: Int,  // In dollars.
+  places: List<Place>,    // All that the party could use.
+  chosen: List<Size>,     // The position in `places` of each bag's place.
+}
+  claim every bag in @bags { can_fly(bag, @party.route) }
+  claim is_sharing(@bags, @places, @chosen) and @fee == fees(@bags, @places, @chosen, @bags.size)
+
+pub spec fn can_fly(bag: Bag, route: [Flight]) -> Bool {
+  every flight in route {
+    bag.weight <= flight.max_kg and bag.length + bag.width + bag.height <= flight.max_cm
+  }
+}
+
+// Returns none if a bag is above a flight's absolute limit.
+pub fn Quote.new(party: Party, bags: [Bag]) -> Quote? {
+  claim (result is not none) == every bag in bags { can_fly(bag, party.route) }
+  claim if result is some(quote) { quote.party == party and quote.bags == bags }
+
+  // No way of sharing out the party's allowances costs less, whatever order the bags come in.
+  claim if result is some(quote) {
+    quote.places == tariff.places(party.travelers, bags.size)
+      and sharing.is_lowest(quote.fee, bags, quote.places)
+  }
+
+  if not bags.all(bag => party.route.all(flight => flight.allows(bag))) { return none }
+
+  places = tariff.places(party.travelers, bags.size)
+  chosen = sharing.cheapest(bags, places)
+  Quote { party, bags, fee: sharing.total_fee(bags, places, chosen), places, chosen }
+}
+
+pub proof fn order_does_not_change_the_fee(party: Party, bags: [Bag], reordered: [Bag]) {
+  require is_permutation(bags, reordered)
+  claim if Quote.new(party, bags) returns first {
+    if Quote.new(party, reordered) returns second { first?.fee == second?.fee }
+  }
+}
+
+// The place of the bag at this position in `bags`.
+pub fn Quote.place_of(self, index: Size) -> Place {
+  require index < @bags.size
+
+  @places[@chosen[index]]
+}

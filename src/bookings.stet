@@ -13,7 +13,6 @@ pub type FileError =
   | repeated_booking(Reference)
   | unknown_flight(Reference, FlightNumber)
   | flight_count(Reference)
-  | only_infants(Reference)
 
 pub FileError is Shown {
   fn text(self) -> LogLine {
@@ -22,7 +21,6 @@ pub FileError is Shown {
       :repeated_booking(reference) => "booking {reference} is listed twice"
       :unknown_flight(reference, number) => "booking {reference} has an unknown flight, {number}"
       :flight_count(reference) => "booking {reference} must have 1 to {flights.max_flights} flights"
-      :only_infants(reference) => "booking {reference} has nobody but infants"
     }
   }
 }
@@ -47,8 +45,6 @@ pub fn Bookings.new(file: BookingsFile) -> Bookings {
 
 fn party_of(booking: Booking, schedule: Map<Text, Flight>) -> Party {
   Booking { reference, flights: numbers, travelers } = booking
-  if travelers.all(traveler => traveler.fare is :infant) { fail FileError.only_infants(reference) }
-
   var legs = List<Flight>()
   for number in numbers {
     legs.push(schedule.get(number) else fail FileError.unknown_flight(reference, number))

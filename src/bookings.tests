@@ -20,7 +20,7 @@ test "a file that contradicts itself is refused" {
   expect load_with("P3LD9W", "K7QX2M") fails :repeated_booking("K7QX2M")
   expect load_with(`["KA12",`, `["KA13",`) fails :unknown_flight("B5ZN4T", "KA13")
   expect load_with(`["KA12", "KA700", "KA702"]`, "[]") fails :flight_count("B5ZN4T")
-  expect load_with("business", "infant") fails :only_infants("B5ZN4T")
+  expect load_with("business", "infant") fails json.Error { path: "bookings[2].travelers", .. }
 }
 
 test "a name can't hold a line break" { expect load_with("Ana", `Ana\nOK`) fails json.Error { .. } }

@@ -17,6 +17,9 @@ pub data Traveler { given_name: Name, surname: Name, fare: Fare, child: Bool = f
 
 pub fn Traveler.full_name(self) -> Text { "{@given_name} {@surname}" }
 
-pub type Travelers = List<Traveler> where 1 <= it.size <= max_travelers
+// Infants can't buy extra bags, so with nobody else, some bags would have no place.
+pub type Travelers = List<Traveler>
+  where it.size <= max_travelers and it.any(traveler => traveler.fare is not :infant),
+    "must be at most 12, and not only infants"
 
 pub data Party { references: List<Reference>, route: Route, travelers: Travelers }

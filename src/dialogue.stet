@@ -2,6 +2,7 @@
 import ./bookings { Bookings }
 import ./protocol { Lookup, Request }
 import ./refusals { Refusal }
+import ./repacking
 import ./replies
 import ./visits { Visit }
 
@@ -52,7 +53,10 @@ fn Dialogue.begin(edit self, day: Bookings, lookup: Lookup) -> Text {
 fn Dialogue.quote(edit self) -> Text {
   number = @quotes_made + 1
   edit visit = @current_visit()
-  offer = visit.make_offer(number) catch :over_limit { return replies.over_limit(visit) }
+  offer = visit.make_offer(number) catch :over_limit {
+    return replies.over_limit(visit, repacking.suggest(visit.party, visit.bags))
+  }
+
   @quotes_made = number
-  replies.quoted(offer)
+  replies.quoted(offer, repacking.suggest(offer.quote.party, offer.quote.bags))
 }

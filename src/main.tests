@@ -178,6 +178,8 @@ test "a quote says whose allowance each bag uses, and what it pays" {
       ASSIGN red kg=20.0 traveler=1 allowance=included extra=0 overweight=0 oversize=0
       ASSIGN small kg=9.5 traveler=3 allowance=included extra=0 overweight=0 oversize=0
       ASSIGN skis kg=29.0 traveler=1 allowance=included extra=0 overweight=45 oversize=80
+      SHIFT kg=6.0 from=skis to=small
+      REPACKED fee=120
       OK quote number=1 fee=125
       """
   })
@@ -205,5 +207,20 @@ test "there's no quote while a bag is over the second flight's limit" {
       """
     weigh("a", "red 30")
     expect send("a", "QUOTE").ends_with("OK quote number=1 fee=45")
+  })
+}
+
+test "a party with a bag over the limit is told how to repack it" {
+  with_server(() => {
+    begin("a", "K7QX2M Rivera")
+    for bag in ["red 31", "blue 12"] { weigh("a", bag) }
+    expect send("a", "QUOTE") == """
+      LIMIT red flight=KA88 max_kg=30.0
+      SHIFT kg=8.0 from=red to=blue
+      REPACKED fee=0
+      ERR over_limit A bag is over a flight's limit. Repack it or remove it.
+      """
+    for bag in ["red 23", "blue 20"] { weigh("a", bag) }
+    expect send("a", "QUOTE").ends_with("oversize=0\nOK quote number=1 fee=0")
   })
 }

@@ -4,6 +4,7 @@ import ./bags { Bag }
 import ./flights { Flight }
 import ./questions { Question }
 import ./refusals { Refusal }
+import ./repacking { Plan }
 import ./tariff { Allowance }
 import ./visits { Offer, Visit }
 
@@ -53,11 +54,12 @@ fn broken_limits(route: [Flight], bag: Bag) -> Text {
   reply
 }
 
-pub fn over_limit(visit: Visit) -> Text {
-  visit.bags.map(bag => broken_limits(visit.party.route, bag)).join("") + refused(:over_limit)
+pub fn over_limit(visit: Visit, plan: Plan?) -> Text {
+  limits = visit.bags.map(bag => broken_limits(visit.party.route, bag)).join("")
+  limits + suggestion(plan) + refused(:over_limit)
 }
 
-pub fn quoted(offer: Offer) -> Text {
+pub fn quoted(offer: Offer, plan: Plan?) -> Text {
   var reply = ""
   for index, bag in offer.quote.bags {
     place = offer.quote.place_of(index)
@@ -67,7 +69,7 @@ pub fn quoted(offer: Offer) -> Text {
     reply.add(" overweight={charges.overweight} oversize={charges.oversize}\n")
   }
 
-  reply + "OK quote number={offer.number} fee={offer.quote.fee}\n"
+  reply + suggestion(plan) + "OK quote number={offer.number} fee={offer.quote.fee}\n"
 }
 
 fn allowance_name(allowance: Allowance) -> Str {
@@ -76,4 +78,10 @@ fn allowance_name(allowance: Allowance) -> Str {
     :extra(_) => "extra"
     :stroller => "stroller"
   }
+}
+
+fn suggestion(plan: Plan?) -> Text {
+  Plan { shifts, fee } = plan else return ""
+  lines = shifts.map(shift => "SHIFT kg={shift.weight} from={shift.from} to={shift.to}\n")
+  lines.join("") + "REPACKED fee={fee}\n"
 }

@@ -2,8 +2,9 @@
 import json
 import ./bags { Bag, Label }
 import ./bookings { Bookings, BookingsFile }
+import ./flights { Flight }
 import ./measures { Weight }
-import ./parties { Fare, Traveler }
+import ./parties { Fare, Party, Traveler }
 
 pub const bookings_json: [u8] = embed "../sample/bookings.json"
 
@@ -19,4 +20,13 @@ pub fn bag(label: Label, weight: Weight) -> Bag {
 // A stroller that would be oversize as a bag.
 pub fn stroller(label: Label, weight: Weight) -> Bag {
   Bag { label, kind: :stroller, weight, length: 95, width: 50, height: 30 }
+}
+
+// A party on one flight with this limit for a bag.
+pub fn party_of(fares: [Fare], max_kg: Weight) -> Party {
+  Party {
+    references: ["AAAAAA"],
+    route: [Flight { number: "KA1", from: "MAN", to: "ORD", max_kg, max_cm: 203 }],
+    travelers: fares.map(fare => traveler(fare)),
+  }
 }

@@ -41,6 +41,8 @@ fn cap_levels(party: Party) -> List<Weight> {
 // Lists each way to give `count` bags a cap, lowest caps first. The lightest bags may as well get
 // the lowest caps, since weight costs the same in any bag and that moves the least.
 fn cap_choices(levels: [Weight], count: Size) -> List<List<Weight>> {
+  claim terminates
+
   if levels.size == 1 { return [List.filled(count, levels[0])] }
 
   var choices = List<List<Weight>>()

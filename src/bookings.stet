@@ -25,7 +25,7 @@ pub FileError is Shown {
   }
 }
 
-pub type Bookings { pub readonly date: time.Date, parties: Map<Text, Party> }
+pub type Bookings { parties: Map<Text, Party> }
 
 pub fn Bookings.new(file: BookingsFile) -> Bookings {
   var schedule = Map<Text, Flight>()
@@ -37,13 +37,13 @@ pub fn Bookings.new(file: BookingsFile) -> Bookings {
   var by_reference = Map<Text, Party>()
   for booking in file.bookings {
     if by_reference.has(booking.reference) { fail FileError.repeated_booking(booking.reference) }
-    by_reference[booking.reference] = party_of(booking, schedule)
+    by_reference[booking.reference] = party_of(booking, file.date, schedule)
   }
 
-  Bookings { date: file.date, parties: by_reference }
+  Bookings { parties: by_reference }
 }
 
-fn party_of(booking: Booking, schedule: Map<Text, Flight>) -> Party {
+fn party_of(booking: Booking, date: time.Date, schedule: Map<Text, Flight>) -> Party {
   Booking { reference, flights: numbers, travelers } = booking
   var legs = List<Flight>()
   for number in numbers {
@@ -51,7 +51,7 @@ fn party_of(booking: Booking, schedule: Map<Text, Flight>) -> Party {
   }
 
   route = Route.of(legs) else fail FileError.flight_count(reference)
-  Party { references: [reference], route, travelers }
+  Party { references: [reference], date, route, travelers }
 }
 
 // Finds a booking by its reference and the surname of anyone on it, in any case.

@@ -1,9 +1,13 @@
 // Carries out one kiosk's requests. A kiosk serves one party after another on the same connection.
+import server/rules
 import ./bookings { Bookings }
 import ./protocol { Lookup, Request }
+import ./quotes { Quote }
 import ./refusals { Refusal }
 import ./repacking
 import ./replies
+import ./state { database }
+import ./tags { CheckIn }
 import ./visits { Visit }
 
 pub type Dialogue {
@@ -32,6 +36,7 @@ pub fn Dialogue.respond(edit self, day: Bookings, request: Request) -> Text fail
       replies.removed(visit)
     }
     :quote => @quote()
+    :accept(number) => @accept(number)
     :quit => replies.goodbye
   }
 }
@@ -46,6 +51,10 @@ fn Dialogue.begin(edit self, day: Bookings, lookup: Lookup) -> Text {
   @visit = none
 
   party = day.find(lookup.reference, lookup.surname) else fail Refusal.not_found
+
+  // A kiosk that lost its connection or its power can get the tags this way.
+  if database.state().find(party) is some(check_in) { return replies.checked_in(check_in) }
+
   @visit = Visit(party)
   replies.identified(@current_visit())
 }
@@ -59,4 +68,20 @@ fn Dialogue.quote(edit self) -> Text {
 
   @quotes_made = number
   replies.quoted(offer, repacking.suggest(offer.quote.party, offer.quote.bags))
+}
+
+fn Dialogue.accept(edit self, number: Int) -> Text {
+  check_in = save_check_in(@current_visit().quote_to_accept(number))
+  @visit = none
+  replies.accepted(check_in)
+}
+
+// Returns once the check-in is on disk.
+fn save_check_in(quote: Quote) -> CheckIn fails Refusal {
+  saved = database.change(rules.no_caller(), (state, _) => state.check_in(quote)) catch e {
+    Log.line("can't save a check-in: {e}")
+    fail Refusal.down
+  }
+
+  saved else fail Refusal.checked_in
 }

@@ -1,4 +1,4 @@
-// kiosk --listen HOST:PORT --bookings FILE
+// kiosk --listen HOST:PORT --bookings FILE [--data DIR]
 //
 // Takes an airline's kiosks through checking in a party's bags. README.md has the protocol.
 import cli
@@ -8,12 +8,15 @@ import system
 import tasks
 import server/config
 import server/listener
+import server/saved_state
 import ./bookings { Bookings, BookingsFile }
+import ./state { database }
 import ./talk
 
 data Options is cli.Cli {
   listen: net.Address,  // where kiosks connect
   bookings: cli.File,   // the JSON file with the day's flights and bookings
+  data: cli.File?,      // the folder for saved check-ins (data by default)
 }
 
 fn run_listener(address: net.Address, day: Bookings) {
@@ -28,11 +31,15 @@ fn run_listener(address: net.Address, day: Bookings) {
   if not has_listened { tasks.quit(1) }
 }
 
-// The exit code is 2 for a bad option or bookings file, and 1 for any other failure.
+// The exit code is 2 for a bad option or bookings file, 3 if the data is in use, 4 if it's
+// damaged, and 1 for any other failure.
 fn main() {
   system.private_file_modes()  // so that this machine's other users can't read what it saves
   options = cli.read<Options>("kiosk")
   file = settings.json_file<BookingsFile>(options.bookings.path())
   day = Bookings(file) catch e { fail config.exit_error(2, "bad bookings file: {e}") }
-  run_listener(options.listen, day)
+  data: Path = options.data?.path() else "data"
+  with saved_state.Store = database.open_in(data, saved_state.Options {}) {
+    database.upkeep().run(() => run_listener(options.listen, day))
+  }
 }

@@ -1,5 +1,8 @@
 // These tests run the real main on a simulated network, disk and clock.
-import server/scenarios { checkpoint, send_sigterm, wait, write_bytes }
+import tasks
+import server/scenarios {
+  checkpoint, power_loss, send_sigterm, set_disk_fault, start, wait, write_bytes,
+}
 import ./samples { bookings_json }
 
 with scenarios
@@ -222,5 +225,101 @@ test "a party with a bag over the limit is told how to repack it" {
       """
     for bag in ["red 23", "blue 20"] { weigh("a", bag) }
     expect send("a", "QUOTE").ends_with("oversize=0\nOK quote number=1 fee=0")
+  })
+}
+
+// ## Accepting
+
+// Gets as far as quote 1, for one bag.
+fn get_quote(kiosk: Str, booking: Str, bag: Str) {
+  begin(kiosk, booking)
+  weigh(kiosk, bag)
+  expect status(kiosk, "QUOTE") == "OK quote"
+}
+
+const toms_tag = "TAG 0000000001 bag=red kg=25.0 route=KA410:MAN-ORD,KA88:ORD-ASE"
+  + " collect=ORD:customs,ASE:destination name=Tom de Groot"
+
+test "accepting issues the tags and ends the visit, and they survive a power failure" {
+  with_server(() => {
+    get_quote("a", "P3LD9W de Groot", "red 25")
+    expect send("a", "ACCEPT 1") == "{toms_tag}\nOK accepted fee=45"
+    expect status("a", "ACCEPT 1") == "ERR no_party"
+
+    power_loss()
+    start([])
+    expect send("b", "PARTY P3LD9W de Groot") == "{toms_tag}\nOK checked_in fee=45"
+    expect status("b", "BAG blue 20 70x45x28") == "ERR no_party"
+
+    get_quote("b", "K7QX2M Rivera", "blue 20")
+    expect send("b", "ACCEPT 1").starts_with("TAG 0000000002 bag=blue ")
+  })
+}
+
+test "any change cancels the quote, even weighing a bag the same" {
+  change =
+    each("BAG red 25 70x45x28", "BAG blue 5 70x45x28", "REMOVE red", "ANSWER others yes", "QUOTE")
+  with_server(() => {
+    get_quote("a", "P3LD9W de Groot", "red 25")
+    expect send("a", change).contains("OK ")
+    expect status("a", "ACCEPT 1") == "ERR stale_quote"
+  })
+}
+
+test "a bag that's reweighed over the limit gets no tag" {
+  with_server(() => {
+    get_quote("a", "P3LD9W de Groot", "red 20")
+    weigh("a", "red 31")
+    expect status("a", "QUOTE") == "ERR over_limit"
+    for number in 0..3 { expect status("a", "ACCEPT {number}") == "ERR stale_quote" }
+
+    weigh("a", "red 25")
+    expect status("a", "QUOTE") == "OK quote"
+    expect status("a", "ACCEPT 1") == "ERR stale_quote"
+    expect send("a", "ACCEPT 2") == "{toms_tag}\nOK accepted fee=45"
+  })
+}
+
+test "the last party's quote number doesn't accept the next party's quote" {
+  with_server(() => {
+    get_quote("a", "P3LD9W de Groot", "red 25")
+    get_quote("a", "K7QX2M Rivera", "blue 20")
+    expect status("a", "ACCEPT 1") == "ERR stale_quote"
+    expect status("a", "ACCEPT 2") == "OK accepted"
+  })
+}
+
+test "when kiosks accept at once, a booking is checked in once, and no number is shared" {
+  with_server(() => {
+    for i, booking in ["P3LD9W de Groot", "P3LD9W de Groot", "K7QX2M Rivera"] {
+      get_quote("kiosk-{i}", booking, "red 20")
+    }
+
+    replies = simulate(only: [], () => tasks.map_index(3, i => send("kiosk-{i}", "ACCEPT 1")))
+    expect replies.map(reply => Text(reply.first_bytes(14))).sorted()
+      == ["ERR checked_in", "TAG 0000000001", "TAG 0000000002"]
+    expect replies[2].starts_with("TAG")
+  })
+}
+
+test "no tag is issued while the disk is full, and the quote still stands" {
+  with_server(() => {
+    get_quote("a", "P3LD9W de Groot", "red 25")
+    set_disk_fault(:full)
+    expect send("a", "ACCEPT 1").starts_with("ERR down ")
+    set_disk_fault(:ok)
+    expect send("a", "ACCEPT 1") == "{toms_tag}\nOK accepted fee=45"
+  })
+}
+
+// This runs many times, with a crash, a power loss or a disk fault at each step of the save.
+test "whatever fails, a check-in is saved whole or not at all, and a tag that was sent is kept" {
+  with_server(() => {
+    get_quote("a", "P3LD9W de Groot", "red 25")
+    reply = simulate(() => send("a", "ACCEPT 1"))
+
+    later = send("b", "PARTY P3LD9W de Groot")
+    was_saved = later == "{toms_tag}\nOK checked_in fee=45"
+    expect was_saved or (later.ends_with("OK party") and not reply.contains("TAG"))
   })
 }

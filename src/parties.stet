@@ -1,4 +1,5 @@
 // A party is the people who check their bags in together.
+import time
 import ./flights { is_code, Route }
 
 pub const max_travelers = 12
@@ -22,4 +23,4 @@ pub type Travelers = List<Traveler>
   where it.size <= max_travelers and it.any(traveler => traveler.fare is not :infant),
     "must be at most 12, and not only infants"
 
-pub data Party { references: List<Reference>, route: Route, travelers: Travelers }
+pub data Party { references: List<Reference>, date: time.Date, route: Route, travelers: Travelers }

@@ -10,6 +10,7 @@ pub type Request =
   | weigh(Bag)
   | remove(Label)
   | quote
+  | accept(quote_number: Int)
   | quit
 
 pub data Lookup { reference: Text, surname: Text }
@@ -29,8 +30,9 @@ pub fn parse(line: [u8]) -> Request {
       :weigh(parse_bag(:stroller, label, weight, size) else fail Refusal.bad_arguments)
     ["REMOVE", label] => :remove(Label.of(label) else fail Refusal.bad_arguments)
     ["QUOTE"] => :quote
+    ["ACCEPT", number] => :accept(number.parse_digits(10) else fail Refusal.bad_arguments)
     ["QUIT"] => :quit
-    ["PARTY" | "ANSWER" | "BAG" | "STROLLER" | "REMOVE" | "QUOTE" | "QUIT", ..] =>
+    ["PARTY" | "ANSWER" | "BAG" | "STROLLER" | "REMOVE" | "QUOTE" | "ACCEPT" | "QUIT", ..] =>
       fail Refusal.bad_arguments
     else => fail Refusal.unknown_command
   }

@@ -9,6 +9,9 @@ pub table Refusal | explanation: Str {
   unanswered      | "Answer the questions first."
   no_bags         | "Weigh a bag first."
   over_limit      | "A bag is over a flight's limit. Repack it or remove it."
+  stale_quote     | "That quote doesn't stand. Ask for a new one."
+  checked_in      | "A booking is already checked in."
+  down            | "The check-in may not have been saved. Send ACCEPT again."
   line_too_long   | "The line is too long."
   timed_out       | "The kiosk was silent for too long."
   busy            | "The server has too many connections."

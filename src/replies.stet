@@ -5,6 +5,7 @@ import ./flights { Flight }
 import ./questions { Question }
 import ./refusals { Refusal }
 import ./repacking { Plan }
+import ./tags { CheckIn, Tag }
 import ./tariff { Allowance }
 import ./visits { Offer, Visit }
 
@@ -84,4 +85,23 @@ fn suggestion(plan: Plan?) -> Text {
   Plan { shifts, fee } = plan else return ""
   lines = shifts.map(shift => "SHIFT kg={shift.weight} from={shift.from} to={shift.to}\n")
   lines.join("") + "REPACKED fee={fee}\n"
+}
+
+pub fn accepted(check_in: CheckIn) -> Text {
+  tag_lines(check_in) + "OK accepted fee={check_in.fee}\n"
+}
+
+pub fn checked_in(check_in: CheckIn) -> Text {
+  tag_lines(check_in) + "OK checked_in fee={check_in.fee}\n"
+}
+
+fn tag_lines(check_in: CheckIn) -> Text {
+  check_in.tags.map(tag => tag_line(tag, check_in.route)).join("")
+}
+
+fn tag_line(tag: Tag, route: [Flight]) -> Text {
+  legs = route.map(flight => "{flight.number}:{flight.from}-{flight.to}")
+  stops = tags.collections(route, tag.bag.kind).map(stop => "{stop.airport}:{stop.reason.name}")
+  "TAG {tag.number.zero_pad(10)} bag={tag.bag.label} kg={tag.bag.weight} route={legs.join(",")}"
+    + " collect={stops.join(",")} name={tag.traveler_name}\n"
 }

@@ -1,5 +1,6 @@
 // Test data that several modules' tests share.
 import json
+import time
 import ./bags { Bag, Label }
 import ./bookings { Bookings, BookingsFile }
 import ./flights { Flight }
@@ -26,6 +27,7 @@ pub fn stroller(label: Label, weight: Weight) -> Bag {
 pub fn party_of(fares: [Fare], max_kg: Weight) -> Party {
   Party {
     references: ["AAAAAA"],
+    date: time.Date { year: 2027, month: 3, day: 1 },
     route: [Flight { number: "KA1", from: "MAN", to: "ORD", max_kg, max_cm: 203 }],
     travelers: fares.map(fare => traveler(fare)),
   }

@@ -103,3 +103,17 @@ pub fn Visit.make_offer(edit self, number: Int) -> Offer {
   @offer = offer
   offer
 }
+
+// Returns the quote that has this number, if it still stands.
+pub fn Visit.quote_to_accept(self, number: Int) -> Quote {
+  claim succeeds == (@offer?.number == number)
+  claim if succeeds {
+    result.party == @party
+      and result.bags == @bags
+      and every question: Question { @cleared.has(question) }
+  }
+
+  offer = @offer else fail Refusal.stale_quote
+  if offer.number != number { fail Refusal.stale_quote }
+  offer.quote
+}

@@ -1,0 +1,71 @@
+// The saved check-ins, and the rules that every change to them has to follow.
+import time
+import server/saved_state
+import server/store
+import ./parties { Party }
+import ./quotes { Quote }
+import ./tags { CheckIn }
+
+// Airlines use a reference again, so it only names a booking on one day.
+type BookingKey = (time.Date, Text)
+
+pub type State {
+  // Each booking in a party has the whole party's check-in.
+  check_ins: store.Table<BookingKey, CheckIn> = store.Table(),
+  tags_issued: Int = 0,
+}
+
+pub State is store.Tables
+
+pub const database = saved_state.Database<State>.new()
+
+pub State is saved_state.Stored {
+  // This runs after every change, and nothing is saved if a rule is broken.
+  fn rules(before: State, after: State, edit tx: saved_state.Tx) {
+    are_fixed = after.check_ins.all_old_rows(before.check_ins, _ => false)
+    tx.guard_rule("a check-in is never replaced or removed", are_fixed)
+
+    are_fresh = after.check_ins.all_new_values(
+      before.check_ins,
+      check_in => check_in.tags.map(tag => tag.number),
+      numbers => numbers.all(number => before.tags_issued < number <= after.tags_issued),
+    )
+    tx.guard_rule(
+      "a tag's number is never used again",
+      are_fresh and before.tags_issued <= after.tags_issued,
+    )
+  }
+}
+
+// Finds the check-in that one of the party's bookings already has.
+pub fn State.find(self, party: Party) -> CheckIn? {
+  for reference in party.references {
+    if @check_ins.get((party.date, reference)) is some(check_in) { return check_in }
+  }
+
+  none
+}
+
+// Issues the quote's tags, and records them and the fee under each of the party's bookings.
+pub fn State.check_in(edit self, quote: Quote) -> CheckIn? {
+  // It's refused exactly when a booking has been checked in already.
+  claim (result is none) == any reference in quote.party.references {
+    (old @check_ins).has((quote.party.date, reference))
+  }
+
+  claim if result is some(issued) {
+    issued.fee == quote.fee and every reference in quote.party.references {
+      @check_ins.get((quote.party.date, reference)) == issued
+    }
+  }
+
+  if @find(quote.party) is not none { return none }
+
+  check_in = CheckIn(quote, @tags_issued + 1)
+  @tags_issued += check_in.tags.size
+  for reference in quote.party.references {
+    @check_ins.put((quote.party.date, reference), check_in)
+  }
+
+  check_in
+}

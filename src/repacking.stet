@@ -47,6 +47,7 @@ fn cap_choices(levels: [Weight], count: Size) -> List<List<Weight>> {
 
   var choices = List<List<Weight>>()
   for lowest in 0..=count {
+    // allow(deep-input): there is one level for each of the tariff's steps, and one for the limit.
     for rest in cap_choices(levels[1..], count - lowest) {
       choices.push(List.filled(lowest, levels[0]) + rest)
     }

@@ -20,6 +20,7 @@ pub fn Dialogue.new() -> Dialogue { Dialogue {} }
 pub fn Dialogue.respond(edit self, day: Bookings, request: Request) -> Text fails Refusal {
   match request {
     :party(lookup) => @begin(day, lookup)
+    :join(lookup) => @join(day, lookup)
     :answer(question, answer) => {
       edit visit = @current_visit()
       visit.answer(question, answer)
@@ -57,6 +58,14 @@ fn Dialogue.begin(edit self, day: Bookings, lookup: Lookup) -> Text {
 
   @visit = Visit(party)
   replies.identified(@current_visit())
+}
+
+fn Dialogue.join(edit self, day: Bookings, lookup: Lookup) -> Text {
+  edit visit = @current_visit()
+  party = day.find(lookup.reference, lookup.surname) else fail Refusal.not_found
+  if database.state().find(party) is not none { fail Refusal.checked_in }
+  visit.join(party)
+  replies.identified(visit)
 }
 
 fn Dialogue.quote(edit self) -> Text {

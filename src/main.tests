@@ -323,3 +323,54 @@ test "whatever fails, a check-in is saved whole or not at all, and a tag that wa
     expect was_saved or (later.ends_with("OK party") and not reply.contains("TAG"))
   })
 }
+
+// ## Parties with several bookings
+
+test "joining cancels the quote, asks the questions again and pools the allowances" {
+  with_server(() => {
+    get_quote("a", "P3LD9W de Groot", "red 20")
+    weigh("a", "blue 20")
+    expect send("a", "QUOTE").ends_with("OK quote number=2 fee=40")
+
+    expect send("a", "JOIN K7QX2M Rivera").contains("TRAVELER 4 fare=infant name=Mia Rivera")
+    expect status("a", "ACCEPT 2") == "ERR stale_quote"
+    expect status("a", "QUOTE") == "ERR unanswered"
+    answer_safely("a")
+    expect send("a", "QUOTE").ends_with("OK quote number=3 fee=0")
+
+    accepted = send("a", "ACCEPT 3")
+    for booking in ["P3LD9W de Groot", "K7QX2M Rivera"] {
+      expect send("b", "PARTY {booking}") == accepted.replace("accepted", "checked_in")
+    }
+  })
+}
+
+test "a booking that can't join leaves the quote standing" {
+  with_server(() => {
+    get_quote("other", "K7QX2M Rivera", "blue 20")
+    expect status("other", "ACCEPT 1") == "OK accepted"
+
+    get_quote("a", "P3LD9W de Groot", "red 20")
+    expect status("a", "JOIN p3ld9w de Groot") == "ERR already_joined"
+    expect status("a", "JOIN B5ZN4T Müller") == "ERR other_flights"
+    expect status("a", "JOIN K7QX2M Smith") == "ERR not_found"
+    expect status("a", "JOIN K7QX2M Rivera") == "ERR checked_in"
+    expect status("a", "ACCEPT 1") == "OK accepted"
+  })
+}
+
+test "a booking's allowance isn't used both alone and in a party" {
+  with_server(() => {
+    get_quote("kiosk-0", "P3LD9W de Groot", "red 20")
+    begin("kiosk-1", "K7QX2M Rivera")
+    expect status("kiosk-1", "JOIN P3LD9W de Groot") == "OK party"
+    answer_safely("kiosk-1")
+    weigh("kiosk-1", "blue 20")
+    expect status("kiosk-1", "QUOTE") == "OK quote"
+
+    replies = simulate(only: [], () => tasks.map_index(2, i => status("kiosk-{i}", "ACCEPT 1")))
+    expect replies.sorted() == ["ERR checked_in", "OK accepted"]
+    expect status("b", "PARTY K7QX2M Rivera")
+      == if replies[1] == "OK accepted" { "OK checked_in" } else { "OK party" }
+  })
+}

@@ -1,6 +1,7 @@
 // A party is the people who check their bags in together.
 import time
 import ./flights { is_code, Route }
+import ./refusals { Refusal }
 
 pub const max_travelers = 12
 
@@ -24,3 +25,26 @@ pub type Travelers = List<Traveler>
     "must be at most 12, and not only infants"
 
 pub data Party { references: List<Reference>, date: time.Date, route: Route, travelers: Travelers }
+
+// Pools two parties' allowances. They have to be on the same flights, so that a bag goes to the
+// same place whoever it's assigned to.
+pub fn Party.join(edit self, other: Party) {
+  claim if fails { identical(self, old self) }
+  claim if succeeds {
+    @travelers == old @travelers + other.travelers
+      and @references == old @references + other.references
+      and @route == old @route
+      and @route == other.route
+  }
+
+  // No booking's allowances are counted twice.
+  claim if succeeds {
+    every reference in other.references { not (old @references).has(reference) }
+  }
+
+  if other.references.any(reference => @references.has(reference)) { fail Refusal.already_joined }
+  if other.date != @date or other.route != @route { fail Refusal.other_flights }
+  if @travelers.size + other.travelers.size > max_travelers { fail Refusal.party_too_large }
+  @travelers += other.travelers
+  @references += other.references
+}

@@ -6,6 +6,7 @@ import ./refusals { Refusal }
 
 pub type Request =
   | party(Lookup)
+  | join(Lookup)
   | answer(Question, Answer)
   | weigh(Bag)
   | remove(Label)
@@ -20,6 +21,7 @@ pub fn parse(line: [u8]) -> Request {
   words = text.words().list()
   match words {
     ["PARTY", reference, _, ..] => :party(Lookup { reference, surname: words[2..].join(" ") })
+    ["JOIN", reference, _, ..] => :join(Lookup { reference, surname: words[2..].join(" ") })
     ["ANSWER", question, answer] => :answer(
       Question.from_name(question) else fail Refusal.bad_arguments,
       Answer.from_name(answer) else fail Refusal.bad_arguments,
@@ -32,8 +34,10 @@ pub fn parse(line: [u8]) -> Request {
     ["QUOTE"] => :quote
     ["ACCEPT", number] => :accept(number.parse_digits(10) else fail Refusal.bad_arguments)
     ["QUIT"] => :quit
-    ["PARTY" | "ANSWER" | "BAG" | "STROLLER" | "REMOVE" | "QUOTE" | "ACCEPT" | "QUIT", ..] =>
-      fail Refusal.bad_arguments
+    [
+      "PARTY" | "JOIN" | "ANSWER" | "BAG" | "STROLLER" | "REMOVE" | "QUOTE" | "ACCEPT" | "QUIT",
+      ..,
+    ] => fail Refusal.bad_arguments
     else => fail Refusal.unknown_command
   }
 }

@@ -12,6 +12,9 @@ pub table Refusal | explanation: Str {
   stale_quote     | "That quote doesn't stand. Ask for a new one."
   checked_in      | "A booking is already checked in."
   down            | "The check-in may not have been saved. Send ACCEPT again."
+  already_joined  | "That booking is in the party already."
+  other_flights   | "That booking isn't on the same flights."
+  party_too_large | "A kiosk takes no more travelers in one party."
   line_too_long   | "The line is too long."
   timed_out       | "The kiosk was silent for too long."
   busy            | "The server has too many connections."

@@ -37,6 +37,16 @@ pub fn Visit.new(take party: Party) -> Visit {
   Visit { party }
 }
 
+// Adds another booking's travelers. They haven't been asked the questions, so those start again.
+pub fn Visit.join(edit self, other: Party) {
+  claim if succeeds { @offer is none and @cleared.is_empty() } else { identical(self, old self) }
+  claim @bags == old @bags
+
+  @party.join(other)
+  @cleared.clear()
+  @offer = none
+}
+
 pub fn Visit.next_question(self) -> Question? {
   claim (result is none) == every question: Question { @cleared.has(question) }
 

@@ -1,0 +1,36 @@
+import ./samples { bag, party_of }
+
+fn quote_for(reference: Str, day: Int) -> Quote {
+  var party = party_of([:standard], 32)
+  party.references = [reference]
+  party.date = time.Date { year: 2027, month: 3, day }
+  Quote(party, [bag("red", 20)]) else panic("the bag can fly")
+}
+
+test "a reference can be checked in once on each day" {
+  var state = State {}
+  expect state.check_in(quote_for("AAAAAA", 1)) is not none
+  expect state.check_in(quote_for("AAAAAA", 1)) is none
+  expect state.check_in(quote_for("AAAAAA", 2)) is not none
+}
+
+// Returns whether the rules allow this edit, starting from a State with one check-in.
+fn is_allowed(make_edit: fn(edit State)) -> Bool {
+  var before = State {}
+  _ = before.check_in(quote_for("AAAAAA", 1))
+
+  var after = copy before, tx = saved_state.fake_tx("", Moment.epoch())
+  make_edit(edit after)
+  saved_state.run_rules(before, after, edit tx)
+  tx.broken_rule is none
+}
+
+test "the rules refuse to lose a check-in or to use a number again" {
+  next = quote_for("BBBBBB", 1)
+  day = next.party.date
+  expect is_allowed(state => { _ = state.check_in(next) })
+  expect not is_allowed(state => state.check_ins.remove((day, "AAAAAA")))
+  expect not is_allowed(state => state.check_ins.put((day, "BBBBBB"), CheckIn(next, 1)))
+  expect not is_allowed(state => state.check_ins.put((day, "BBBBBB"), CheckIn(next, 2)))
+  expect not is_allowed(state => { state.tags_issued = 0 })
+}

@@ -1,10 +1,13 @@
 // Carries out one kiosk's requests. A kiosk serves one party after another on the same connection.
+import cores
 import server/rules
+import ./bags { Bag }
 import ./bookings { Bookings }
+import ./parties { Party }
 import ./protocol { Lookup, Request }
 import ./quotes { Quote }
 import ./refusals { Refusal }
-import ./repacking
+import ./repacking { Plan }
 import ./replies
 import ./state { database }
 import ./tags { CheckIn }
@@ -72,11 +75,16 @@ fn Dialogue.quote(edit self) -> Text {
   number = @quotes_made + 1
   edit visit = @current_visit()
   offer = visit.make_offer(number) catch :over_limit {
-    return replies.over_limit(visit, repacking.suggest(visit.party, visit.bags))
+    return replies.over_limit(visit, suggest_repacking(visit.party, visit.bags))
   }
 
   @quotes_made = number
-  replies.quoted(offer, repacking.suggest(offer.quote.party, offer.quote.bags))
+  replies.quoted(offer, suggest_repacking(offer.quote.party, offer.quote.bags))
+}
+
+// The largest party takes a third of a second, which other kiosks shouldn't wait for.
+fn suggest_repacking(party: Party, bags: [Bag]) -> Plan? {
+  cores.compute(() => repacking.suggest(party, bags)) else fail Refusal.busy
 }
 
 fn Dialogue.accept(edit self, number: Int) -> Text {

@@ -17,5 +17,5 @@ pub table Refusal | explanation: Str {
   party_too_large | "A kiosk takes no more travelers in one party."
   line_too_long   | "The line is too long."
   timed_out       | "The kiosk was silent for too long."
-  busy            | "The server has too many connections."
+  busy            | "The server is too busy."
 }

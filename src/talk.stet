@@ -13,6 +13,7 @@ pub const options: listener.Options = listener.Options {
   idle_timeout: 15m,  // A family may be repacking on the floor.
   request_read_timeout: 30s,
   shutdown_timeout: 4s,
+  memory_per_connection: 2 << 20,  // The ways to repack the largest party take most of this.
 }
 
 pub fn handle_connection(edit connection: listener.Connection, day: Bookings) {

@@ -374,3 +374,85 @@ test "a booking's allowance isn't used both alone and in a party" {
       == if replies[1] == "OK accepted" { "OK checked_in" } else { "OK party" }
   })
 }
+
+// ## Whole visits
+
+const family_requests: [u8] = embed "../sample/family.txt"
+
+test "a family with five bags and a stroller repacks, and pays what was suggested" {
+  with_server(() => {
+    reply = write_bytes("a", family_requests, 10s).bytes().utf8_lossy()
+    expect reply.contains("""
+      SHIFT kg=3.5 from=red to=duffel
+      SHIFT kg=1.2 from=small to=blue
+      REPACKED fee=40
+      OK quote number=1 fee=125
+      """)
+    expect reply.lines().count(line => line.starts_with("TAG ")) == 6
+    expect reply.contains(" collect=ORD:aircraft_door,ASE:aircraft_door name=Mia Rivera\n")
+    expect reply.ends_with("OK accepted fee=40\nOK goodbye\n")
+  })
+}
+
+type Color = red | blue
+
+table Reading | kg: Str {
+  light       | "20.0"
+  heavy       | "30.0"
+  over_limit  | "30.1"
+}
+
+type Step =
+  | put(Color, Reading)
+  | remove(Color)
+  | answer(is_safe: Bool)
+  | quote
+  | accept(is_latest: Bool)
+
+type Steps = List<Step> where it.size <= 12
+
+// Tom has one included bag, and his second flight's limit is 30 kg.
+test "a visit agrees with a plain list of the latest readings" (steps: Steps) {
+  with_server(() => {
+    get_quote("a", "P3LD9W de Groot", "red 20")
+    var latest = Map.of_pairs([(Color.red, Reading.light)])
+    var is_cleared = true, number = 1, stands = true
+
+    for step in steps + [:quote, :accept(true)] {
+      match step {
+        :put(color, reading) => {
+          weigh("a", "{color.name} {reading.kg}")
+          latest[color] = reading
+          stands = false
+        }
+        :remove(color) => {
+          was_there = latest.swap_remove(color) is not none
+          expect (status("a", "REMOVE {color.name}") == "OK removed") == was_there
+          if was_there { stands = false }
+        }
+        :answer(is_safe) => {
+          expect status("a", "ANSWER packed {if is_safe { "yes" } else { "no" }}") == "OK answered"
+          is_cleared = is_safe
+          stands = false
+        }
+        :quote => {
+          stands = is_cleared and latest.size > 0 and not latest.values().has(:over_limit)
+          expect (status("a", "QUOTE") == "OK quote") == stands
+          if stands { number += 1 }
+        }
+        :accept(is_latest) => {
+          reply = send("a", "ACCEPT {if is_latest { number } else { number - 1 }}")
+          if not (stands and is_latest) {
+            expect reply.starts_with("ERR stale_quote ")
+            continue
+          }
+
+          fee = 40 * (latest.size - 1) + 45 * latest.count((_, reading) => reading is :heavy)
+          expect reply.lines().size == latest.size + 1 and reply.ends_with("OK accepted fee={fee}")
+          expect latest.all((color, reading) => reply.contains("bag={color.name} kg={reading.kg} "))
+          return
+        }
+      }
+    }
+  })
+}

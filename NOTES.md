@@ -21,3 +21,22 @@ SPEC.md is a brief, so these were decided here. The owner may want other answers
 5. Nobody gets a tag before the required questions are answered.
 6. We're never checked in or charged twice, and tags that we were given survive a crash.
 7. If we shift weight as suggested, we pay what the suggestion said, and every bag can fly.
+
+## Other rules
+- A reference and a surname match in any case, but accents count. Anyone's surname on the booking
+  will do, and a wrong surname gets the same reply as a wrong reference.
+- A `PARTY` whose booking isn't found still ends the last visit. So does losing the connection.
+- The questions can be answered in any order, before or after weighing.
+- A party with no bags gets no quote, so it doesn't use up its check-in.
+- A weight is 0.1 to 9999.9 kg, and one that's finer than a tenth is refused and not rounded. A side
+  is 1 to 9999 cm. A bag that's exactly at a limit or a step is within it.
+- When sharings tie for the lowest fee, which traveler gets a bag may depend on the order of weighing.
+- Repacking advice reaches the lowest fee that shifting can, however small the saving, by moving the
+  least weight. It never involves a stroller, empties a bag or asks whether things will fit. There's
+  none while some bag couldn't fly anyway.
+- Any booking in a party shows all of that party's tags. They keep the flights that they were issued for.
+- Tag numbers count up from 1, and check-ins are kept for good. The same reference on another date is
+  another booking.
+- The server doesn't compare the bookings' date with the clock.
+- A booking has 1 to 8 flights, and at least one traveler who isn't an infant. One bad entry in the
+  bookings file stops the server from starting.

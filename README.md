@@ -1,5 +1,93 @@
 # Baggage kiosk dialogue
-A TCP server that takes an airline kiosk through checking in a party's bags.
+A TCP server that takes an airline kiosk through checking in a party's bags. It identifies the
+party, asks the required questions, shares the travelers' allowances out for the lowest fee, suggests
+weight to shift, and issues tags once the quote is accepted.
 
     stet build
-    tmp/main --listen 127.0.0.1:7400 --bookings sample/bookings.json
+    tmp/main --listen 127.0.0.1:7400 --bookings sample/bookings.json --data data
+
+To play a family with five bags and a stroller, run this in another terminal. A booking is checked
+in only once, so give the server a new `--data` folder to play it again.
+
+    bash -c 'exec 3<>/dev/tcp/127.0.0.1/7400; cat sample/family.txt >&3; cat <&3'
+
+They're quoted $125, shift some weight, and pay $40. These are some of the lines that come back:
+
+    ASSIGN red kg=26.5 traveler=4 allowance=included extra=0 overweight=45 oversize=0
+    SHIFT kg=3.5 from=red to=duffel
+    SHIFT kg=1.2 from=small to=blue
+    REPACKED fee=40
+    OK quote number=1 fee=125
+    TAG 0000000006 bag=pram kg=8.4 route=KA410:MAN-ORD,KA88:ORD-ASE collect=ORD:aircraft_door,ASE:aircraft_door name=Mia Rivera
+    OK accepted fee=40
+
+The bookings file has one day's departures, in the form of sample/bookings.json, and is read at
+startup. A flight's `max_kg` and `max_cm` are its absolute limits for one bag, and `customs` means
+that bags go through customs where it lands. There's no sign-in, so listen only where kiosks are.
+
+## The tariff
+| Fare | Included bags |
+|-|-|
+| basic | none |
+| standard | one of 23 kg |
+| plus | two of 23 kg |
+| business | two of 32 kg |
+| infant | one of 10 kg |
+
+- Any bag can use any traveler's allowance.
+- Each traveler but an infant can buy extra bags of 23 kg: $40, then $70, then $110 each.
+- The weight steps are 10, 23 and 32 kg. A bag pays $45 for each one that it's over, starting at its
+  allowance.
+- A bag whose length, width and height add up to more than 158 cm pays $80.
+- Each child or infant takes one stroller free. Any other stroller is priced as a bag.
+
+## The protocol
+A request is one line of UTF-8, of up to 512 bytes. The reply is any number of lines of detail, and
+then one that begins with `OK` or `ERR code`. src/refusals.stet explains each code.
+
+| Request | What it does | Details | Last line |
+|-|-|-|-|
+| `PARTY reference surname` | Ends any visit, and begins one | `FLIGHT`, `TRAVELER`, `ASK` | `OK party` |
+| | or, if the booking is checked in, repeats its tags | `TAG` | `OK checked_in fee=…` |
+| `JOIN reference surname` | Adds a booking on the same flights, and asks the questions again | `FLIGHT`, `TRAVELER`, `ASK` | `OK party` |
+| `ANSWER question yes` or `no` | Answers `packed`, `others` or `dangerous` | `ADVICE`, `ASK` | `OK answered` |
+| `BAG label 22.5 70x45x28` | Adds or reweighs a bag, in kg and whole cm | `LIMIT` | `OK weighed bags=…` |
+| `STROLLER label 8.4 95x50x30` | The same for a stroller | `LIMIT` | `OK weighed bags=…` |
+| `REMOVE label` | Takes a bag or stroller out | | `OK removed bags=…` |
+| `QUOTE` | Prices the bags | `ASSIGN`, `SHIFT`, `REPACKED` | `OK quote number=… fee=…` |
+| | or, if a bag can't fly, says why | `LIMIT`, `SHIFT`, `REPACKED` | `ERR over_limit …` |
+| `ACCEPT number` | Saves the check-in, and ends the visit | `TAG` | `OK accepted fee=…` |
+| `QUIT` | Closes the connection | | `OK goodbye` |
+
+- A label is 1 to 20 of `a-z`, `0-9` and `-`. A party has up to 12 travelers and 24 bags and strollers.
+- A quote is canceled by the next `JOIN`, `ANSWER`, `BAG`, `STROLLER`, `REMOVE` or `QUOTE` that
+  succeeds. A refused one changes nothing, so after a refused reading, send it again or remove the bag.
+- `SHIFT` lines are advice, and `REPACKED` is the fee after all of them. Reweigh and ask for a new quote.
+- A tag's `collect` lists each airport where the bag must be collected, for `customs`, an
+  `airport_change` or its `destination`. A stroller comes back at each `aircraft_door`.
+- After `ERR down` or a lost reply, a check-in may or may not have been saved. `PARTY` shows which.
+- The server closes the connection after a line that isn't a command, or 15 minutes of silence.
+
+## How sure it is
+**Proved**
+- No check-in holds a tag for a bag above any of its flights' limits. Bags within them can always be
+  quoted, once the questions have their safe answers.
+- Reweighing replaces that bag, leaves the others alone and cancels the quote. A quote can only be
+  taken for acceptance while it's for the current party and bags, with every question safely answered.
+- A check-in has the quote's fee and one tag for each of its bags. It's refused exactly when one of
+  its bookings already has one.
+
+**Checked at run time**
+- Every quote is checked to be the cheapest sharing of the allowances. It's proved that one which
+  passes uses no allowance twice, that none costs less, and that its fee is the same in whatever order
+  the bags were weighed. That the solver's answer always passes is only tested.
+- Every save is checked not to replace a check-in or to reuse an earlier check-in's tag number.
+
+**Only tested**
+- The tariff's prices and allowances, against a separate model.
+- Repacking advice, which is compared with every way to pack three bags in whole kilograms.
+- Finding bookings, the names and collection points on tags, reading requests, writing replies, and
+  that each command calls the right rule.
+- Kiosks that accept at the same time, and that tags survive crashes and disk faults.
+- Size: test/largest.py loads 50,000 bookings and runs 100 kiosks at once. The largest party's quote
+  takes about a third of a second.

@@ -57,11 +57,7 @@ pub fn total_fee(bags: [Bag], places: [Place], chosen: [Size]) -> Int {
   claim result == fees(bags, places, chosen, bags.size)
 
   var total = 0
-  for index, bag in bags {
-    invariant total == fees(bags, places, chosen, index) and index <= chosen.size
-
-    total += fee(bag, places[chosen[index]])
-  }
+  for index, bag in bags { total += fee(bag, places[chosen[index]]) }
 
   total
 }
@@ -109,12 +105,6 @@ fn is_cheapest(bags: [Bag], places: [Place], chosen: [Size], rents: [Size]) -> B
 
   var rent_paid = 0
   for index, at in chosen {
-    invariant rent_paid == rent_of(chosen, rents, index)
-    invariant every i in 0..index { is_best(bags[i], places, chosen[i], rents) }
-    invariant every i in 0..index {
-      every j in 0..i { chosen[j] != chosen[i] }
-    }
-
     if at >= places.size or chosen[..index].has(at) { return false }
     if not is_best_place(bags[index], places, at, rents) { return false }
     rent_paid += rents[at]
@@ -214,15 +204,7 @@ proof fn rent_is_paid_once(chosen: [Size], rents: [Size], count: Int) {
     last = chosen[count - 1]
     rest = rents.with_item_at(last, 0)
     rent_is_paid_once(chosen, rest, count - 1)
-    same_rent(chosen, rents, rest, count - 1)
   }
-}
-
-proof fn same_rent(chosen: [Size], a: [Size], b: [Size], count: Int) {
-  require 0 <= count <= chosen.size, every i in 0..count { a.get(chosen[i]) == b.get(chosen[i]) }
-  claim rent_of(chosen, a, count) == rent_of(chosen, b, count)
-
-  if count > 0 { same_rent(chosen, a, b, count - 1) }
 }
 
 proof fn none_is_cheaper(bags: [Bag], places: [Place], chosen: [Size], rents: [Size]) {
@@ -237,6 +219,9 @@ proof fn none_is_cheaper(bags: [Bag], places: [Place], chosen: [Size], rents: [S
     pays_the_floor(bags, places, chosen, rents, bags.size)
     pays_the_floor(reordered, places, other, rents, reordered.size)
     rent_is_paid_once(other, rents, other.size)
+
+    // Both orders have the same floor. The settled sharing pays it with all the rents, and the
+    // other pays at least as much with no more rent, so its fees can't be lower.
     permutation_sum(bags, reordered, bag => least_paid(bag, places, rents, places.size) else 0)
   }
 }

@@ -70,12 +70,12 @@ then one that begins with `OK` or `ERR code`. src/refusals.stet explains each co
 
 ## How sure it is
 **Proved**
-- No check-in holds a tag for a bag above any of its flights' limits. Bags within them can always be
-  quoted, once the questions have their safe answers.
+- No check-in holds a tag for a bag above any of its flights' limits. Bags within them are never
+  refused a quote, once the questions have their safe answers.
 - Reweighing replaces that bag, leaves the others alone and cancels the quote. A quote can only be
   taken for acceptance while it's for the current party and bags, with every question safely answered.
-- A check-in has the quote's fee and one tag for each of its bags. It's refused exactly when one of
-  its bookings already has one.
+- A check-in has the quote's fee and one tag for each of its bags. Disk faults aside, it's refused
+  exactly when one of its bookings already has one.
 
 **Checked at run time**
 - Every quote is checked to be the cheapest sharing of the allowances. It's proved that one which

@@ -59,6 +59,12 @@ pub fn State.check_in(edit self, quote: Quote) -> CheckIn? {
     }
   }
 
+  claim if result is some(issued) {
+    issued.route == quote.party.route
+      and issued.tags.size == quote.bags.size
+      and every i, tag in issued.tags { tag.bag == quote.bags[i] }
+  }
+
   if @find(quote.party) is not none { return none }
 
   check_in = CheckIn(quote, @tags_issued + 1)

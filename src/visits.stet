@@ -55,6 +55,7 @@ pub fn Visit.next_question(self) -> Question? {
 
 pub fn Visit.answer(edit self, question: Question, answer: Answer) {
   claim @cleared.has(question) == (answer == question.safe_answer)
+  claim @party == old @party and @bags == old @bags
   claim every other: Question {
     other == question or @cleared.has(other) == (old @cleared).has(other)
   }
@@ -71,6 +72,7 @@ pub fn Visit.answer(edit self, question: Question, answer: Answer) {
 pub fn Visit.weigh(edit self, bag: Bag) {
   spec is_known = (old @bags).any(each => each.label == bag.label)
   claim succeeds == (is_known or old @bags.size < max_bags)
+  claim @party == old @party and @cleared == old @cleared
   claim if succeeds { @offer is none } else { identical(self, old self) }
   claim if succeeds {
     every each: Bag {
@@ -90,6 +92,7 @@ pub fn Visit.weigh(edit self, bag: Bag) {
 
 pub fn Visit.remove(edit self, label: Str) {
   claim succeeds == (old @bags).any(each => each.label == label)
+  claim @party == old @party and @cleared == old @cleared
   claim every each: Bag {
     @bags.has(each) == ((old @bags).has(each) and each.label != label)
   }
@@ -105,6 +108,7 @@ pub fn Visit.make_offer(edit self, number: Int) -> Offer {
     == ((every question: Question { @cleared.has(question) })
       and not @bags.is_empty()
       and every bag in @bags { quotes.can_fly(bag, @party.route) })
+  claim identical(self, Visit { ..old self, offer: @offer })
   claim if succeeds { result.number == number and @offer == result }
 
   if @next_question() is not none { fail Refusal.unanswered }

@@ -16,7 +16,7 @@ SPEC.md is a brief, so these were decided here. The owner may want other answers
 1. We pay the lowest fee that our allowances permit, and no allowance is used twice.
 2. The fee is the same in whatever order we weigh our bags.
 3. Reweighing a bag replaces its weight and cancels the old quote, so we only ever accept a fee for
-   the bags as they are now.
+   the bags as they are now. If the new reading is refused, the old one no longer counts either.
 4. A bag above any of our flights' absolute limits never gets a tag.
 5. Nobody gets a tag before the required questions are answered.
 6. We're never checked in or charged twice, and tags that we were given survive a crash.
@@ -30,6 +30,7 @@ SPEC.md is a brief, so these were decided here. The owner may want other answers
 - A party with no bags gets no quote, so it doesn't use up its check-in.
 - A weight is 0.1 to 9999.9 kg, and one that's finer than a tenth is refused and not rounded. A side
   is 1 to 9999 cm. A bag that's exactly at a limit or a step is within it.
+- A refused reading with a new label doesn't add a bag, so the others can be checked in without it.
 - When sharings tie for the lowest fee, which traveler gets a bag may depend on the order of weighing.
 - Repacking advice reaches the lowest fee that shifting can, however small the saving, by moving the
   least weight. It never involves a stroller, empties a bag or asks whether things will fit. There's

@@ -56,12 +56,15 @@ then one that begins with `OK` or `ERR code`. src/refusals.stet explains each co
 | `REMOVE label` | Takes a bag or stroller out | | `OK removed bags=…` |
 | `QUOTE` | Prices the bags | `ASSIGN`, `SHIFT`, `REPACKED` | `OK quote number=… fee=…` |
 | | or, if a bag can't fly, says why | `LIMIT`, `SHIFT`, `REPACKED` | `ERR over_limit …` |
+| | or, if a bag's last reading was refused, says which | `REWEIGH` | `ERR misread …` |
 | `ACCEPT number` | Saves the check-in, and ends the visit | `TAG` | `OK accepted fee=…` |
 | `QUIT` | Closes the connection | | `OK goodbye` |
 
 - A label is 1 to 20 of `a-z`, `0-9` and `-`. A party has up to 12 travelers and 24 bags and strollers.
 - A quote is canceled by the next `JOIN`, `ANSWER`, `BAG`, `STROLLER`, `REMOVE` or `QUOTE` that
-  succeeds. A refused one changes nothing, so after a refused reading, send it again or remove the bag.
+  succeeds.
+- A `BAG` or `STROLLER` that gets `ERR bad_arguments` cancels the quote too. If its label is that of
+  an earlier bag, there's no new quote until that bag is reweighed or removed.
 - `SHIFT` lines are advice, and `REPACKED` is the fee after all of them. Reweigh and ask for a new quote.
 - A tag's `collect` lists each airport where the bag must be collected, for `customs`, an
   `airport_change` or its `destination`. A stroller comes back at each `aircraft_door`.

@@ -34,6 +34,10 @@ pub fn Dialogue.respond(edit self, day: Bookings, request: Request) -> Text fail
       visit.weigh(bag)
       replies.weighed(visit, bag)
     }
+    :misread(label) => {
+      if edit @visit is some(visit) { visit.refuse_reading(label) }
+      fail Refusal.bad_arguments
+    }
     :remove(label) => {
       edit visit = @current_visit()
       visit.remove(label)
@@ -74,8 +78,12 @@ fn Dialogue.join(edit self, day: Bookings, lookup: Lookup) -> Text {
 fn Dialogue.quote(edit self) -> Text {
   number = @quotes_made + 1
   edit visit = @current_visit()
-  offer = visit.make_offer(number) catch :over_limit {
-    return replies.over_limit(visit, suggest_repacking(visit.party, visit.bags))
+  offer = visit.make_offer(number) catch reason {
+    match reason {
+      :misread => return replies.misread(visit)
+      :over_limit => return replies.over_limit(visit, suggest_repacking(visit.party, visit.bags))
+      else => fail reason
+    }
   }
 
   @quotes_made = number

@@ -280,6 +280,53 @@ test "a bag that's reweighed over the limit gets no tag" {
   })
 }
 
+test "a bag whose last reading was refused gets no tag for an earlier one" {
+  refused = each(
+    "BAG a 46.25 70x45x28",
+    "BAG a 10000 70x45x28",
+    "BAG a 20 70x45x280.5",
+    "BAG a 46 kg 70x45x28",
+    "BAG a",
+    "STROLLER a 46.25 70x45x28",
+  )
+  with_server(() => {
+    get_quote("a", "B5ZN4T Müller", "a 20")
+    expect status("a", refused) == "ERR bad_arguments"
+    expect status("a", "ACCEPT 1") == "ERR stale_quote"
+    expect send("a", "QUOTE") == """
+      REWEIGH a
+      ERR misread A bag's last reading was refused. Weigh it again or remove it.
+      """
+    expect status("a", "ACCEPT 2") == "ERR stale_quote"
+
+    weigh("a", "a 31.5")
+    expect status("a", "QUOTE") == "OK quote"
+    expect send("a", "ACCEPT 2").starts_with("TAG 0000000001 bag=a kg=31.5 ")
+  })
+}
+
+test "a refused reading that names none of the bags only cancels the quote" {
+  refused = each("BAG", "BAG 46.25 70x45x28", "BAG Red 46 70x45x28", "BAG blue 46.25 70x45x28")
+  with_server(() => {
+    expect status("a", refused) == "ERR bad_arguments"
+    get_quote("a", "P3LD9W de Groot", "red 25")
+    expect status("a", refused) == "ERR bad_arguments"
+    expect status("a", "ACCEPT 1") == "ERR stale_quote"
+    expect status("a", "QUOTE") == "OK quote"
+    expect send("a", "ACCEPT 2") == "{toms_tag}\nOK accepted fee=45"
+  })
+}
+
+test "a reading that's too long or isn't text ends the visit" {
+  line = each(concat(["BAG red 46 70x45x28", " ".repeat(600)]), concat(["BAG red 4", [0xff]]))
+  with_server(() => {
+    get_quote("a", "P3LD9W de Groot", "red 25")
+    reply = write_bytes("a", concat([line, "\nACCEPT 1\n"]), 10s)
+    expect reply.is_closed() and not reply.bytes().contains("TAG")
+    expect status("b", "PARTY P3LD9W de Groot") == "OK party"
+  })
+}
+
 test "the last party's quote number doesn't accept the next party's quote" {
   with_server(() => {
     get_quote("a", "P3LD9W de Groot", "red 25")
@@ -400,6 +447,7 @@ table Reading | kg: Str {
   light       | "20.0"
   heavy       | "30.0"
   over_limit  | "30.1"
+  refused     | "46.25"
 }
 
 type Step =
@@ -420,6 +468,12 @@ test "a visit agrees with a plain list of the latest readings" (steps: Steps) {
 
     for step in steps + [:quote, :accept(true)] {
       match step {
+        :put(color, :refused) => {
+          expect status("a", "BAG {color.name} {Reading.refused.kg} 70x45x28")
+            == "ERR bad_arguments"
+          if latest.has(color) { latest[color] = :refused }
+          stands = false
+        }
         :put(color, reading) => {
           weigh("a", "{color.name} {reading.kg}")
           latest[color] = reading
@@ -436,7 +490,9 @@ test "a visit agrees with a plain list of the latest readings" (steps: Steps) {
           stands = false
         }
         :quote => {
-          stands = is_cleared and latest.size > 0 and not latest.values().has(:over_limit)
+          stands = is_cleared
+            and latest.size > 0
+            and latest.all((_, reading) => reading is :light | :heavy)
           expect (status("a", "QUOTE") == "OK quote") == stands
           if stands { number += 1 }
         }

@@ -1,5 +1,5 @@
 // Weights and lengths. The ranges are wider than any kiosk's scale, so that a reading which is far
-// too high is recorded and refused a tag, and doesn't leave an earlier reading in force.
+// too high is recorded, and the kiosk is told which flights' limits it's over.
 
 pub type Kg = Decimal(1)
 pub type Weight = Kg where 0.1 <= it <= 9999.9

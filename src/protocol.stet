@@ -9,6 +9,7 @@ pub type Request =
   | join(Lookup)
   | answer(Question, Answer)
   | weigh(Bag)
+  | misread(label: Text)  // A BAG or STROLLER that's malformed. Its label may be too, or be empty.
   | remove(Label)
   | quote
   | accept(quote_number: Int)
@@ -17,6 +18,15 @@ pub type Request =
 pub data Lookup { reference: Text, surname: Text }
 
 pub fn parse(line: [u8]) -> Request {
+  // A reading always reaches the visit under its label, however malformed the rest of it is.
+  claim if is_utf8(line) and line.word_list() is ["BAG" | "STROLLER", label, ..] {
+    succeeds and match result {
+      :weigh(bag) => bag.label == label
+      :misread(named) => named == label
+      else => false
+    }
+  }
+
   text = line.utf8() else fail Refusal.unknown_command
   words = text.words().list()
   match words {
@@ -26,23 +36,25 @@ pub fn parse(line: [u8]) -> Request {
       Question.from_name(question) else fail Refusal.bad_arguments,
       Answer.from_name(answer) else fail Refusal.bad_arguments,
     )
-    ["BAG", label, weight, size] =>
-      :weigh(parse_bag(:bag, label, weight, size) else fail Refusal.bad_arguments)
-    ["STROLLER", label, weight, size] =>
-      :weigh(parse_bag(:stroller, label, weight, size) else fail Refusal.bad_arguments)
+    ["BAG", ..] => parse_reading(:bag, words[1..])
+    ["STROLLER", ..] => parse_reading(:stroller, words[1..])
     ["REMOVE", label] => :remove(Label.of(label) else fail Refusal.bad_arguments)
     ["QUOTE"] => :quote
     ["ACCEPT", number] => :accept(number.parse_digits(10) else fail Refusal.bad_arguments)
     ["QUIT"] => :quit
-    [
-      "PARTY" | "JOIN" | "ANSWER" | "BAG" | "STROLLER" | "REMOVE" | "QUOTE" | "ACCEPT" | "QUIT",
-      ..,
-    ] => fail Refusal.bad_arguments
+    ["PARTY" | "JOIN" | "ANSWER" | "REMOVE" | "QUOTE" | "ACCEPT" | "QUIT", ..] =>
+      fail Refusal.bad_arguments
     else => fail Refusal.unknown_command
   }
 }
 
-fn parse_bag(kind: Kind, label: Str, weight: Str, size: Str) -> Bag? {
+fn parse_reading(kind: Kind, arguments: [Str]) -> Request {
+  bag = parse_bag(kind, arguments) else return :misread(arguments.first() else "")
+  :weigh(bag)
+}
+
+fn parse_bag(kind: Kind, arguments: [Str]) -> Bag? {
+  [label, weight, size] = arguments else return none
   [length, width, height] = size.split('x').list() else return none
   Bag {
     label: try Label.of(label),

@@ -8,6 +8,7 @@ pub table Refusal | explanation: Str {
   too_many_bags   | "A kiosk takes no more bags for one party. Please see an agent."
   unanswered      | "Answer the questions first."
   no_bags         | "Weigh a bag first."
+  misread         | "A bag's last reading was refused. Weigh it again or remove it."
   over_limit      | "A bag is over a flight's limit. Repack it or remove it."
   stale_quote     | "That quote doesn't stand. Ask for a new one."
   checked_in      | "A booking is already checked in."

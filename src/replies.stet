@@ -55,6 +55,10 @@ fn broken_limits(route: [Flight], bag: Bag) -> Text {
   reply
 }
 
+pub fn misread(visit: Visit) -> Text {
+  visit.misread.map(label => "REWEIGH {label}\n").join("") + refused(:misread)
+}
+
 pub fn over_limit(visit: Visit, plan: Plan?) -> Text {
   limits = visit.bags.map(bag => broken_limits(visit.party.route, bag)).join("")
   limits + suggestion(plan) + refused(:over_limit)

@@ -14,6 +14,7 @@ pub type Visit {
   pub readonly party: Party,
   pub readonly cleared: Set<Question> = Set(),  // Those whose latest answer was the safe one.
   pub readonly bags: List<Bag> = [],
+  pub readonly misread: Set<Text> = Set(),  // The labels of bags whose latest reading was refused.
   pub readonly offer: Offer? = none,
 }
   // A quote that still stands is for this party's bags as they are now, and every question has had
@@ -21,10 +22,14 @@ pub type Visit {
   claim if @offer is some(offer) {
     offer.quote.party == @party
       and offer.quote.bags == @bags
+      and @misread.is_empty()
       and every question: Question { @cleared.has(question) }
   }
 
   claim @bags.size <= max_bags
+
+  // So a misread bag can always be reweighed or removed.
+  claim every label in @misread { @bags.any(bag => bag.label == label) }
 
   // A bag is only listed once, however often it's weighed.
   claim every i in 0..@bags.size {
@@ -40,7 +45,7 @@ pub fn Visit.new(take party: Party) -> Visit {
 // Adds another booking's travelers. They haven't been asked the questions, so those start again.
 pub fn Visit.join(edit self, other: Party) {
   claim if succeeds { @offer is none and @cleared.is_empty() } else { identical(self, old self) }
-  claim @bags == old @bags
+  claim @bags == old @bags and @misread == old @misread
 
   @party.join(other)
   @cleared.clear()
@@ -55,7 +60,7 @@ pub fn Visit.next_question(self) -> Question? {
 
 pub fn Visit.answer(edit self, question: Question, answer: Answer) {
   claim @cleared.has(question) == (answer == question.safe_answer)
-  claim @party == old @party and @bags == old @bags
+  claim @party == old @party and @bags == old @bags and @misread == old @misread
   claim every other: Question {
     other == question or @cleared.has(other) == (old @cleared).has(other)
   }
@@ -80,6 +85,10 @@ pub fn Visit.weigh(edit self, bag: Bag) {
     }
   }
 
+  claim every label: Text {
+    @misread.has(label) == ((old @misread).has(label) and label != bag.label)
+  }
+
   if @bags.find_where(each => each.label == bag.label) is some(at) {
     @bags[at] = bag
   } else {
@@ -87,6 +96,20 @@ pub fn Visit.weigh(edit self, bag: Bag) {
     @bags.push(bag)
   }
 
+  @misread.swap_remove(bag.label)
+  @offer = none
+}
+
+// Notes that a reading was refused. The scale may have shown anything, so if a bag has this label,
+// its earlier reading can't be trusted. The quote goes either way, since the label may be garbled.
+pub fn Visit.refuse_reading(edit self, label: Str) {
+  claim identical(self, Visit { ..old self, misread: @misread, offer: none })
+  claim @misread.has(label) == @bags.any(each => each.label == label)
+  claim every other: Text {
+    other == label or @misread.has(other) == (old @misread).has(other)
+  }
+
+  if @bags.any(each => each.label == label) { @misread.add(label) }
   @offer = none
 }
 
@@ -97,8 +120,13 @@ pub fn Visit.remove(edit self, label: Str) {
     @bags.has(each) == ((old @bags).has(each) and each.label != label)
   }
 
+  claim every other: Text {
+    @misread.has(other) == ((old @misread).has(other) and other != label)
+  }
+
   at = @bags.find_where(each => each.label == label) else fail Refusal.no_such_bag
   _ = @bags.remove(at)
+  @misread.swap_remove(label)
   @offer = none
 }
 
@@ -107,12 +135,14 @@ pub fn Visit.make_offer(edit self, number: Int) -> Offer {
   claim succeeds
     == ((every question: Question { @cleared.has(question) })
       and not @bags.is_empty()
+      and @misread.is_empty()
       and every bag in @bags { quotes.can_fly(bag, @party.route) })
   claim identical(self, Visit { ..old self, offer: @offer })
   claim if succeeds { result.number == number and @offer == result }
 
   if @next_question() is not none { fail Refusal.unanswered }
   if @bags.is_empty() { fail Refusal.no_bags }
+  if not @misread.is_empty() { fail Refusal.misread }
   offer = Offer { number, quote: Quote(@party, @bags) else fail Refusal.over_limit }
   @offer = offer
   offer
@@ -124,6 +154,7 @@ pub fn Visit.quote_to_accept(self, number: Int) -> Quote {
   claim if succeeds {
     result.party == @party
       and result.bags == @bags
+      and @misread.is_empty()
       and every question: Question { @cleared.has(question) }
   }
 

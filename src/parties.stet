@@ -29,10 +29,16 @@ pub data Party { references: List<Reference>, date: time.Date, route: Route, tra
 // Pools two parties' allowances. They have to be on the same flights, so that a bag goes to the
 // same place whoever it's assigned to.
 pub fn Party.join(edit self, other: Party) {
+  claim succeeds
+    == (other.date == old @date
+      and other.route == old @route
+      and old @travelers.size + other.travelers.size <= 12
+      and every reference in other.references { not (old @references).has(reference) })
   claim if fails { identical(self, old self) }
   claim if succeeds {
     @travelers == old @travelers + other.travelers
       and @references == old @references + other.references
+      and @date == old @date
       and @route == old @route
       and @route == other.route
   }

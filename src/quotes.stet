@@ -13,7 +13,13 @@ pub type Quote {
   chosen: List<Size>,     // The position in `places` of each bag's place.
 }
   claim every bag in @bags { can_fly(bag, @party.route) }
+
+  // Each bag uses one of the party's allowances, which no other bag does.
+  claim tariff.lists_allowances(@places, @party.travelers, @bags.size)
   claim is_sharing(@bags, @places, @chosen) and @fee == fees(@bags, @places, @chosen, @bags.size)
+
+  // No way of sharing them out costs less, whatever order the bags come in.
+  claim sharing.is_lowest(@fee, @bags, @places)
 
 pub spec fn can_fly(bag: Bag, route: [Flight]) -> Bool {
   every flight in route {
@@ -25,12 +31,7 @@ pub spec fn can_fly(bag: Bag, route: [Flight]) -> Bool {
 pub fn Quote.new(party: Party, bags: [Bag]) -> Quote? {
   claim (result is not none) == every bag in bags { can_fly(bag, party.route) }
   claim if result is some(quote) { quote.party == party and quote.bags == bags }
-
-  // No way of sharing out the party's allowances costs less, whatever order the bags come in.
-  claim if result is some(quote) {
-    quote.places == tariff.places(party.travelers, bags.size)
-      and sharing.is_lowest(quote.fee, bags, quote.places)
-  }
+  claim if result is some(quote) { quote.places == tariff.places(party.travelers, bags.size) }
 
   if not bags.all(bag => party.route.all(flight => flight.allows(bag))) { return none }
 

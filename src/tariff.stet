@@ -36,11 +36,58 @@ pub type Allowance = included(up_to: Weight) | extra(earlier_extras: Size) | str
 // `traveler` is a position in the party's list.
 pub data Place { traveler: Size, allowance: Allowance }
 
+// How many such places a party has, as README.md tells it. Nobody needs more extras than there are
+// bags. Claims judge the code by this, so it mustn't share the code's tables or constants.
+pub spec fn entitlement(travelers: [Traveler], bag_count: Int, place: Place) -> Int {
+  traveler = travelers.get(place.traveler) else return 0
+  own_entitlement(traveler, bag_count, place.allowance)
+}
+
+spec fn own_entitlement(traveler: Traveler, bag_count: Int, allowance: Allowance) -> Int {
+  match allowance {
+    :stroller => Int(traveler.child or traveler.fare is :infant)
+    :extra(earlier_extras) => Int(traveler.fare is not :infant and earlier_extras < bag_count)
+    :included(up_to) => match traveler.fare {
+      :standard if up_to == 23 => 1
+      :plus if up_to == 23 => 2
+      :business if up_to == 32 => 2
+      :infant if up_to == 10 => 1
+      else => 0
+    }
+  }
+}
+
+// The list has each of the party's allowances as often as it's owed, and nothing else.
+pub spec fn lists_allowances(listed: [Place], travelers: [Traveler], bag_count: Int) -> Bool {
+  every place: Place {
+    listed.count_of(place) == entitlement(travelers, bag_count, place)
+  }
+}
+
 // Lists every place that a party with this many bags could use.
 pub fn places(travelers: [Traveler], bag_count: Size) -> List<Place> {
+  claim lists_allowances(result, travelers, bag_count)
+
   var all = List<Place>()
   for index, traveler in travelers {
-    for allowance in allowances(traveler, bag_count) {
+    invariant every place: Place {
+      all.count_of(place)
+        == if place.traveler < index { entitlement(travelers, bag_count, place) } else { 0 }
+    }
+
+    own = allowances(traveler, bag_count)
+    for at, allowance in own {
+      invariant every place: Place {
+        all.count_of(place)
+          == if place.traveler < index {
+            entitlement(travelers, bag_count, place)
+          } else if place.traveler == index {
+            own[..at].count_of(place.allowance)
+          } else {
+            0
+          }
+      }
+
       all.push(Place { traveler: index, allowance })
     }
   }
@@ -49,6 +96,10 @@ pub fn places(travelers: [Traveler], bag_count: Size) -> List<Place> {
 }
 
 fn allowances(traveler: Traveler, bag_count: Size) -> List<Allowance> {
+  claim every allowance: Allowance {
+    result.count_of(allowance) == own_entitlement(traveler, bag_count, allowance)
+  }
+
   var all = List<Allowance>()
   if traveler.child or traveler.fare is :infant { all.push(:stroller) }
   for weight in included_bags(traveler.fare) { all.push(:included(weight)) }
@@ -66,11 +117,40 @@ pub fn Charges.total(self) -> Int { @extra + @overweight + @oversize }
 
 // Only a stroller can go in a stroller's place. Anywhere else, it counts as a bag.
 pub fn Place.accepts(self, bag: Bag) -> Bool {
+  claim result == if bag.kind is :bag { @allowance is :included(_) | :extra(_) } else { true }
+
   @allowance is not :stroller or bag.kind is :stroller
 }
 
 // What a bag pays in a place that accepts it.
 pub fn Place.charges(self, bag: Bag) -> Charges {
+  // These are README.md's prices, written out apart from the constants above.
+  claim result.extra == match @allowance {
+    :extra(0) => 40
+    :extra(1) => 70
+    :extra(_) => 110
+    :included(_) | :stroller => 0
+  }
+
+  claim result.overweight
+    == 45 * match @allowance {
+      :included(up_to) => steps_over(bag.weight, up_to)
+      :extra(_) => steps_over(bag.weight, 23)
+      :stroller => 0
+    }
+
+  claim result.oversize
+    == if @allowance is not :stroller and bag.length + bag.width + bag.height > 158 {
+      80
+    } else {
+      0
+    }
+
+  // A bag that's within an included allowance and the standard size flies free.
+  claim if @allowance is :included(up_to) and bag.weight <= up_to and bag.total_cm() <= 158 {
+    result.total() == 0
+  }
+
   oversize: Dollars = if bag.total_cm() > standard_cm { oversize_fee } else { 0 }
   match @allowance {
     :stroller => Charges {}
@@ -81,6 +161,10 @@ pub fn Place.charges(self, bag: Bag) -> Charges {
       oversize,
     }
   }
+}
+
+spec fn steps_over(weight: Weight, allowed: Weight) -> Int {
+  Int(allowed <= 10 < weight) + Int(allowed <= 23 < weight) + Int(allowed <= 32 < weight)
 }
 
 fn overweight_charge(weight: Weight, allowed: Weight) -> Dollars {

@@ -47,6 +47,14 @@ pub fn Visit.join(edit self, other: Party) {
   claim if succeeds { @offer is none and @cleared.is_empty() } else { identical(self, old self) }
   claim @bags == old @bags and @misread == old @misread
 
+  // Both bookings' allowances are in the party, and both will be checked in.
+  claim if succeeds {
+    @party.travelers == old @party.travelers + other.travelers
+      and @party.references == old @party.references + other.references
+      and @party.route == old @party.route
+      and @party.route == other.route
+  }
+
   @party.join(other)
   @cleared.clear()
   @offer = none

@@ -3,7 +3,7 @@ import ./bags { Bag }
 import ./flights { Flight }
 import ./parties { Party }
 import ./sharing { fees, is_sharing }
-import ./tariff { Place }
+import ./tariff { Charges, Place }
 
 pub type Quote {
   pub readonly party: Party,
@@ -52,4 +52,39 @@ pub fn Quote.place_of(self, index: Size) -> Place {
   require index < @bags.size
 
   @places[@chosen[index]]
+}
+
+// One line of a quote.
+pub data Assignment { bag: Bag, place: Place, charges: Charges }
+
+pub fn Quote.assignments(self) -> List<Assignment> {
+  claim result.size == @bags.size
+  claim every i, line in result {
+    line.bag == @bags[i]
+      and line.place == @place_of(i)
+      and line.charges == line.place.charges(line.bag)
+  }
+
+  // The party pays for nothing that isn't on a line, and no line uses an allowance that it lacks.
+  claim @fee == total_charges(result)
+  claim every place: Place {
+    result.map(line => line.place).count_of(place)
+      <= tariff.entitlement(@party.travelers, @bags.size, place)
+  } by {
+    sharing.used_at_most_as_listed(result.map(line => line.place), @places, @chosen, place)
+  }
+
+  var lines = List<Assignment>()
+  for index, bag in @bags {
+    invariant total_charges(lines) == fees(@bags, @places, @chosen, index)
+
+    place = @place_of(index)
+    lines.push(Assignment { bag, place, charges: place.charges(bag) })
+  }
+
+  lines
+}
+
+pub spec fn total_charges(lines: [Assignment]) -> Int {
+  lines.sum(line => line.charges.extra + line.charges.overweight + line.charges.oversize)
 }

@@ -3,6 +3,7 @@
 import ./bags { Bag }
 import ./flights { Flight }
 import ./questions { Question }
+import ./quotes { Assignment }
 import ./refusals { Refusal }
 import ./repacking { Plan }
 import ./tags { CheckIn, Tag }
@@ -65,16 +66,27 @@ pub fn over_limit(visit: Visit, plan: Plan?) -> Text {
 }
 
 pub fn quoted(offer: Offer, plan: Plan?) -> Text {
-  var reply = ""
-  for index, bag in offer.quote.bags {
-    place = offer.quote.place_of(index)
-    charges = place.charges(bag)
-    reply.add("ASSIGN {bag.label} kg={bag.weight} traveler={place.traveler + 1}")
-    reply.add(" allowance={allowance_name(place.allowance)} extra={charges.extra}")
-    reply.add(" overweight={charges.overweight} oversize={charges.oversize}\n")
-  }
+  // There's a line for each assignment, and the fee on the last line is the sum of their charges.
+  spec lines = offer.quote.assignments()
+  claim result
+    == lines.map(assign_line).join("")
+      + suggestion(plan)
+      + "OK quote number={offer.number} fee={quotes.total_charges(lines)}\n"
 
-  reply + suggestion(plan) + "OK quote number={offer.number} fee={offer.quote.fee}\n"
+  offer.quote.assignments().map(assign_line).join("")
+    + suggestion(plan)
+    + "OK quote number={offer.number} fee={offer.quote.fee}\n"
+}
+
+fn assign_line(line: Assignment) -> Text {
+  claim result.ends_with(
+    " extra={line.charges.extra} overweight={line.charges.overweight} oversize={line.charges.oversize}\n"
+  )
+
+  Assignment { bag, place, charges } = line
+  "ASSIGN {bag.label} kg={bag.weight} traveler={place.traveler + 1}"
+    + " allowance={allowance_name(place.allowance)} extra={charges.extra}"
+    + " overweight={charges.overweight} oversize={charges.oversize}\n"
 }
 
 fn allowance_name(allowance: Allowance) -> Str {

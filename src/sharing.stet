@@ -17,7 +17,7 @@ pub spec fn is_sharing(bags: [Bag], places: [Place], chosen: [Size]) -> Bool {
     and is_distinct(chosen)
 }
 
-spec fn is_distinct(chosen: [Size]) -> Bool {
+pub spec fn is_distinct(chosen: [Size]) -> Bool {
   every i in 0..chosen.size {
     every j in 0..i { chosen[j] != chosen[i] }
   }
@@ -125,6 +125,20 @@ fn is_best_place(bag: Bag, places: [Place], at: Size, rents: [Size]) -> Bool {
   }
 
   true
+}
+
+// Bags that have different positions can't use a place more often than it's listed.
+pub proof fn used_at_most_as_listed(used: [Place], places: [Place], chosen: [Size], place: Place) {
+  require is_distinct(chosen), used.size <= chosen.size
+  require every i, each in used { each != place or places.get(chosen[i]) == place }
+  claim used.count_of(place) <= places.count_of(place)
+
+  if used.last() is some(last) {
+    // The other bags make do with a list in which the last one's place is someone else's.
+    taken = Place { ..place, traveler: if place.traveler == 0 { 1 } else { 0 } }
+    rest = if last == place { places.with_item_at(chosen[used.size - 1], taken) } else { places }
+    used_at_most_as_listed(used[..used.size - 1], rest, chosen, place)
+  }
 }
 
 // ## Why the check is enough

@@ -19,4 +19,6 @@ pub data Bag {
   height: Centimeters,
 }
 
+pub spec fn has_distinct_labels(bags: [Bag]) -> Bool { bags.all_distinct(bag => bag.label) }
+
 pub fn Bag.total_cm(self) -> Int { @length + @width + @height }

@@ -1,7 +1,7 @@
 // Carries out one kiosk's requests. A kiosk serves one party after another on the same connection.
 import cores
 import server/rules
-import ./bags { Bag }
+import ./bags { Bag, has_distinct_labels }
 import ./bookings { Bookings }
 import ./parties { Party }
 import ./protocol { Lookup, Request }
@@ -92,6 +92,8 @@ fn Dialogue.quote(edit self) -> Text {
 
 // The largest party takes a third of a second, which other kiosks shouldn't wait for.
 fn suggest_repacking(party: Party, bags: [Bag]) -> Plan? {
+  proved require has_distinct_labels(bags)
+
   cores.compute(() => repacking.suggest(party, bags)) else fail Refusal.busy
 }
 

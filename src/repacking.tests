@@ -1,6 +1,6 @@
 import random
 import ./parties { Fare }
-import ./samples { bag, party_of, stroller }
+import ./samples { any_bags, any_party, bag, lowest_limit, party_of, stroller }
 
 fn shift(from: Label, to: Label, weight: Weight) -> Shift { Shift { from, to, weight } }
 
@@ -23,6 +23,23 @@ test "a bag is lightened to fit an infant's allowance" {
 test "a bag is brought under the limit, even if the other then pays" {
   expect suggest(party_of([:plus], 30), [bag("a", 34), bag("b", 22)])
     == Plan { shifts: [shift("a", "b", 4)], fee: 90 }
+}
+
+test "a single tenth is worth shifting, up to a limit that isn't whole" {
+  expect suggest(party_of([:plus], 32), [bag("a", 23.1), bag("b", 22.9)])
+    == Plan { shifts: [shift("a", "b", 0.1)], fee: 0 }
+  expect suggest(party_of([:plus], 22.7), [bag("a", 22.8), bag("b", 22.6)])
+    == Plan { shifts: [shift("a", "b", 0.1)], fee: 0 }
+  expect suggest(party_of([:plus], 22.7), [bag("a", 22.8), bag("b", 22.7)]) is none
+}
+
+test "the largest party is advised when there's just enough room, and not otherwise" {
+  party = party_of(List.filled(12, Fare.plus), 22.7)
+  others = List.filled_by(23, i => bag("b{i}", 22.6))
+  plan = suggest(party, others + [bag("heavy", 25)]) else panic("each bag has room for a tenth")
+  expect plan.fee == 0 and plan.shifts.size == 23
+  expect follow(plan, others + [bag("heavy", 25)]).all(each => each.weight == 22.7)
+  expect suggest(party, others + [bag("heavy", 25.1)]) is none
 }
 
 test "nothing is suggested when nothing helps" {
@@ -111,4 +128,70 @@ test "no other way to pack three bags costs less, or the same for less work" (se
   } else {
     expect outcomes.min() == Quote(party, before).map(quote => (quote.fee, Kg.units(0)))
   }
+}
+
+// ## Tenths of a kilogram, and up to 24 bags
+
+// The fee after following the advice, and how much weight that moves. It's none if there's neither
+// advice nor a quote.
+fn advised_outcome(party: Party, before: [Bag]) -> (Int, Kg)? {
+  fee_now = Quote(party, before)?.fee
+  plan = suggest(party, before) else return (try fee_now, Kg.units(0))
+
+  expect Quote(party, follow(plan, before))?.fee == plan.fee
+  if fee_now is some(fee) { expect plan.fee < fee }
+  (plan.fee, plan.shifts.sum(step => step.weight))
+}
+
+fn moved_between(before: [Bag], after: [Bag]) -> Kg {
+  var moved: Kg = 0
+  for index, each in after {
+    if each.weight > before[index].weight { moved += each.weight - before[index].weight }
+  }
+
+  moved
+}
+
+test "no other way to pack two bags in tenths costs less, or the same for less work" (seed: u64) {
+  var rng = random.new(seed)
+  party = any_party(edit rng)
+  party_size = 1 + rng.below(3)
+  small = Party { ..party, travelers: copy party.travelers.first_items(party_size) }
+  before = any_bags(edit rng, 2, 40).map(each => Bag { ..each, kind: :bag })
+  total = before.sum(each => each.weight).units
+
+  var outcomes = List<(Int, Kg)>()
+  for first in 1..total {
+    after = [
+      Bag { ..before[0], weight: Kg.units(first) },
+      Bag { ..before[1], weight: Kg.units(total - first) },
+    ]
+    if Quote(small, after) is some(quote) {
+      outcomes.push((quote.fee, moved_between(before, after)))
+    }
+  }
+
+  expect advised_outcome(small, before) == outcomes.min()
+}
+
+// There are too many ways to pack many bags to try them all. But the way back is one of them.
+test "after any packing is jumbled, the advice is at least as good as going back" (seed: u64) {
+  var rng = random.new(seed)
+  party = any_party(edit rng)
+  count = 2 + rng.below(23)
+  tidy = any_bags(edit rng, count, lowest_limit(party))
+  tidy_fee = Quote(party, tidy)?.fee else panic("they can all fly")
+
+  var jumbled = copy tidy
+  for _ in 0..1 + rng.below(count) {
+    from = rng.below(count)
+    to = rng.below(count)
+    if jumbled[from].kind is :stroller or jumbled[to].kind is :stroller { continue }
+    weight = Kg.units(rng.below(jumbled[from].weight.units))
+    jumbled[from].weight -= weight
+    jumbled[to].weight += weight
+  }
+
+  outcome = advised_outcome(party, jumbled) else panic("there's a way for every bag to fly")
+  expect outcome <= (tidy_fee, moved_between(jumbled, tidy))
 }

@@ -6,6 +6,7 @@ import socket
 import subprocess
 import time
 from concurrent.futures import ThreadPoolExecutor
+from decimal import Decimal
 
 PORT = int(os.environ["PORT"])
 SOLO_BOOKINGS = 50_000
@@ -36,8 +37,8 @@ class Kiosk:
     def __init__(self):
         self.lines = socket.create_connection(("127.0.0.1", PORT), timeout=50).makefile("rw")
 
-    def send(self, request):
-        """Returns the reply's lines, the last of which has to begin with OK."""
+    def send(self, request, status="OK"):
+        """Returns the reply's lines, the last of which has to begin with `status`."""
         self.lines.write(request + "\n")
         self.lines.flush()
         reply = []
@@ -45,22 +46,55 @@ class Kiosk:
             reply.append(line.rstrip())
             if line.startswith(("OK", "ERR")):
                 break
-        assert reply and reply[-1].startswith("OK"), (request, reply)
+        assert reply and reply[-1].startswith(status), (request, reply)
         return reply
 
 
-def check_in(reference, weights):
-    """Returns the tags' numbers."""
+def begin(reference):
     kiosk = Kiosk()
     kiosk.send(f"PARTY {reference} Lee")
     for answer in ["packed yes", "others no", "dangerous no"]:
         kiosk.send(f"ANSWER {answer}")
+    return kiosk
+
+
+def check_in(reference, weights):
+    """Returns the tags' numbers."""
+    kiosk = begin(reference)
     for index, weight in enumerate(weights):
         kiosk.send(f"BAG b{index} {weight} 70x45x28")
     kiosk.send("QUOTE")
     tags = kiosk.send("ACCEPT 1")[:-1]
     assert len(tags) == len(weights), tags
     return [int(tag.split()[1]) for tag in tags]
+
+
+def fields(reply, word):
+    """Returns the name=value fields of each line that begins with this word."""
+    lines = [line.split() for line in reply if line.startswith(word)]
+    return [dict(field.split("=") for field in line if "=" in field) for line in lines]
+
+
+def follow_advice(reference, weights):
+    """Repacks as told, from bags of which some are over the limit, and gets the promised fee."""
+    kiosk = begin(reference)
+    bags = {f"b{index}": weight for index, weight in enumerate(weights)}
+
+    def quote(status):
+        for label, weight in bags.items():
+            kiosk.send(f"BAG {label} {weight} 70x45x28")
+        return kiosk.send("QUOTE", status)
+
+    advice = quote("ERR over_limit")
+    for shift in fields(advice, "SHIFT"):
+        bags[shift["from"]] -= Decimal(shift["kg"])
+        bags[shift["to"]] += Decimal(shift["kg"])
+
+    reply = quote("OK")
+    promised = int(fields(advice, "REPACKED")[0]["fee"])
+    charges = [int(line[name]) for line in fields(reply, "ASSIGN") for name in ["extra", "overweight", "oversize"]]
+    assert int(fields(reply, "OK")[0]["fee"]) == sum(charges) == promised, (advice, reply)
+    assert not fields(reply, "SHIFT"), reply
 
 
 def timed(what, work):
@@ -75,6 +109,9 @@ command = [os.environ["PROGRAM"], "--listen", f"127.0.0.1:{PORT}", "--bookings",
 server = subprocess.Popen(command, stdout=subprocess.PIPE)
 try:
     assert timed("starting", server.stdout.readline).startswith(b"listening")
+
+    tenths = [Decimal(31 + i * 173 % 470) / 10 for i in range(24)]
+    timed("repacking 24 bags", lambda: follow_advice("LARGE1", tenths))
 
     # Light bags fit under the most choices of caps, so they're the most work to repack.
     numbers = timed("24 mixed bags", lambda: check_in("LARGE1", [3 + i * 7 % 40 for i in range(24)]))

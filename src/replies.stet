@@ -6,7 +6,7 @@ import ./questions { Question }
 import ./quotes { Assignment }
 import ./refusals { Refusal }
 import ./repacking { Plan }
-import ./tags { CheckIn, Tag }
+import ./tags { CheckIn, Collection, Tag }
 import ./tariff { Allowance }
 import ./visits { Offer, Visit }
 
@@ -116,8 +116,17 @@ fn tag_lines(check_in: CheckIn) -> Text {
 }
 
 fn tag_line(tag: Tag, route: [Flight]) -> Text {
+  // The line has the collection points for this route and this kind of bag.
+  claim result.ends_with(
+    " collect={collect_field(tags.collections(route, tag.bag.kind))} name={tag.traveler_name}\n"
+  )
+
   legs = route.map(flight => "{flight.number}:{flight.from}-{flight.to}")
-  stops = tags.collections(route, tag.bag.kind).map(stop => "{stop.airport}:{stop.reason.name}")
+  stops = tags.collections(route, tag.bag.kind)
   "TAG {tag.number.zero_pad(10)} bag={tag.bag.label} kg={tag.bag.weight} route={legs.join(",")}"
-    + " collect={stops.join(",")} name={tag.traveler_name}\n"
+    + " collect={collect_field(stops)} name={tag.traveler_name}\n"
+}
+
+fn collect_field(stops: [Collection]) -> Text {
+  stops.map(stop => "{stop.airport}:{stop.reason.name}").join(",")
 }

@@ -1,7 +1,8 @@
 // These read a reply's text as a kiosk would.
 import random
+import ./flights { Airport }
 import ./quotes { Quote }
-import ./samples { any_bags, any_party, lowest_limit }
+import ./samples { any_bags, any_party, bag, lowest_limit, party_of, stroller }
 
 fn field(line: Str, name: Str) -> Text {
   line.words().list().filter_map(word => word.strip_prefix("{name}=")).first()
@@ -23,8 +24,8 @@ test "a quote's lines add up to its fee, and give each traveler only what their 
   lines = reply.lines()
   expect lines.size == count + 1
   assigned = lines[..count]
-  for i, bag in bags {
-    expect assigned[i].starts_with("ASSIGN {bag.label} kg={bag.weight} ")
+  for i, item in bags {
+    expect assigned[i].starts_with("ASSIGN {item.label} kg={item.weight} ")
   }
 
   expect number(lines[count], "fee") == assigned.sum(
@@ -51,4 +52,48 @@ test "a quote's lines add up to its fee, and give each traveler only what their 
     expect extras.sorted() == List.filled_by(extras.size, i => [40, 70, 110][min(i, 2)])
     if is_infant { expect extras.is_empty() }
   }
+}
+
+// ## Tags
+
+// With so few airports, a route often changes airport, and often comes back to one.
+type Stop = aaa | bbb | ccc
+data Leg { from: Stop, to: Stop, customs: Bool }
+type Legs = List<Leg> where 1 <= it.size <= 8
+
+fn code(stop: Stop) -> Airport { stop.name.upper_ascii() }
+
+test "someone who follows a tag is there whenever the airline hands the bag back" (legs: Legs) {
+  var party = party_of([:plus], 32)
+  flight = party.route[0]
+  party.route = List.filled_by(legs.size, i => Flight {
+    ..flight,
+    number: "KA{i}",
+    from: code(legs[i].from),
+    to: code(legs[i].to),
+    customs: legs[i].customs,
+  })
+
+  quote = Quote(party, [bag("a", 20), stroller("s", 8)]) else panic("both can fly")
+  reply = accepted(CheckIn(quote, 1))
+  [bag_line, stroller_line, _] = reply.lines() else panic("there are two tags")
+
+  // This follows the bag from its first landing, and sees whether it can go on by itself.
+  var handed_back = List<Text>(), landed = legs[0]
+  for next in legs[1..] {
+    if next.from != landed.to {
+      handed_back.push("{code(landed.to)}:airport_change")
+    } else if landed.customs {
+      handed_back.push("{code(landed.to)}:customs")
+    }
+
+    landed = next
+  }
+
+  expect field(bag_line, "collect") == (handed_back + ["{code(landed.to)}:destination"]).join(",")
+  expect field(stroller_line, "collect")
+    == legs.map(leg => "{code(leg.to)}:aircraft_door").join(",")
+
+  route = List.filled_by(legs.size, i => "KA{i}:{code(legs[i].from)}-{code(legs[i].to)}").join(",")
+  expect field(bag_line, "route") == route and field(stroller_line, "route") == route
 }

@@ -23,6 +23,9 @@ pub fn CheckIn.new(quote: Quote, first_number: Int) -> CheckIn {
   claim result.fee == quote.fee and result.route == quote.party.route
   claim result.tags.size == quote.bags.size
   claim every i, tag in result.tags { tag.bag == quote.bags[i] and tag.number == first_number + i }
+  claim every i, tag in result.tags {
+    tag.traveler_name == quote.party.travelers[quote.place_of(i).traveler].full_name()
+  }
 
   tags = List.filled_by(quote.bags.size, i => Tag {
     number: first_number + i,
@@ -36,10 +39,48 @@ pub fn CheckIn.new(quote: Quote, first_number: Int) -> CheckIn {
 pub type Reason = aircraft_door | airport_change | customs | destination
 pub data Collection { airport: Airport, reason: Reason }
 
+// The airline can only transfer a bag to a next flight that leaves from where this one lands, with
+// no customs in between.
+spec fn is_transferred(route: [Flight], leg: Int) -> Bool {
+  0 <= leg < route.size - 1 and route[leg + 1].from == route[leg].to and not route[leg].customs
+}
+
+// The positions of the flights after which something is handed back.
+spec fn legs_to_collect(route: [Flight], kind: Kind) -> [Int] {
+  range_list(0, route.size).filter(leg => kind is :stroller or not is_transferred(route, leg))
+}
+
+spec fn describes(stop: Collection, route: [Flight], leg: Int, kind: Kind) -> Bool {
+  0 <= leg < route.size and stop.airport == route[leg].to and match stop.reason {
+    :aircraft_door => kind is :stroller
+    :destination => kind is :bag and leg == route.size - 1
+    :airport_change =>
+      kind is :bag and route.get(leg + 1) is some(next) and next.from != stop.airport
+    :customs => kind is :bag and route.get(leg + 1)?.from == stop.airport and route[leg].customs
+  }
+}
+
 // Lists where something has to be collected, in order. At any other stop, the airline transfers it.
 pub fn collections(route: [Flight], kind: Kind) -> List<Collection> {
+  spec legs = legs_to_collect(route, kind)
+  claim result.size == legs.size
+    and every i, stop in result { describes(stop, route, legs[i], kind) }
+
+  // Nothing is stranded: it's collected at the journey's end, and wherever the next flight leaves
+  // from another airport.
+  claim if route.last() is some(last) { result.last()?.airport == last.to }
+  claim every leg in 1..route.size {
+    route[leg].from == route[leg - 1].to or result.any(stop => stop.airport == route[leg - 1].to)
+  }
+
   var stops = List<Collection>()
   for index, flight in route {
+    spec done =
+      range_list(0, index).filter(leg => kind is :stroller or not is_transferred(route, leg))
+
+    invariant stops.size == done.size
+      and every i, stop in stops { describes(stop, route, done[i], kind) }
+
     if reason_to_collect(flight, route.get(index + 1), kind) is some(reason) {
       stops.push(Collection { airport: flight.to, reason })
     }

@@ -1,15 +1,17 @@
 // Carries out one kiosk's requests. A kiosk serves one party after another on the same connection.
 import cores
 import server/rules
+import server/saved_state
 import ./bags { Bag, has_distinct_labels }
 import ./bookings { Bookings }
 import ./parties { Party }
 import ./protocol { Lookup, Request }
+import ./questions { Question }
 import ./quotes { Quote }
 import ./refusals { Refusal }
 import ./repacking { Plan }
 import ./replies
-import ./state { database }
+import ./state { database, State }
 import ./tags { CheckIn }
 import ./visits { Visit }
 
@@ -21,6 +23,27 @@ pub type Dialogue {
 pub fn Dialogue.new() -> Dialogue { Dialogue {} }
 
 pub fn Dialogue.respond(edit self, day: Bookings, request: Request) -> Text fails Refusal {
+  // All that's ever saved is the quote that stood when the kiosk accepted it by its number, and
+  // new tags are only sent once they're saved.
+  claim before save_check_in(quote) {
+    request is :accept(number)
+      and (old @visit)?.offer is some(offer)
+      and offer.number == number
+      and offer.quote == quote
+  }
+
+  claim before replies.accepted(check_in) {
+    any save_check_in(_) returned saved { saved == check_in }
+  }
+
+  claim if @visit is some(now) {
+    if request is :party(_) {
+      now.bags.is_empty() and now.cleared.is_empty()
+    } else {
+      old @visit is some(earlier) and follows(earlier, request, succeeds, now)
+    }
+  }
+
   match request {
     :party(lookup) => @begin(day, lookup)
     :join(lookup) => @join(day, lookup)
@@ -105,10 +128,51 @@ fn Dialogue.accept(edit self, number: Int) -> Text {
 
 // Returns once the check-in is on disk.
 fn save_check_in(quote: Quote) -> CheckIn fails Refusal {
+  claim before State.check_in(_, checked_in) { checked_in == quote }
+  claim if succeeds { saved_state.Database.change returned _ }
+
   saved = database.change(rules.no_caller(), (state, _) => state.check_in(quote)) catch e {
     Log.line("can't save a check-in: {e}")
     fail Refusal.down
   }
 
   saved else fail Refusal.checked_in
+}
+
+// ## What a request does to a visit
+
+// Only a reading or a removal changes what's known of a bag, and only a safe answer clears a
+// question.
+spec fn follows(earlier: Visit, request: Request, is_ok: Bool, now: Visit) -> Bool {
+  keeps_bags = now.bags == earlier.bags and now.misread == earlier.misread
+  keeps_answers = now.cleared == earlier.cleared
+  match request {
+    :weigh(bag) if is_ok => changes_one_bag(earlier, bag.label, now) and now.bags.has(bag)
+    :weigh(bag) => identical(now, earlier) and not has_label(now, bag.label)
+    :misread(label) =>
+      changes_one_bag(earlier, label, now) and now.misread.has(label) == has_label(earlier, label)
+    :remove(label) if is_ok => changes_one_bag(earlier, label, now) and not has_label(now, label)
+    :answer(question, answer) => keeps_bags and every each: Question {
+      now.cleared.has(each)
+        == if each == question { answer == question.safe_answer } else { earlier.cleared.has(each) }
+    }
+    :join(_) if is_ok => keeps_bags and now.cleared.is_empty()
+    else => keeps_bags and keeps_answers
+  }
+}
+
+// The quote is canceled, and the answers and the other bags are as they were.
+spec fn changes_one_bag(earlier: Visit, label: Text, now: Visit) -> Bool {
+  now.offer is none
+    and now.cleared == earlier.cleared
+    and (every bag: Bag {
+      bag.label == label or now.bags.has(bag) == earlier.bags.has(bag)
+    })
+    and every other: Text {
+      other == label or now.misread.has(other) == earlier.misread.has(other)
+    }
+}
+
+spec fn has_label(visit: Visit, label: Text) -> Bool {
+  any bag in visit.bags { bag.label == label }
 }

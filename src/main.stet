@@ -10,8 +10,13 @@ import server/config
 import server/listener
 import server/saved_state
 import ./bookings { Bookings, BookingsFile }
+import ./dialogue
 import ./state { database }
 import ./talk
+
+// So the claims on these two cover every way to be checked in.
+claim never uses saved_state.Database.change except [dialogue.save_check_in]
+claim never uses dialogue.save_check_in except [dialogue.Dialogue.respond]
 
 data Options is cli.Cli {
   listen: net.Address,  // where kiosks connect

@@ -23,17 +23,19 @@ pub State is saved_state.Stored {
   // This runs after every change, and nothing is saved if a rule is broken.
   fn rules(before: State, after: State, edit tx: saved_state.Tx) {
     are_fixed = after.check_ins.all_old_rows(before.check_ins, _ => false)
-    tx.guard_rule("a check-in is never replaced or removed", are_fixed)
+    kept_are_fixed = tx.keeps_rule("a check-in is never replaced or removed", are_fixed)
+    proved require kept_are_fixed
 
     are_fresh = after.check_ins.all_new_values(
       before.check_ins,
       check_in => check_in.tags.map(tag => tag.number),
       numbers => numbers.all(number => before.tags_issued < number <= after.tags_issued),
     )
-    tx.guard_rule(
+    kept_are_fresh = tx.keeps_rule(
       "a tag's number is never used again",
       are_fresh and before.tags_issued <= after.tags_issued,
     )
+    proved require kept_are_fresh
   }
 }
 
@@ -63,6 +65,22 @@ pub fn State.check_in(edit self, quote: Quote) -> CheckIn? {
     issued.route == quote.party.route
       and issued.tags.size == quote.bags.size
       and every i, tag in issued.tags { tag.bag == quote.bags[i] }
+  }
+
+  // The tags take the next numbers, and nobody else's check-in changes.
+  claim @tags_issued == old @tags_issued + (result?.tags.size else 0)
+  claim if result is some(issued) {
+    every i, tag in issued.tags { tag.number == old @tags_issued + 1 + i }
+  }
+
+  claim every key: BookingKey {
+    if result is some(issued)
+        and key.0 == quote.party.date
+        and quote.party.references.any(reference => reference == key.1) {
+      (old @check_ins).row(key) is none and identical(@check_ins.row(key), some(issued))
+    } else {
+      identical(@check_ins.row(key), (old @check_ins).row(key))
+    }
   }
 
   if @find(quote.party) is not none { return none }

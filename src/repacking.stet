@@ -90,7 +90,6 @@ pub fn suggest(party: Party, bags: [Bag]) -> Plan? {
       if Quote.new(party, reweighed) returns next { next?.fee == quote.fee }
     }
   } by {
-    prove is_permutation(repacked, reweighed)
     quotes.order_does_not_change_the_fee(party, repacked, reweighed)
   }
 
@@ -191,8 +190,6 @@ proof fn splits_the_bags(bags: [Bag], packed: [Bag], strollers: [Bag]) {
   claim has_distinct_labels(packed + strollers) and has_distinct_labels(packed)
   claim every bag in packed { is_packable(bag.label, bags) }
 
-  permutation_partition(bags, bag => bag.kind is :bag, bag => bag.kind is :stroller)
-  prove is_permutation(packed + strollers, bags)
   permutation_distinct(packed + strollers, bags, bag => bag.label)
 }
 
@@ -212,10 +209,4 @@ proof fn strollers_are_left_alone(
   prove every stroller in strollers {
     every bag in before { bag.label != stroller.label }
   }
-
-  prove every stroller in strollers {
-    every shift in shifts { shift.from != stroller.label and shift.to != stroller.label }
-  }
-
-  prove every stroller in strollers { tenths_after(stroller, shifts) == stroller.weight.units }
 }

@@ -70,11 +70,6 @@ pub fn places(travelers: [Traveler], bag_count: Size) -> List<Place> {
 
   var all = List<Place>()
   for index, traveler in travelers {
-    invariant every place: Place {
-      all.count_of(place)
-        == if place.traveler < index { entitlement(travelers, bag_count, place) } else { 0 }
-    }
-
     own = allowances(traveler, bag_count)
     for at, allowance in own {
       invariant every place: Place {

@@ -42,6 +42,17 @@ test "the largest party is advised when there's just enough room, and not otherw
   expect suggest(party, others + [bag("heavy", 25.1)]) is none
 }
 
+test "any number of bags can be brought down to the same step" {
+  count = each(1..=11)
+  party = party_of(List.filled(count, Fare.infant) + [:standard], 32)
+  small = List.filled_by(count, i => bag("b{i}", 10.1))
+  expect advised_outcome(party, small + [bag("large", 20)]) == (0, Kg.units(count))
+
+  over = List.filled_by(2 * count, i => bag("b{i}", 23.1))
+  expect advised_outcome(party_of(List.filled(12, Fare.plus), 32), over + [bag("light", 20)])
+    == (0, Kg.units(2 * count))
+}
+
 test "nothing is suggested when nothing helps" {
   party = party_of([:plus, :infant], 30)
   expect suggest(party, []) is none

@@ -11,6 +11,11 @@ SPEC.md is a brief, so these were decided here. The owner may want other answers
   have pressed the wrong button or taken the item out. No agent is alerted.
 - **Do kiosks sign in?** No. A reference and a surname open a booking, and guesses aren't limited, so
   the server belongs on the airport's own network.
+- **What if a reading is refused?** The bag with that label can't be quoted until it's reweighed or
+  removed. If the label is missing or new, the server can't tell which bag was meant, so it only
+  cancels the quote, and the next one goes by the earlier readings.
+- **What if a route lands at one airport twice?** A tag names the airport and the reason, but not the
+  flight, so `ORD:customs` may not say which landing is meant.
 
 ## Rules that must always hold
 1. We pay the lowest fee that our allowances permit, and no allowance is used twice.
@@ -21,6 +26,7 @@ SPEC.md is a brief, so these were decided here. The owner may want other answers
 5. Nobody gets a tag before the required questions are answered.
 6. We're never checked in or charged twice, and tags that we were given survive a crash.
 7. If we shift weight as suggested, we pay what the suggestion said, and every bag can fly.
+8. A tag lists every place where we must collect the bag, and no other.
 
 ## Other rules
 - A reference and a surname match in any case, but accents count. Anyone's surname on the booking
@@ -31,6 +37,9 @@ SPEC.md is a brief, so these were decided here. The owner may want other answers
 - A weight is 0.1 to 9999.9 kg, and one that's finer than a tenth is refused and not rounded. A side
   is 1 to 9999 cm. A bag that's exactly at a limit or a step is within it.
 - A refused reading with a new label doesn't add a bag, so the others can be checked in without it.
+- Any other request with bad arguments changes nothing, so a malformed `ANSWER` leaves the earlier
+  answer, and a malformed `PARTY` the last visit.
+- A `QUOTE` that gets `ERR busy` still cancels the last quote.
 - When sharings tie for the lowest fee, which traveler gets a bag may depend on the order of weighing.
 - Repacking advice reaches the lowest fee that shifting can, however small the saving, by moving the
   least weight. It never involves a stroller, empties a bag or asks whether things will fit. There's

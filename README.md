@@ -72,25 +72,43 @@ then one that begins with `OK` or `ERR code`. src/refusals.stet explains each co
 - The server closes the connection after a line that isn't a command, or 15 minutes of silence.
 
 ## How sure it is
+The proofs are about calls that return, and take the store's word for what it saves and reads back.
+Apart from the label of a reading, they start from a request that has been parsed.
+
 **Proved**
-- No check-in holds a tag for a bag above any of its flights' limits. Bags within them are never
-  refused a quote, once the questions have their safe answers.
-- Reweighing replaces that bag, leaves the others alone and cancels the quote. A quote can only be
-  taken for acceptance while it's for the current party and bags, with every question safely answered.
+- No check-in holds a tag for a bag above any of its flights' limits. Bags within them can always be
+  priced, once the questions have their safe answers and no bag is waiting to be reweighed.
+- Reweighing replaces that bag, leaves the others alone and cancels the quote. A refused reading of a
+  bag cancels the quote too, and there's no other until that bag is reweighed or removed.
+- All that's ever saved is the quote that the kiosk accepted by its number, while it was for the
+  current party and bags, with every question safely answered. `ACCEPT` only sends tags after the save.
+- A quote chooses among exactly the allowances that the tariff above gives the party, and uses none
+  twice. Each bag is charged at the tariff's prices, and the charges on the `ASSIGN` lines add up to
+  the fee on the last line.
+- Repacking advice only shifts weight between the party's own bags, in any order, and never empties
+  one or involves a stroller. Once it's followed, the quote is the advice's fee, in whatever order the
+  bags are reweighed. This doesn't say that advice is ever given, or that it's good.
+- A bag is collected at its destination, at customs and at a change of airport, in order, and nowhere
+  else. A stroller comes back after every flight.
 - A check-in has the quote's fee and one tag for each of its bags. Disk faults aside, it's refused
-  exactly when one of its bookings already has one.
+  exactly when one of its bookings already has one. No save replaces a check-in or reuses an earlier
+  check-in's tag number, and each save is checked for that too.
 
 **Checked at run time**
-- Every quote is checked to be the cheapest sharing of the allowances. It's proved that one which
-  passes uses no allowance twice, that none costs less, and that its fee is the same in whatever order
-  the bags were weighed. That the solver's answer always passes is only tested.
-- Every save is checked not to replace a check-in or to reuse an earlier check-in's tag number.
+- Every quote is checked to be the cheapest sharing of the allowances. It's proved that none costs
+  less than one which passes, and that its fee is the same in whatever order the bags were weighed.
+  That the solver's answer always passes is only tested.
+- Advice is only given after checking that every bag could then fly. It's proved that the bags which
+  are checked are those that the shifts would leave.
 
 **Only tested**
-- The tariff's prices and allowances, against a separate model.
-- Repacking advice, which is compared with every way to pack three bags in whole kilograms.
-- Finding bookings, the names and collection points on tags, reading requests, writing replies, and
-  that each command calls the right rule.
+- That advice is given whenever it would help, lowers the fee as far as it can and moves the least
+  weight. It's compared with every way to pack two bags in tenths and three in whole kilograms, and
+  for up to 24 bags, with going back to a packing that was jumbled.
+- Finding bookings, reading weights and sizes, and the rest of the replies' text, including the
+  `SHIFT`, `REPACKED` and `TAG` lines. `TAG` lines are read back for generated routes of up to 8 flights.
+- That each connection's requests are carried out in turn, that `QUOTE` sends the quote and the advice
+  for the visit's bags, and that `ACCEPT` saves a quote that stands and sends its tags.
 - Kiosks that accept at the same time, and that tags survive crashes and disk faults.
-- Size: test/largest.py loads 50,000 bookings and runs 100 kiosks at once. The largest party's quote
-  takes about a third of a second.
+- Size: test/largest.py loads 50,000 bookings, runs 100 kiosks at once, and follows the advice for 24
+  bags. The largest party's quote takes about a third of a second.

@@ -114,6 +114,16 @@ test "a failed lookup still ends the last party's visit" {
   })
 }
 
+test "a malformed PARTY still ends the last party's visit" {
+  malformed = each("PARTY", "PARTY B5ZN4T")
+  with_server(() => {
+    get_quote("a", "P3LD9W de Groot", "red 25")
+    expect status("a", malformed) == "ERR bad_arguments"
+    expect status("a", "BAG blue 20 70x45x28") == "ERR no_party"
+    expect status("a", "ACCEPT 1") == "ERR no_party"
+  })
+}
+
 // ## Questions
 
 test "each question is asked until it gets the safe answer" {

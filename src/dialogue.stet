@@ -37,7 +37,7 @@ pub fn Dialogue.respond(edit self, day: Bookings, request: Request) -> Text fail
   }
 
   claim if @visit is some(now) {
-    if request is :party(_) {
+    if protocol.is_from_next_party(request) {
       now.bags.is_empty() and now.cleared.is_empty()
     } else {
       old @visit is some(earlier) and follows(earlier, request, succeeds, now)

@@ -17,7 +17,15 @@ pub type Request =
 
 pub data Lookup { reference: Text, surname: Text }
 
+// Nothing of the last visit outlives such a request, as Dialogue.respond claims.
+pub spec fn is_from_next_party(request: Request) -> Bool { request is :party(_) }
+
 pub fn parse(line: [u8]) -> Request {
+  // A PARTY always ends the last visit, however malformed it is.
+  claim if is_utf8(line) and line.word_list() is ["PARTY", ..] {
+    succeeds and is_from_next_party(result)
+  }
+
   // A reading always reaches the visit under its label, however malformed the rest of it is.
   claim if is_utf8(line) and line.word_list() is ["BAG" | "STROLLER", label, ..] {
     succeeds and match result {

@@ -31,14 +31,15 @@ SPEC.md is a brief, so these were decided here. The owner may want other answers
 ## Other rules
 - A reference and a surname match in any case, but accents count. Anyone's surname on the booking
   will do, and a wrong surname gets the same reply as a wrong reference.
-- A `PARTY` whose booking isn't found still ends the last visit. So does losing the connection.
+- A `PARTY` that's malformed, or whose booking isn't found, still ends the last visit. So does losing
+  the connection.
 - The questions can be answered in any order, before or after weighing.
 - A party with no bags gets no quote, so it doesn't use up its check-in.
 - A weight is 0.1 to 9999.9 kg, and one that's finer than a tenth is refused and not rounded. A side
   is 1 to 9999 cm. A bag that's exactly at a limit or a step is within it.
 - A refused reading with a new label doesn't add a bag, so the others can be checked in without it.
 - Any other request with bad arguments changes nothing, so a malformed `ANSWER` leaves the earlier
-  answer, and a malformed `PARTY` the last visit.
+  answer.
 - A `QUOTE` that gets `ERR busy` still cancels the last quote.
 - When sharings tie for the lowest fee, which traveler gets a bag may depend on the order of weighing.
 - Repacking advice reaches the lowest fee that shifting can, however small the saving, by moving the

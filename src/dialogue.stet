@@ -46,6 +46,10 @@ pub fn Dialogue.respond(edit self, day: Bookings, request: Request) -> Text fail
 
   match request {
     :party(lookup) => @begin(day, lookup)
+    :unnamed_party => {
+      @visit = none
+      fail Refusal.bad_arguments
+    }
     :join(lookup) => @join(day, lookup)
     :answer(question, answer) => {
       edit visit = @current_visit()

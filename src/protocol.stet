@@ -6,6 +6,7 @@ import ./refusals { Refusal }
 
 pub type Request =
   | party(Lookup)
+  | unnamed_party  // A PARTY that lacks its reference or its surname.
   | join(Lookup)
   | answer(Question, Answer)
   | weigh(Bag)
@@ -18,7 +19,7 @@ pub type Request =
 pub data Lookup { reference: Text, surname: Text }
 
 // Nothing of the last visit outlives such a request, as Dialogue.respond claims.
-pub spec fn is_from_next_party(request: Request) -> Bool { request is :party(_) }
+pub spec fn is_from_next_party(request: Request) -> Bool { request is :party(_) | :unnamed_party }
 
 pub fn parse(line: [u8]) -> Request {
   // A PARTY always ends the last visit, however malformed it is.
@@ -39,6 +40,7 @@ pub fn parse(line: [u8]) -> Request {
   words = text.words().list()
   match words {
     ["PARTY", reference, _, ..] => :party(Lookup { reference, surname: words[2..].join(" ") })
+    ["PARTY", ..] => :unnamed_party
     ["JOIN", reference, _, ..] => :join(Lookup { reference, surname: words[2..].join(" ") })
     ["ANSWER", question, answer] => :answer(
       Question.from_name(question) else fail Refusal.bad_arguments,
@@ -50,8 +52,7 @@ pub fn parse(line: [u8]) -> Request {
     ["QUOTE"] => :quote
     ["ACCEPT", number] => :accept(number.parse_digits(10) else fail Refusal.bad_arguments)
     ["QUIT"] => :quit
-    ["PARTY" | "JOIN" | "ANSWER" | "REMOVE" | "QUOTE" | "ACCEPT" | "QUIT", ..] =>
-      fail Refusal.bad_arguments
+    ["JOIN" | "ANSWER" | "REMOVE" | "QUOTE" | "ACCEPT" | "QUIT", ..] => fail Refusal.bad_arguments
     else => fail Refusal.unknown_command
   }
 }

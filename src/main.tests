@@ -142,6 +142,27 @@ test "each question is asked until it gets the safe answer" {
   })
 }
 
+test "an answer that's refused doesn't leave an earlier one in force" {
+  (refused, asked) = each(
+    ("ANSWER dangerous YES", "dangerous"),
+    ("ANSWER dangerous yes gas", "dangerous"),
+    ("ANSWER dangerous", "dangerous"),
+    ("ANSWER danger yes", "packed"),
+    ("ANSWER", "packed"),
+  )
+  with_server(() => {
+    get_quote("a", "P3LD9W de Groot", "red 25")
+    expect status("a", refused) == "ERR bad_arguments"
+    expect status("a", "ACCEPT 1") == "ERR stale_quote"
+    expect status("a", "QUOTE") == "ERR unanswered"
+    expect send("a", "ANSWER others no").starts_with("ASK {asked} ")
+
+    answer_safely("a")
+    expect status("a", "QUOTE") == "OK quote"
+    expect send("a", "ACCEPT 2") == "{toms_tag}\nOK accepted fee=45"
+  })
+}
+
 // ## Weighing
 
 test "a label names one bag, which can be reweighed or removed" {

@@ -44,6 +44,12 @@ pub fn Dialogue.respond(edit self, day: Bookings, request: Request) -> Text fail
     }
   }
 
+  claim every question: Question {
+    if protocol.withdraws_answer(request, question) and @visit is some(now) {
+      not now.cleared.has(question)
+    }
+  }
+
   match request {
     :party(lookup) => @begin(day, lookup)
     :unnamed_party => {

@@ -21,10 +21,31 @@ pub data Lookup { reference: Text, surname: Text }
 // Nothing of the last visit outlives such a request, as Dialogue.respond claims.
 pub spec fn is_from_next_party(request: Request) -> Bool { request is :party(_) | :unnamed_party }
 
+// An earlier answer to the question no longer counts, as Dialogue.respond claims.
+pub spec fn withdraws_answer(request: Request, question: Question) -> Bool {
+  match request {
+    :answer(asked, answer) => asked == question and answer != question.safe_answer
+    else => false
+  }
+}
+
 pub fn parse(line: [u8]) -> Request {
   // A PARTY always ends the last visit, however malformed it is.
   claim if is_utf8(line) and line.word_list() is ["PARTY", ..] {
     succeeds and is_from_next_party(result)
+  }
+
+  // An ANSWER only leaves a question cleared if it's just the safe answer, or names another one.
+  claim if is_utf8(line) and line.word_list() is ["ANSWER", ..] {
+    succeeds and every question: Question {
+      withdraws_answer(result, question)
+        or (line.word_list() is [_, name, answer]
+          and name == question.name
+          and answer == question.safe_answer.name)
+        or any other: Question {
+          other != question and line.word_list() is [_, name, ..] and name == other.name
+        }
+    }
   }
 
   // A reading always reaches the visit under its label, however malformed the rest of it is.

@@ -23,7 +23,8 @@ SPEC.md is a brief, so these were decided here. The owner may want other answers
 3. Reweighing a bag replaces its weight and cancels the old quote, so we only ever accept a fee for
    the bags as they are now. If the new reading is refused, the old one no longer counts either.
 4. A bag above any of our flights' absolute limits never gets a tag.
-5. Nobody gets a tag before the required questions are answered.
+5. Nobody gets a tag before the required questions are answered. If a new answer is refused, the old
+   one no longer counts.
 6. We're never checked in or charged twice, and tags that we were given survive a crash.
 7. If we shift weight as suggested, we pay what the suggestion said, and every bag can fly.
 8. A tag lists every place where we must collect the bag, and no other.
@@ -38,8 +39,7 @@ SPEC.md is a brief, so these were decided here. The owner may want other answers
 - A weight is 0.1 to 9999.9 kg, and one that's finer than a tenth is refused and not rounded. A side
   is 1 to 9999 cm. A bag that's exactly at a limit or a step is within it.
 - A refused reading with a new label doesn't add a bag, so the others can be checked in without it.
-- Any other request with bad arguments changes nothing, so a malformed `ANSWER` leaves the earlier
-  answer.
+- A `JOIN`, `REMOVE`, `QUOTE`, `ACCEPT` or `QUIT` with bad arguments changes nothing.
 - A `QUOTE` that gets `ERR busy` still cancels the last quote.
 - When sharings tie for the lowest fee, which traveler gets a bag may depend on the order of weighing.
 - Repacking advice reaches the lowest fee that shifting can, however small the saving, by moving the

@@ -62,6 +62,10 @@ pub fn Dialogue.respond(edit self, day: Bookings, request: Request) -> Text fail
       visit.answer(question, answer)
       replies.answered(visit, question)
     }
+    :unclear_answer(question) => {
+      if edit @visit is some(visit) { visit.refuse_answer(question) }
+      fail Refusal.bad_arguments
+    }
     :weigh(bag) => {
       edit visit = @current_visit()
       visit.weigh(bag)
@@ -165,6 +169,10 @@ spec fn follows(earlier: Visit, request: Request, is_ok: Bool, now: Visit) -> Bo
     :answer(question, answer) => keeps_bags and every each: Question {
       now.cleared.has(each)
         == if each == question { answer == question.safe_answer } else { earlier.cleared.has(each) }
+    }
+    :unclear_answer(_) => keeps_bags and every each: Question {
+      now.cleared.has(each)
+        == (earlier.cleared.has(each) and not protocol.withdraws_answer(request, each))
     }
     :join(_) if is_ok => keeps_bags and now.cleared.is_empty()
     else => keeps_bags and keeps_answers

@@ -9,6 +9,7 @@ pub type Request =
   | unnamed_party  // A PARTY that lacks its reference or its surname.
   | join(Lookup)
   | answer(Question, Answer)
+  | unclear_answer(Question?)  // An ANSWER that's malformed, and the question if it names one.
   | weigh(Bag)
   | misread(label: Text)  // A BAG or STROLLER that's malformed. Its label may be too, or be empty.
   | remove(Label)
@@ -25,6 +26,7 @@ pub spec fn is_from_next_party(request: Request) -> Bool { request is :party(_) 
 pub spec fn withdraws_answer(request: Request, question: Question) -> Bool {
   match request {
     :answer(asked, answer) => asked == question and answer != question.safe_answer
+    :unclear_answer(asked) => asked is none or asked == question
     else => false
   }
 }
@@ -63,18 +65,25 @@ pub fn parse(line: [u8]) -> Request {
     ["PARTY", reference, _, ..] => :party(Lookup { reference, surname: words[2..].join(" ") })
     ["PARTY", ..] => :unnamed_party
     ["JOIN", reference, _, ..] => :join(Lookup { reference, surname: words[2..].join(" ") })
-    ["ANSWER", question, answer] => :answer(
-      Question.from_name(question) else fail Refusal.bad_arguments,
-      Answer.from_name(answer) else fail Refusal.bad_arguments,
-    )
+    ["ANSWER", ..] => parse_answer(words[1..])
     ["BAG", ..] => parse_reading(:bag, words[1..])
     ["STROLLER", ..] => parse_reading(:stroller, words[1..])
     ["REMOVE", label] => :remove(Label.of(label) else fail Refusal.bad_arguments)
     ["QUOTE"] => :quote
     ["ACCEPT", number] => :accept(number.parse_digits(10) else fail Refusal.bad_arguments)
     ["QUIT"] => :quit
-    ["JOIN" | "ANSWER" | "REMOVE" | "QUOTE" | "ACCEPT" | "QUIT", ..] => fail Refusal.bad_arguments
+    ["JOIN" | "REMOVE" | "QUOTE" | "ACCEPT" | "QUIT", ..] => fail Refusal.bad_arguments
     else => fail Refusal.unknown_command
+  }
+}
+
+fn parse_answer(arguments: [Str]) -> Request {
+  [name, ..] = arguments else return :unclear_answer(none)
+  question = Question.from_name(name) else return :unclear_answer(none)
+  if arguments is [_, word] and Answer.from_name(word) is some(answer) {
+    :answer(question, answer)
+  } else {
+    :unclear_answer(question)
   }
 }
 

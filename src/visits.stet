@@ -81,6 +81,18 @@ pub fn Visit.answer(edit self, question: Question, answer: Answer) {
   }
 }
 
+// Notes that an answer was refused. It may have been the worrying one, so the question has to be
+// answered again. If it isn't known which question was meant, they all do.
+pub fn Visit.refuse_answer(edit self, question: Question?) {
+  claim identical(self, Visit { ..old self, cleared: @cleared, offer: none })
+  claim every each: Question {
+    @cleared.has(each) == ((old @cleared).has(each) and question is some(named) and named != each)
+  }
+
+  @offer = none
+  if question is some(named) { @cleared.swap_remove(named) } else { @cleared.clear() }
+}
+
 // Adds a bag, or replaces the one that has its label.
 pub fn Visit.weigh(edit self, bag: Bag) {
   spec is_known = (old @bags).any(each => each.label == bag.label)

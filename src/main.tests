@@ -336,8 +336,23 @@ test "a bag whose last reading was refused gets no tag for an earlier one" {
   })
 }
 
-test "a refused reading that names none of the bags only cancels the quote" {
-  refused = each("BAG", "BAG 46.25 70x45x28", "BAG Red 46 70x45x28", "BAG blue 46.25 70x45x28")
+test "after a reading with no usable label, no bag gets a tag for an earlier one" {
+  refused = each("BAG Red 46 70x45x28", "BAG 46 70x45x28", "BAG 46.25 70x45x28", "BAG")
+  with_server(() => {
+    expect status("a", refused) == "ERR bad_arguments"
+    get_quote("a", "P3LD9W de Groot", "red 20")
+    expect status("a", refused) == "ERR bad_arguments"
+    expect status("a", "ACCEPT 1") == "ERR stale_quote"
+    expect send("a", "QUOTE").starts_with("REWEIGH red\nERR misread ")
+
+    weigh("a", "red 25")
+    expect status("a", "QUOTE") == "OK quote"
+    expect send("a", "ACCEPT 2") == "{toms_tag}\nOK accepted fee=45"
+  })
+}
+
+test "a refused reading of a new bag only cancels the quote" {
+  refused = each("BAG blue 46.25 70x45x28", "BAG blue", "BAG 2 0.0 70x45x28")
   with_server(() => {
     expect status("a", refused) == "ERR bad_arguments"
     get_quote("a", "P3LD9W de Groot", "red 25")

@@ -351,6 +351,35 @@ test "after a reading with no usable label, no bag gets a tag for an earlier one
   })
 }
 
+type Damage = intact | dropped | quoted | too_long
+
+fn Damage.apply(self, field: Str) -> Text {
+  match self {
+    :intact => field
+    :dropped => ""
+    :quoted => "'{field}'"
+    :too_long => field + "0".repeat(20)
+  }
+}
+
+test "a bag that reads over the limit gets no tag, whichever fields are damaged" {
+  label = each("red", "2")
+  with_server(() => {
+    get_quote("a", "P3LD9W de Groot", "other 20")
+    weigh("a", "{label} 20")
+    expect status("a", "QUOTE") == "OK quote"
+
+    var line = "BAG"
+    for field in [label, "46", "70x45x28"] { line.add(" {each(Damage.all).apply(field)}") }
+
+    _ = send("a", line)
+    expect status("a", "ACCEPT 2") == "ERR stale_quote"
+    reply = send("a", "QUOTE")
+    expect reply.contains("REWEIGH {label}\n") or reply.starts_with("LIMIT {label} ")
+    expect status("a", "ACCEPT 3") == "ERR stale_quote"
+  })
+}
+
 test "a refused reading of a new bag only cancels the quote" {
   refused = each("BAG blue 46.25 70x45x28", "BAG blue", "BAG 2 0.0 70x45x28")
   with_server(() => {

@@ -12,8 +12,9 @@ SPEC.md is a brief, so these were decided here. The owner may want other answers
 - **Do kiosks sign in?** No. A reference and a surname open a booking, and guesses aren't limited, so
   the server belongs on the airport's own network.
 - **What if a reading is refused?** The bag with that label can't be quoted until it's reweighed or
-  removed. If the label is missing or new, the server can't tell which bag was meant, so it only
-  cancels the quote, and the next one goes by the earlier readings.
+  removed. If the label is missing or malformed, that goes for every bag. A well-formed new label
+  always means a new bag, so a kiosk that sends `rde` for `red` leaves red's earlier reading in force.
+  To catch that, the protocol would need one command to add a bag and another to reweigh it.
 - **What if a route lands at one airport twice?** A tag names the airport and the reason, but not the
   flight, so `ORD:customs` may not say which landing is meant.
 
@@ -39,6 +40,7 @@ SPEC.md is a brief, so these were decided here. The owner may want other answers
 - A weight is 0.1 to 9999.9 kg, and one that's finer than a tenth is refused and not rounded. A side
   is 1 to 9999 cm. A bag that's exactly at a limit or a step is within it.
 - A refused reading with a new label doesn't add a bag, so the others can be checked in without it.
+- If a reading lacks a field and its first begins with a digit, its label counts as missing.
 - A `JOIN`, `REMOVE`, `QUOTE`, `ACCEPT` or `QUIT` with bad arguments changes nothing.
 - A `QUOTE` that gets `ERR busy` still cancels the last quote.
 - When sharings tie for the lowest fee, which traveler gets a bag may depend on the order of weighing.

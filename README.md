@@ -64,9 +64,10 @@ then one that begins with `OK` or `ERR code`. src/refusals.stet explains each co
 - A quote is canceled by the next `JOIN`, `ANSWER`, `BAG`, `STROLLER`, `REMOVE` or `QUOTE` that
   succeeds.
 - A `BAG` or `STROLLER` that gets `ERR bad_arguments` cancels the quote too. If its label is that of
-  an earlier bag, there's no new quote until that bag is reweighed or removed.
-- So does an `ANSWER` that gets `ERR bad_arguments`, and its question has to be answered again. If it
-  names none of the questions, they all do.
+  an earlier bag, there's no new quote until that bag is reweighed or removed. If its label is missing
+  or malformed, that goes for every bag.
+- An `ANSWER` that gets `ERR bad_arguments` also cancels the quote, and its question has to be answered
+  again. If it names none of the questions, they all do.
 - `SHIFT` lines are advice, and `REPACKED` is the fee after all of them. Reweigh and ask for a new quote.
 - A tag's `collect` lists each airport where the bag must be collected, for `customs`, an
   `airport_change` or its `destination`. A stroller comes back at each `aircraft_door`.

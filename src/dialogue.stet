@@ -163,8 +163,13 @@ spec fn follows(earlier: Visit, request: Request, is_ok: Bool, now: Visit) -> Bo
   match request {
     :weigh(bag) if is_ok => changes_one_bag(earlier, bag.label, now) and now.bags.has(bag)
     :weigh(bag) => identical(now, earlier) and not has_label(now, bag.label)
-    :misread(label) =>
-      changes_one_bag(earlier, label, now) and now.misread.has(label) == has_label(earlier, label)
+    :misread(label) => now.offer is none
+      and now.bags == earlier.bags
+      and keeps_answers
+      and every each: Text {
+        now.misread.has(each)
+          == (earlier.misread.has(each) or visits.may_be_meant(each, label, now.bags))
+      }
     :remove(label) if is_ok => changes_one_bag(earlier, label, now) and not has_label(now, label)
     :answer(question, answer) => keeps_bags and every each: Question {
       now.cleared.has(each)

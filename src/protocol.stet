@@ -11,7 +11,7 @@ pub type Request =
   | answer(Question, Answer)
   | unclear_answer(Question?)  // An ANSWER that's malformed, and the question if it names one.
   | weigh(Bag)
-  | misread(label: Text)  // A BAG or STROLLER that's malformed. Its label may be too, or be empty.
+  | misread(Label?)  // A BAG or STROLLER that's malformed, and the label if it clearly has one.
   | remove(Label)
   | quote
   | accept(quote_number: Int)
@@ -50,11 +50,12 @@ pub fn parse(line: [u8]) -> Request {
     }
   }
 
-  // A reading always reaches the visit under its label, however malformed the rest of it is.
+  // A reading always reaches the visit, however malformed it is, and never under another label.
   claim if is_utf8(line) and line.word_list() is ["BAG" | "STROLLER", label, ..] {
     succeeds and match result {
       :weigh(bag) => bag.label == label
-      :misread(named) => named == label
+      :misread(some(named)) => named == label
+      :misread(none) => true
       else => false
     }
   }
@@ -88,8 +89,15 @@ fn parse_answer(arguments: [Str]) -> Request {
 }
 
 fn parse_reading(kind: Kind, arguments: [Str]) -> Request {
-  bag = parse_bag(kind, arguments) else return :misread(arguments.first() else "")
+  bag = parse_bag(kind, arguments) else return :misread(usable_label(arguments))
   :weigh(bag)
+}
+
+fn usable_label(arguments: [Str]) -> Label? {
+  label = try Label.of(try arguments.first())
+
+  // If a field is missing, this may be the weight or the size.
+  if arguments.size < 3 and label[0].is_digit() { none } else { label }
 }
 
 fn parse_bag(kind: Kind, arguments: [Str]) -> Bag? {

@@ -16,5 +16,5 @@ test "a size is three whole numbers" {
 
 test "a label can't be mistaken for another field" {
   label = each("a=b", "Red", "é", "abcdefghijklmnopqrstu")
-  expect parse("BAG {label} 20 70x45x28") == :misread(label)
+  expect parse("BAG {label} 20 70x45x28") == :misread(none)
 }

@@ -1,5 +1,5 @@
 // One party's visit to a kiosk, from being identified until it accepts a quote.
-import ./bags { Bag }
+import ./bags { Bag, Label }
 import ./parties { Party }
 import ./questions { Answer, Question }
 import ./quotes { Quote }
@@ -121,16 +121,21 @@ pub fn Visit.weigh(edit self, bag: Bag) {
 }
 
 // Notes that a reading was refused. The scale may have shown anything, so if a bag has this label,
-// its earlier reading can't be trusted. The quote goes either way, since the label may be garbled.
-pub fn Visit.refuse_reading(edit self, label: Str) {
+// its earlier reading can't be trusted. With no label, it may have been any of the bags.
+pub fn Visit.refuse_reading(edit self, label: Label?) {
   claim identical(self, Visit { ..old self, misread: @misread, offer: none })
-  claim @misread.has(label) == @bags.any(each => each.label == label)
-  claim every other: Text {
-    other == label or @misread.has(other) == (old @misread).has(other)
+  claim every each: Text {
+    @misread.has(each) == ((old @misread).has(each) or may_be_meant(each, label, @bags))
   }
 
-  if @bags.any(each => each.label == label) { @misread.add(label) }
+  doubted = @bags.filter(bag => label is none or label == bag.label)
+  @misread.extend(doubted.map(bag => Text(bag.label)))
   @offer = none
+}
+
+// Whether a reading under the label `sent` may be of the bag that has the label `known`.
+pub spec fn may_be_meant(known: Text, sent: Label?, bags: [Bag]) -> Bool {
+  any bag in bags { bag.label == known and (sent is none or sent == bag.label) }
 }
 
 pub fn Visit.remove(edit self, label: Str) {

@@ -63,7 +63,8 @@ type Legs = List<Leg> where 1 <= it.size <= 8
 
 fn code(stop: Stop) -> Airport { stop.name.upper_ascii() }
 
-test "someone who follows a tag is there whenever the airline hands the bag back" (legs: Legs) {
+// The reply to ACCEPT, for a bag and a stroller.
+fn tags_for(legs: Legs) -> Text {
   var party = party_of([:plus], 32)
   flight = party.route[0]
   party.route = List.filled_by(legs.size, i => Flight {
@@ -75,7 +76,11 @@ test "someone who follows a tag is there whenever the airline hands the bag back
   })
 
   quote = Quote(party, [bag("a", 20), stroller("s", 8)]) else panic("both can fly")
-  reply = accepted(CheckIn(quote, 1))
+  accepted(CheckIn(quote, 1))
+}
+
+test "someone who follows a tag is there whenever the airline hands the bag back" (legs: Legs) {
+  reply = tags_for(legs)
   [bag_line, stroller_line, _] = reply.lines() else panic("there are two tags")
 
   // This follows the bag from its first landing, and sees whether it can go on by itself.
@@ -96,4 +101,19 @@ test "someone who follows a tag is there whenever the airline hands the bag back
 
   route = List.filled_by(legs.size, i => "KA{i}:{code(legs[i].from)}-{code(legs[i].to)}").join(",")
   expect field(bag_line, "route") == route and field(stroller_line, "route") == route
+}
+
+test "a tag says which of two landings at an airport has customs" {
+  tags_by_landing = [0, 2].map(landing => {
+    var legs: List<Leg> = [
+      Leg { from: :aaa, to: :bbb, customs: false },
+      Leg { from: :bbb, to: :ccc, customs: false },
+      Leg { from: :ccc, to: :bbb, customs: false },
+      Leg { from: :bbb, to: :aaa, customs: false },
+    ]
+    legs[landing].customs = true
+    tags_for(legs)
+  })
+
+  expect tags_by_landing[0] != tags_by_landing[1]
 }

@@ -79,25 +79,40 @@ fn tags_for(legs: Legs) -> Text {
   accepted(CheckIn(quote, 1))
 }
 
+// Reads from a tag alone after which of its legs it's collected, and why. Each collection point has
+// to fit just one leg. It may name the flight, but only where the airport wouldn't do.
+fn landings(line: Str) -> List<Text> {
+  route = field(line, "route")
+  legs = route.split(',').list()
+  field(line, "collect").split(',').list().map(point => {
+    parts = point.split(':').list()
+    var fitting = legs.filter(leg => leg.ends_with("-{parts[0]}"))
+    if parts.size > 2 {
+      expect parts.size == 3 and fitting.size > 1
+      fitting.retain(leg => leg.starts_with("{parts[2]}:"))
+    }
+
+    expect fitting.size == 1
+    "{legs.find(fitting[0]) else panic("it's one of the legs")} {parts[1]}"
+  })
+}
+
 test "someone who follows a tag is there whenever the airline hands the bag back" (legs: Legs) {
   reply = tags_for(legs)
   [bag_line, stroller_line, _] = reply.lines() else panic("there are two tags")
 
   // This follows the bag from its first landing, and sees whether it can go on by itself.
-  var handed_back = List<Text>(), landed = legs[0]
-  for next in legs[1..] {
-    if next.from != landed.to {
-      handed_back.push("{code(landed.to)}:airport_change")
-    } else if landed.customs {
-      handed_back.push("{code(landed.to)}:customs")
+  var handed_back = List<Text>()
+  for i, next in legs[1..] {
+    if next.from != legs[i].to {
+      handed_back.push("{i} airport_change")
+    } else if legs[i].customs {
+      handed_back.push("{i} customs")
     }
-
-    landed = next
   }
 
-  expect field(bag_line, "collect") == (handed_back + ["{code(landed.to)}:destination"]).join(",")
-  expect field(stroller_line, "collect")
-    == legs.map(leg => "{code(leg.to)}:aircraft_door").join(",")
+  expect landings(bag_line) == handed_back + ["{legs.size - 1} destination"]
+  expect landings(stroller_line) == List.filled_by(legs.size, i => "{i} aircraft_door")
 
   route = List.filled_by(legs.size, i => "KA{i}:{code(legs[i].from)}-{code(legs[i].to)}").join(",")
   expect field(bag_line, "route") == route and field(stroller_line, "route") == route

@@ -15,8 +15,6 @@ SPEC.md is a brief, so these were decided here. The owner may want other answers
   removed. If the label is missing or malformed, that goes for every bag. A well-formed new label
   always means a new bag, so a kiosk that sends `rde` for `red` leaves red's earlier reading in force.
   To catch that, the protocol would need one command to add a bag and another to reweigh it.
-- **What if a route lands at one airport twice?** A tag names the airport and the reason, but not the
-  flight, so `ORD:customs` may not say which landing is meant.
 
 ## Rules that must always hold
 1. We pay the lowest fee that our allowances permit, and no allowance is used twice.

@@ -70,7 +70,8 @@ then one that begins with `OK` or `ERR code`. src/refusals.stet explains each co
   again. If it names none of the questions, they all do.
 - `SHIFT` lines are advice, and `REPACKED` is the fee after all of them. Reweigh and ask for a new quote.
 - A tag's `collect` lists each airport where the bag must be collected, for `customs`, an
-  `airport_change` or its `destination`. A stroller comes back at each `aircraft_door`.
+  `airport_change` or its `destination`. A stroller comes back at each `aircraft_door`. If the route
+  lands at that airport more than once, the arriving flight is named too, as in `ORD:customs:KA410`.
 - After `ERR down` or a lost reply, a check-in may or may not have been saved. `PARTY` shows which.
 - The server closes the connection after a line that isn't a command, or 15 minutes of silence.
 

@@ -127,6 +127,9 @@ fn tag_line(tag: Tag, route: [Flight]) -> Text {
     + " collect={collect_field(stops)} name={tag.traveler_name}\n"
 }
 
-fn collect_field(stops: [Collection]) -> Text {
-  stops.map(stop => "{stop.airport}:{stop.reason.name}").join(",")
+fn collect_field(stops: [Collection]) -> Text { stops.map(collection_point).join(",") }
+
+fn collection_point(stop: Collection) -> Text {
+  point = "{stop.airport}:{stop.reason.name}"
+  if stop.flight is some(number) { "{point}:{number}" } else { point }
 }

@@ -1,7 +1,7 @@
 // Bag tags. They can only be made from a quote.
 import server/store
 import ./bags { Bag, Kind }
-import ./flights { Airport, Flight, Route }
+import ./flights { Airport, Flight, FlightNumber, Route }
 import ./quotes { Quote }
 
 pub data Tag { number: Int, bag: Bag, traveler_name: Text }
@@ -37,7 +37,9 @@ pub fn CheckIn.new(quote: Quote, first_number: Int) -> CheckIn {
 }
 
 pub type Reason = aircraft_door | airport_change | customs | destination
-pub data Collection { airport: Airport, reason: Reason }
+
+// `flight` says which landing is meant, if the route has more than one at this airport.
+pub data Collection { airport: Airport, reason: Reason, flight: FlightNumber? }
 
 // The airline can only transfer a bag to a next flight that leaves from where this one lands, with
 // no customs in between.
@@ -50,8 +52,16 @@ spec fn legs_to_collect(route: [Flight], kind: Kind) -> [Int] {
   range_list(0, route.size).filter(leg => kind is :stroller or not is_transferred(route, leg))
 }
 
+// The stop has this landing's airport, and its flight too unless no other lands there.
+spec fn identifies(stop: Collection, route: [Flight], leg: Int) -> Bool {
+  0 <= leg < route.size and stop.airport == route[leg].to and match stop.flight {
+    some(number) => number == route[leg].number
+    none => every other, flight in route { other == leg or flight.to != stop.airport }
+  }
+}
+
 spec fn describes(stop: Collection, route: [Flight], leg: Int, kind: Kind) -> Bool {
-  0 <= leg < route.size and stop.airport == route[leg].to and match stop.reason {
+  identifies(stop, route, leg) and match stop.reason {
     :aircraft_door => kind is :stroller
     :destination => kind is :bag and leg == route.size - 1
     :airport_change =>
@@ -82,7 +92,10 @@ pub fn collections(route: [Flight], kind: Kind) -> List<Collection> {
       and every i, stop in stops { describes(stop, route, done[i], kind) }
 
     if reason_to_collect(flight, route.get(index + 1), kind) is some(reason) {
-      stops.push(Collection { airport: flight.to, reason })
+      is_repeated = route[..index].any(other => other.to == flight.to)
+        or route[index + 1..].any(other => other.to == flight.to)
+      number: FlightNumber? = if is_repeated { flight.number } else { none }
+      stops.push(Collection { airport: flight.to, reason, flight: number })
     }
   }
 

@@ -1,3 +1,4 @@
+import ./protocol
 import ./samples { bookings_json, sample_bookings }
 
 // Loads the sample file with one piece of its text replaced.
@@ -13,6 +14,17 @@ test "a booking is found by its reference and a surname, in any case" {
   expect day.find("K7QX2M", "de Groot") is none
   expect day.find("K7QX2M", "") is none
   expect day.find("AAAAAA", "Rivera") is none
+}
+
+// Whether a kiosk that sends `typed` finds a booking whose surname is `booked`.
+fn is_found(booked: Str, typed: Str) -> Bool {
+  :party(lookup) = protocol.parse("PARTY P3LD9W {typed}") else return false
+  load_with("de Groot", booked).find(lookup.reference, lookup.surname) is not none
+}
+
+test "a surname that was booked with two spaces can be found" {
+  expect is_found("de  Groot", each("de  Groot", "de Groot"))
+  expect not is_found("de  Groot", each("de", "Groot"))
 }
 
 test "a file that contradicts itself is refused" {

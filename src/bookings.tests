@@ -27,6 +27,28 @@ test "a surname that was booked with two spaces can be found" {
   expect not is_found("de  Groot", each("de", "Groot"))
 }
 
+table Piece      | spelling: Str {
+  letter         | "a"
+  capital        | "İ"
+  accent         | "\u{301}"
+  hyphen         | "-"
+  space          | " "
+  no_break_space | "\u{a0}"
+  wide_space     | "\u{3000}"
+}
+
+type Pieces = List<Piece> where it.size <= 15
+
+test "any surname is found as it was booked, and with plain spaces" (
+  before: Pieces,
+  after: Pieces,
+) {
+  booked = (before + [:letter] + after).map(piece => piece.spelling).join("")
+  expect is_found(booked, booked)
+  expect is_found(booked, booked.replace("\u{a0}", " ").replace("\u{3000}", " "))
+  expect not is_found(booked, booked + "a")
+}
+
 test "a file that contradicts itself is refused" {
   expect load_with(`"number": "KA88"`, `"number": "KA410"`) fails :repeated_flight("KA410")
   expect load_with("P3LD9W", "K7QX2M") fails :repeated_booking("K7QX2M")

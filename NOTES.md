@@ -31,6 +31,7 @@ SPEC.md is a brief, so these were decided here. The owner may want other answers
 ## Other rules
 - A reference and a surname match in any case, but accents count. Anyone's surname on the booking
   will do, and a wrong surname gets the same reply as a wrong reference.
+- In a surname, any run of spaces, of any kind, matches any other.
 - A `PARTY` that's malformed, or whose booking isn't found, still ends the last visit. So does losing
   the connection.
 - The questions can be answered in any order, before or after weighing.

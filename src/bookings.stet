@@ -54,13 +54,11 @@ fn party_of(booking: Booking, date: time.Date, schedule: Map<Text, Flight>) -> P
   Party { references: [reference], date, route, travelers }
 }
 
-// Finds a booking by its reference and the surname of anyone on it, in any case.
+// Finds a booking by its reference and the surname of anyone on it, in any case and spacing.
 pub fn Bookings.find(self, reference: Str, surname: Str) -> Party? {
   party = try @parties.get(reference.upper_ascii())
-  key = unicode.name_key(surname)
-  if party.travelers.any(traveler => unicode.name_key(traveler.surname) == key) {
-    party
-  } else {
-    none
-  }
+  key = surname_key(surname)
+  if party.travelers.any(traveler => surname_key(traveler.surname) == key) { party } else { none }
 }
+
+fn surname_key(surname: Str) -> Text { unicode.name_key(unicode.words(surname).join(" ")) }

@@ -50,6 +50,14 @@ pub fn Dialogue.respond(edit self, day: Bookings, request: Request) -> Text fail
     }
   }
 
+  // Only a QUOTE that's answered makes a new quote, and its number was never used before. So a
+  // canceled quote's number never accepts anything again.
+  claim @quotes_made >= old @quotes_made
+  claim if @visit?.offer is some(offer) {
+    identical(@visit?.offer, (old @visit)?.offer)
+      or (request is :quote and succeeds and old @quotes_made < offer.number <= @quotes_made)
+  }
+
   match request {
     :party(lookup) => @begin(day, lookup)
     :unnamed_party => {

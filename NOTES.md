@@ -41,7 +41,6 @@ SPEC.md is a brief, so these were decided here. The owner may want other answers
 - A refused reading with a new label doesn't add a bag, so the others can be checked in without it.
 - If a reading lacks a field and its first begins with a digit, its label counts as missing.
 - A `JOIN`, `REMOVE`, `QUOTE`, `ACCEPT` or `QUIT` with bad arguments changes nothing.
-- A `QUOTE` that gets `ERR busy` still cancels the last quote.
 - When sharings tie for the lowest fee, which traveler gets a bag may depend on the order of weighing.
 - Repacking advice reaches the lowest fee that shifting can, however small the saving, by moving the
   least weight. It never involves a stroller, empties a bag or asks whether things will fit. There's

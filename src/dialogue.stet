@@ -123,16 +123,19 @@ fn Dialogue.join(edit self, day: Bookings, lookup: Lookup) -> Text {
 fn Dialogue.quote(edit self) -> Text {
   number = @quotes_made + 1
   edit visit = @current_visit()
+
+  // This comes first, since it may fail, and a quote that isn't sent mustn't stand.
+  plan = suggest_repacking(visit.party, visit.bags)
   offer = visit.make_offer(number) catch reason {
     match reason {
       :misread => return replies.misread(visit)
-      :over_limit => return replies.over_limit(visit, suggest_repacking(visit.party, visit.bags))
+      :over_limit => return replies.over_limit(visit, plan)
       else => fail reason
     }
   }
 
   @quotes_made = number
-  replies.quoted(offer, suggest_repacking(offer.quote.party, offer.quote.bags))
+  replies.quoted(offer, plan)
 }
 
 // The largest party takes a third of a second, which other kiosks shouldn't wait for.

@@ -434,6 +434,28 @@ test "no tag is issued while the disk is full, and the quote still stands" {
   })
 }
 
+test "tags are sent once they're saved, and don't wait for the requests behind them" {
+  with_server(() => {
+    get_quote("a", "P3LD9W de Groot", "red 25")
+    set_disk_fault(:slow(2s))
+    reply = send(
+      "a",
+      """
+        ACCEPT 1
+        PARTY K7QX2M Rivera
+        ANSWER packed yes
+        ANSWER others no
+        ANSWER dangerous no
+        BAG blue 20 70x45x28
+        QUOTE
+        ACCEPT 2
+        """,
+    )
+    expect reply.starts_with(toms_tag) and reply.ends_with("OK quote number=2 fee=0")
+    expect write_bytes("a", "", 10s).bytes().starts_with("TAG 0000000002 bag=blue ")
+  })
+}
+
 // This runs many times, with a crash, a power loss or a disk fault at each step of the save.
 test "whatever fails, a check-in is saved whole or not at all, and a tag that was sent is kept" {
   with_server(() => {

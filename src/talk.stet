@@ -19,6 +19,7 @@ pub const options: listener.Options = listener.Options {
 pub fn handle_connection(edit connection: listener.Connection, day: Bookings) {
   var kiosk = Dialogue()
   loop {
+    connection.flush()      // The last reply shouldn't wait for the next request's save or search.
     connection.mark_idle()  // A shutdown doesn't wait for a connection that is between requests.
     line = connection.read_line(max_line_size)
     request = protocol.parse(line) catch reason {

@@ -44,6 +44,18 @@ pub fn Bookings.new(file: BookingsFile) -> Bookings {
 }
 
 fn party_of(booking: Booking, date: time.Date, schedule: Map<Text, Flight>) -> Party {
+  // No flight is left out, or its limits wouldn't be checked.
+  claim if succeeds {
+    result.route.size == booking.flights.size
+      and every i, flight in result.route { schedule.get(booking.flights[i]) == flight }
+  }
+
+  claim if succeeds {
+    result.references == [booking.reference]
+      and result.date == date
+      and result.travelers == booking.travelers
+  }
+
   Booking { reference, flights: numbers, travelers } = booking
   var legs = List<Flight>()
   for number in numbers {

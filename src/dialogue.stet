@@ -44,6 +44,18 @@ pub fn Dialogue.respond(edit self, day: Bookings, request: Request) -> Text fail
     }
   }
 
+  // A visit's flights and travelers are those of the bookings that the kiosk named.
+  claim if @visit is some(now) {
+    match request {
+      :party(lookup) => day.find(lookup.reference, lookup.surname) == now.party
+      :unnamed_party => false
+      :join(lookup) if succeeds => old @visit is some(earlier)
+        and day.find(lookup.reference, lookup.surname) is some(other)
+        and is_pooled(earlier.party, other, now.party)
+      else => (old @visit)?.party == now.party
+    }
+  }
+
   claim every question: Question {
     if protocol.withdraws_answer(request, question) and @visit is some(now) {
       not now.cleared.has(question)
@@ -193,6 +205,13 @@ spec fn follows(earlier: Visit, request: Request, is_ok: Bool, now: Visit) -> Bo
     :join(_) if is_ok => keeps_bags and now.cleared.is_empty()
     else => keeps_bags and keeps_answers
   }
+}
+
+spec fn is_pooled(first: Party, second: Party, both: Party) -> Bool {
+  both.route == first.route
+    and both.route == second.route
+    and both.travelers == first.travelers + second.travelers
+    and both.references == first.references + second.references
 }
 
 // The quote is canceled, and the answers and the other bags are as they were.

@@ -12,11 +12,15 @@ import server/saved_state
 import ./bookings { Bookings, BookingsFile }
 import ./dialogue
 import ./state { database }
+import ./tags
 import ./talk
 
 // So the claims on these two cover every way to be checked in.
 claim never uses saved_state.Database.change except [dialogue.save_check_in]
 claim never uses dialogue.save_check_in except [dialogue.Dialogue.respond]
+
+// Tags are only made as part of a save.
+claim never uses tags.CheckIn.new except [dialogue.save_check_in]
 
 data Options is cli.Cli {
   listen: net.Address,  // where kiosks connect

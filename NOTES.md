@@ -15,6 +15,15 @@ SPEC.md is a brief, so these were decided here. The owner may want other answers
   removed. If the label is missing or malformed, that goes for every bag. A well-formed new label
   always means a new bag, so a kiosk that sends `rde` for `red` leaves red's earlier reading in force.
   To catch that, the protocol would need one command to add a bag and another to reweigh it.
+- **What if a flight's limit is lowered after check-in?** Tags keep the flights that they were issued
+  for. So after a restart with a limit of 30 kg, `PARTY` still repeats the tag of a 40 kg bag. It could
+  instead send a party whose flights have changed to the desk.
+- **Should a booking's flights be checked for sense?** They aren't. A flight that's out of order or
+  listed twice shows on the tag as an `airport_change`. Refusing it would stop the server from starting.
+- **Should a surname match more loosely?** `O'Brien` doesn't find `O’Brien`, `IŞIK` doesn't find `Işık`,
+  and `Muller` doesn't find `Müller`. Ignoring punctuation and accents would suit a plain keyboard.
+- **Should advice ever empty a bag?** It doesn't, so a basic fare with two 5 kg bags pays $110, and
+  isn't told that one bag would cost $40.
 
 ## Rules that must always hold
 1. We pay the lowest fee that our allowances permit, and no allowance is used twice.
@@ -45,7 +54,7 @@ SPEC.md is a brief, so these were decided here. The owner may want other answers
 - Repacking advice reaches the lowest fee that shifting can, however small the saving, by moving the
   least weight. It never involves a stroller, empties a bag or asks whether things will fit. There's
   none while some bag couldn't fly anyway.
-- Any booking in a party shows all of that party's tags. They keep the flights that they were issued for.
+- Any booking in a party shows all of that party's tags.
 - Tag numbers count up from 1, and check-ins are kept for good. The same reference on another date is
   another booking.
 - The server doesn't compare the bookings' date with the clock.

@@ -77,15 +77,19 @@ then one that begins with `OK` or `ERR code`. src/refusals.stet explains each co
 
 ## How sure it is
 The proofs are about calls that return, and take the store's word for what it saves and reads back.
-Apart from the label of a reading, they start from a request that has been parsed.
+Apart from what they say of malformed requests, they start from a request that has been parsed.
 
 **Proved**
 - No check-in holds a tag for a bag above any of its flights' limits. Bags within them can always be
   priced, once the questions have their safe answers and no bag is waiting to be reweighed.
+- A visit has all the flights and travelers of the bookings that were found for it, and no others.
+  Any `PARTY` ends the last visit, even a malformed one.
+- Any `ANSWER` to a question but the safe one withdraws the earlier answer, even a malformed one.
 - Reweighing replaces that bag, leaves the others alone and cancels the quote. A refused reading of a
   bag cancels the quote too, and there's no other until that bag is reweighed or removed.
+- Only a `QUOTE` that's answered makes a quote, and its number is new on that connection.
 - All that's ever saved is the quote that the kiosk accepted by its number, while it was for the
-  current party and bags, with every question safely answered. `ACCEPT` only sends tags after the save.
+  current party and bags, with every question safely answered. Tags are only made as part of a save.
 - A quote chooses among exactly the allowances that the tariff above gives the party, and uses none
   twice. Each bag is charged at the tariff's prices, and the charges on the `ASSIGN` lines add up to
   the fee on the last line.
@@ -93,7 +97,8 @@ Apart from the label of a reading, they start from a request that has been parse
   one or involves a stroller. Once it's followed, the quote is the advice's fee, in whatever order the
   bags are reweighed. This doesn't say that advice is ever given, or that it's good.
 - A bag is collected at its destination, at customs and at a change of airport, in order, and nowhere
-  else. A stroller comes back after every flight.
+  else. A stroller comes back after every flight. Where the route lands at an airport more than once,
+  the arriving flight is given too.
 - A check-in has the quote's fee and one tag for each of its bags. Disk faults aside, it's refused
   exactly when one of its bookings already has one. No save replaces a check-in or reuses an earlier
   check-in's tag number, and each save is checked for that too.
@@ -109,8 +114,10 @@ Apart from the label of a reading, they start from a request that has been parse
 - That advice is given whenever it would help, lowers the fee as far as it can and moves the least
   weight. It's compared with every way to pack two bags in tenths and three in whole kilograms, and
   for up to 24 bags, with going back to a packing that was jumbled.
-- Finding bookings, reading weights and sizes, and the rest of the replies' text, including the
-  `SHIFT`, `REPACKED` and `TAG` lines. `TAG` lines are read back for generated routes of up to 8 flights.
+- Loading and finding bookings, reading weights and sizes, and telling whether a refused reading has
+  a label.
+- The rest of the replies' text, including the `SHIFT`, `REPACKED` and `TAG` lines. `TAG` lines are read
+  back for generated routes of up to 8 flights.
 - That each connection's requests are carried out in turn, that `QUOTE` sends the quote and the advice
   for the visit's bags, and that `ACCEPT` saves a quote that stands and sends its tags.
 - Kiosks that accept at the same time, and that tags survive crashes and disk faults.

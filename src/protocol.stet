@@ -51,6 +51,10 @@ pub fn parse(line: [u8]) -> Request {
   }
 
   // A reading always reaches the visit, however malformed it is, and never under another label.
+  claim if is_utf8(line) and line.word_list() is ["BAG" | "STROLLER"] {
+    succeeds and result is :misread(none)
+  }
+
   claim if is_utf8(line) and line.word_list() is ["BAG" | "STROLLER", label, ..] {
     succeeds and match result {
       :weigh(bag) => bag.label == label

@@ -1,8 +1,11 @@
 // These tests run the real main on a simulated network, disk and clock.
+import json
 import tasks
 import server/scenarios {
-  checkpoint, power_loss, send_sigterm, set_disk_fault, start, wait, write_bytes,
+  checkpoint, close, power_loss, send_sigterm, set_disk_fault, start, wait, write_bytes, write_file,
 }
+import ./bookings { Booking }
+import ./flights { Flight }
 import ./samples { bookings_json }
 
 with scenarios
@@ -516,6 +519,106 @@ test "a booking's allowance isn't used both alone and in a party" {
     expect replies.sorted() == ["ERR checked_in", "OK accepted"]
     expect status("b", "PARTY K7QX2M Rivera")
       == if replies[1] == "OK accepted" { "OK checked_in" } else { "OK party" }
+  })
+}
+
+// ## Flights that change after check-in
+
+const flights_changed =
+  "ERR flights_changed The flights have changed since check-in. Please see an agent."
+
+fn BookingsFile.flight(edit self, number: Str) -> edit Flight {
+  @flights.first_where(flight => flight.number == number) else panic("no such flight")
+}
+
+fn BookingsFile.booking(edit self, reference: Str) -> edit Booking {
+  @bookings.first_where(booking => booking.reference == reference) else panic("no such booking")
+}
+
+// Restarts on the same data, with only this change to the sample. Kiosk "a" connects again.
+fn restart_with(change: fn(edit BookingsFile)) {
+  var file = json.decode<BookingsFile>(bookings_json)
+  change(edit file)
+  write_file("bookings.json", json.encode(file))
+  close("a")
+  start([])
+}
+
+// Checks the bookings in together at kiosk "a". Returns the reply that PARTY should then get, or
+// none if they get no quote.
+fn check_in(party: [Str], readings: [Str]) -> Text? {
+  expect status("a", "PARTY {party[0]}") == "OK party"
+  for booking in party[1..] { expect status("a", "JOIN {booking}") == "OK party" }
+  answer_safely("a")
+  for reading in readings { expect status("a", reading) == "OK weighed" }
+
+  quote = send("a", "QUOTE")
+  number = (try quote.cut_text("OK quote number=").1).cut(' ').0
+  accepted = send("a", "ACCEPT {number}")
+  expect accepted.count("TAG ") == readings.size
+  accepted.replace("OK accepted", "OK checked_in")
+}
+
+const tom = "P3LD9W de Groot"
+const riveras = "K7QX2M Rivera"
+
+test "a tag isn't repeated while its bag is too heavy for a flight, and the last visit ends" {
+  with_server(() => {
+    issued = check_in([tom], ["BAG a 29 70x45x28"]) else panic("the bag can fly")
+    expect issued.ends_with("\nOK checked_in fee=45")
+
+    restart_with(file => { file.flight("KA88").max_kg = 28.9 })
+    get_quote("a", riveras, "red 20")
+    expect send("a", "PARTY {tom}") == flights_changed
+    expect status("a", "QUOTE") == "ERR no_party"
+    expect status("a", "ACCEPT 1") == "ERR no_party"
+
+    restart_with(file => { file.flight("KA88").max_kg = 29 })
+    expect send("a", "PARTY {tom}") == issued
+  })
+}
+
+test "a tag isn't repeated while its bag is too large for a flight" {
+  with_server(() => {
+    issued = check_in([tom], ["BAG a 29 70x45x28"])
+    restart_with(file => { file.flight("KA88").max_cm = 142 })
+    expect send("a", "PARTY {tom}") == flights_changed
+    restart_with(file => { file.flight("KA88").max_cm = 143 })
+    expect send("a", "PARTY {tom}") == issued
+  })
+}
+
+test "a tag isn't repeated while it would read differently, but the booking stays checked in" {
+  with_server(() => {
+    issued = check_in([tom], ["BAG a 29 70x45x28"])
+    restart_with(file => { file.booking("P3LD9W").flights = ["KA12"] })
+    expect send("a", "PARTY {tom}") == flights_changed
+    expect status("a", "PARTY P3LD9W Smith") == "ERR not_found"
+
+    restart_with(file => { file.flight("KA410").customs = false })
+    expect send("a", "PARTY {tom}") == flights_changed
+    expect status("a", "PARTY {riveras}") == "OK party"
+    expect status("a", "JOIN {tom}") == "ERR checked_in"
+
+    restart_with(file => { file.flight("KA700").max_kg = 10 })
+    expect send("a", "PARTY {tom}") == issued
+  })
+}
+
+test "nobody in a party gets its tags while one of its bookings has changed or gone" {
+  with_server(() => {
+    issued = check_in([riveras, tom], ["BAG a 20 70x45x28"]) else panic("the bag can fly")
+    expect issued.ends_with("\nOK checked_in fee=0")
+
+    restart_with(file => { file.booking("P3LD9W").flights = ["KA12"] })
+    for booking in [riveras, tom] { expect send("a", "PARTY {booking}") == flights_changed }
+
+    restart_with(file => file.bookings.retain(booking => booking.reference != "P3LD9W"))
+    expect send("a", "PARTY {riveras}") == flights_changed
+    expect status("a", "PARTY {tom}") == "ERR not_found"
+
+    restart_with(_ => {})
+    for booking in [riveras, tom] { expect send("a", "PARTY {booking}") == issued }
   })
 }
 

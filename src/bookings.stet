@@ -66,6 +66,9 @@ fn party_of(booking: Booking, date: time.Date, schedule: Map<Text, Flight>) -> P
   Party { references: [reference], date, route, travelers }
 }
 
+// The flights that a booking is on, or none if it isn't in the file.
+pub fn Bookings.route_of(self, reference: Str) -> Route? { @parties.get(reference)?.route }
+
 // Finds a booking by its reference and the surname of anyone on it, in any case and spacing.
 pub fn Bookings.find(self, reference: Str, surname: Str) -> Party? {
   party = try @parties.get(reference.upper_ascii())

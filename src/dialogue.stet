@@ -1,5 +1,6 @@
 // Carries out one kiosk's requests. A kiosk serves one party after another on the same connection.
 import cores
+import time
 import server/rules
 import server/saved_state
 import ./bags { Bag, has_distinct_labels }
@@ -112,6 +113,14 @@ fn Dialogue.current_visit(edit self) -> edit Visit fails Refusal {
 }
 
 fn Dialogue.begin(edit self, day: Bookings, lookup: Lookup) -> Text {
+  // Tags are only repeated while they're good for every booking that was in their check-in.
+  claim before replies.checked_in(check_in) {
+    day.find(lookup.reference, lookup.surname) is some(found)
+      and last saved_state.Database<State>.state(_) returned saved
+      and saved.find(found) == check_in
+      and are_all_good(saved, day, found.date, check_in)
+  }
+
   // Someone else is at the kiosk now, so the last visit ends even if their booking isn't found.
   @visit = none
 
@@ -122,6 +131,16 @@ fn Dialogue.begin(edit self, day: Bookings, lookup: Lookup) -> Text {
 
   @visit = Visit(party)
   replies.identified(@current_visit())
+}
+
+// Each booking that was in the check-in is still in the file, on flights that its tags are good
+// for.
+spec fn are_all_good(saved: State, day: Bookings, date: time.Date, check_in: CheckIn) -> Bool {
+  check_in.tags.is_empty() or every reference: Text {
+    if saved.was_in(check_in, date, reference) {
+      day.route_of(reference) is some(route) and tags.are_good(check_in, route)
+    }
+  }
 }
 
 fn Dialogue.join(edit self, day: Bookings, lookup: Lookup) -> Text {

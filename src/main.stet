@@ -11,6 +11,7 @@ import server/listener
 import server/saved_state
 import ./bookings { Bookings, BookingsFile }
 import ./dialogue
+import ./replies
 import ./state { database }
 import ./tags
 import ./talk
@@ -21,6 +22,11 @@ claim never uses dialogue.save_check_in except [dialogue.Dialogue.respond]
 
 // Tags are only made as part of a save.
 claim never uses tags.CheckIn.new except [dialogue.save_check_in]
+
+// A reply only has tags that were just saved, or that Dialogue.begin has found to be still good.
+claim never uses replies.tag_line except [replies.accepted, replies.checked_in]
+claim never uses replies.accepted except [dialogue.Dialogue.respond]
+claim never uses replies.checked_in except [dialogue.Dialogue.begin]
 
 data Options is cli.Cli {
   listen: net.Address,  // where kiosks connect

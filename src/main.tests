@@ -5,7 +5,8 @@ import server/scenarios {
   checkpoint, close, power_loss, send_sigterm, set_disk_fault, start, wait, write_bytes, write_file,
 }
 import ./bookings { Booking }
-import ./flights { Flight }
+import ./flights { Flight, FlightNumber }
+import ./measures { Centimeters, Weight }
 import ./samples { bookings_json }
 
 with scenarios
@@ -546,7 +547,7 @@ fn restart_with(change: fn(edit BookingsFile)) {
 
 // Checks the bookings in together at kiosk "a". Returns the reply that PARTY should then get, or
 // none if they get no quote.
-fn check_in(party: [Str], readings: [Str]) -> Text? {
+fn check_in(party: [Text], readings: [Str]) -> Text? {
   expect status("a", "PARTY {party[0]}") == "OK party"
   for booking in party[1..] { expect status("a", "JOIN {booking}") == "OK party" }
   answer_safely("a")
@@ -621,6 +622,117 @@ test "nobody in a party gets its tags while one of its bookings has changed or g
     for booking in [riveras, tom] { expect send("a", "PARTY {booking}") == issued }
   })
 }
+
+table Leg | number: Str {
+  first   | "KA410"
+  second  | "KA88"
+  unused  | "KA700"
+}
+
+table Member | reference: Str | surname: Str {
+  ana        | "K7QX2M"       | "Rivera"
+  tom        | "P3LD9W"       | "de Groot"
+}
+
+// One is the heavier and the other the larger, so a limit may stop either alone.
+table Item | reading: Str            | kg: Weight | cm: Centimeters {
+  bag      | "BAG a 29 70x45x28"     | 29         | 143
+  stroller | "STROLLER s 8 95x50x30" | 8          | 175
+}
+
+type Items = List<Item> where 1 <= it.size <= 2
+type Legs = List<Leg> where 1 <= it.size <= 3
+
+type Change =
+  | weight_limit(Leg, Item, fits: Bool)
+  | size_limit(Leg, Item, fits: Bool)
+  | customs(Leg)
+  | origin(Leg)
+  | destination(Leg)
+  | later_flight(Member, Leg)
+  | rebooked(Member, Legs)
+  | canceled(Member)
+
+type Changes = List<Change> where it.size <= 3
+
+fn BookingsFile.apply(edit self, change: Change) {
+  match change {
+    :weight_limit(leg, item, fits) => @flight(leg.number).max_kg = if fits {
+      item.kg
+    } else {
+      item.kg - 0.1
+    }
+    :size_limit(leg, item, fits) => @flight(leg.number).max_cm = if fits {
+      item.cm
+    } else {
+      item.cm - 1
+    }
+    :customs(leg) => {
+      edit flight = @flight(leg.number)
+      flight.customs = not flight.customs
+    }
+    :origin(leg) => @flight(leg.number).from = "MDW"
+    :destination(leg) => @flight(leg.number).to = "MDW"
+    :later_flight(member, leg) => {
+      later = Flight { ..@flight(leg.number), number: "KB{@flights.size}" }
+      @flights.push(later)
+      edit booking = @bookings.first_where(each => each.reference == member.reference) else return
+      for edit number in booking.flights {
+        if number == leg.number { number = later.number }
+      }
+    }
+    :rebooked(member, legs) => {
+      edit booking = @bookings.first_where(each => each.reference == member.reference) else return
+      booking.flights = legs.map(leg => FlightNumber(leg.number))
+    }
+    :canceled(member) => @bookings.retain(booking => booking.reference != member.reference)
+  }
+}
+
+// The fields of a reply's tags that say where the bags go.
+fn routing(reply: Str) -> Text {
+  reply.words().filter(word => word.starts_with("route=") or word.starts_with("collect=")).join(" ")
+}
+
+// A booking's twin is on the same flights and hasn't checked in, so it shows what tags the same
+// bags should have now.
+test "tags are repeated exactly when each booking in the party would be issued the like now" (
+  items: Items,
+  is_joined: Bool,
+  changes: Changes,
+) {
+  readings = Set.of(items).map(item => item.reading)
+  groups: List<List<Member>> = if is_joined { [[:ana, :tom]] } else { [[:ana], [:tom]] }
+  with_server(() => {
+    issued = groups.map(group => {
+      check_in(group.map(member => "{member.reference} {member.surname}"), readings)
+        else panic("they can all fly")
+    })
+
+    restart_with(file => {
+      for change in changes { file.apply(change) }
+      file.bookings += file.bookings.map(each => Booking {
+        ..each,
+        reference: twin(each.reference),
+      })
+    })
+
+    for i, group in groups {
+      is_good = group.all(member => {
+        not changes.has(:canceled(member))
+          and check_in(["{twin(member.reference)} {member.surname}"], readings) is some(fresh)
+          and routing(fresh) == routing(issued[i])
+      })
+
+      for member in group {
+        expect send("a", "PARTY {member.reference} {member.surname}")
+          == if is_good { issued[i] } else { flights_changed }
+      }
+    }
+  })
+}
+
+fn twin(reference: Str) -> Text { "T{reference[1..]}" }
 
 // ## Whole visits
 

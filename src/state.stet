@@ -48,6 +48,11 @@ pub fn State.find(self, party: Party) -> CheckIn? {
   none
 }
 
+// Whether this booking was one of those that checked in together.
+pub spec fn State.was_in(self, check_in: CheckIn, date: time.Date, reference: Text) -> Bool {
+  @check_ins.row((date, reference)) == check_in
+}
+
 // Issues the quote's tags, and records them and the fee under each of the party's bookings.
 pub fn State.check_in(edit self, quote: Quote) -> CheckIn? {
   // It's refused exactly when a booking has been checked in already.

@@ -36,6 +36,20 @@ pub fn CheckIn.new(quote: Quote, first_number: Int) -> CheckIn {
   CheckIn { route: quote.party.route, fee: quote.fee, tags }
 }
 
+// Every tag would read the same on this route, and its bag is within the route's limits.
+pub spec fn are_good(check_in: CheckIn, route: Route) -> Bool {
+  every tag in check_in.tags {
+    route.size == check_in.route.size
+      and (every i, flight in check_in.route {
+        route[i].number == flight.number
+          and route[i].from == flight.from
+          and route[i].to == flight.to
+      })
+      and collections(route, tag.bag.kind) == collections(check_in.route, tag.bag.kind)
+      and quotes.can_fly(tag.bag, route)
+  }
+}
+
 pub type Reason = aircraft_door | airport_change | customs | destination
 
 // `flight` says which landing is meant, if the route has more than one at this airport.

@@ -15,9 +15,6 @@ SPEC.md is a brief, so these were decided here. The owner may want other answers
   removed. If the label is missing or malformed, that goes for every bag. A well-formed new label
   always means a new bag, so a kiosk that sends `rde` for `red` leaves red's earlier reading in force.
   To catch that, the protocol would need one command to add a bag and another to reweigh it.
-- **What if a flight's limit is lowered after check-in?** Tags keep the flights that they were issued
-  for. So after a restart with a limit of 30 kg, `PARTY` still repeats the tag of a 40 kg bag. It could
-  instead send a party whose flights have changed to the desk.
 - **Should a booking's flights be checked for sense?** They aren't. A flight that's out of order or
   listed twice shows on the tag as an `airport_change`. Refusing it would stop the server from starting.
 - **Should a surname match more loosely?** `O'Brien` doesn't find `O’Brien`, `IŞIK` doesn't find `Işık`,
@@ -30,12 +27,14 @@ SPEC.md is a brief, so these were decided here. The owner may want other answers
 2. The fee is the same in whatever order we weigh our bags.
 3. Reweighing a bag replaces its weight and cancels the old quote, so we only ever accept a fee for
    the bags as they are now. If the new reading is refused, the old one no longer counts either.
-4. A bag above any of our flights' absolute limits never gets a tag.
+4. No kiosk is ever sent a tag, new or repeated, for a bag above a limit of the flights that we're
+   now booked on, or for other flights than those.
 5. Nobody gets a tag before the required questions are answered. If a new answer is refused, the old
    one no longer counts.
 6. We're never checked in or charged twice, and tags that we were given survive a crash.
 7. If we shift weight as suggested, we pay what the suggestion said, and every bag can fly.
 8. A tag lists every place where we must collect the bag, and no other.
+9. A change of flights never loses our check-in or lets us be charged again.
 
 ## Other rules
 - A reference and a surname match in any case, but accents count. Anyone's surname on the booking
@@ -54,7 +53,7 @@ SPEC.md is a brief, so these were decided here. The owner may want other answers
 - Repacking advice reaches the lowest fee that shifting can, however small the saving, by moving the
   least weight. It never involves a stroller, empties a bag or asks whether things will fit. There's
   none while some bag couldn't fly anyway.
-- Any booking in a party shows all of that party's tags.
+- Any booking in a party shows all of that party's tags, or none if any of them is no longer good.
 - Tag numbers count up from 1, and check-ins are kept for good. The same reference on another date is
   another booking.
 - The server doesn't compare the bookings' date with the clock.

@@ -49,6 +49,7 @@ then one that begins with `OK` or `ERR code`. src/refusals.stet explains each co
 |-|-|-|-|
 | `PARTY reference surname` | Ends any visit, and begins one | `FLIGHT`, `TRAVELER`, `ASK` | `OK party` |
 | | or, if the booking is checked in, repeats its tags | `TAG` | `OK checked_in fee=…` |
+| | or, if those tags are no longer good, sends the party to an agent | | `ERR flights_changed …` |
 | `JOIN reference surname` | Adds a booking on the same flights, and asks the questions again | `FLIGHT`, `TRAVELER`, `ASK` | `OK party` |
 | `ANSWER question yes` or `no` | Answers `packed`, `others` or `dangerous` | `ADVICE`, `ASK` | `OK answered` |
 | `BAG label 22.5 70x45x28` | Adds or reweighs a bag, in kg and whole cm | `LIMIT` | `OK weighed bags=…` |
@@ -72,6 +73,10 @@ then one that begins with `OK` or `ERR code`. src/refusals.stet explains each co
 - A tag's `collect` lists each airport where the bag must be collected, for `customs`, an
   `airport_change` or its `destination`. A stroller comes back at each `aircraft_door`. If the route
   lands at that airport more than once, the arriving flight is named too, as in `ORD:customs:KA410`.
+- Tags are good while every booking that was in their check-in is still in the bookings file, on flights
+  where each tag's `route` and `collect` would read the same and its bag is within the limits. Otherwise
+  `PARTY` gets `ERR flights_changed`, for any of those bookings that's in the file. They stay checked
+  in, and the same tags return if the file is put back.
 - After `ERR down` or a lost reply, a check-in may or may not have been saved. `PARTY` shows which.
 - The server closes the connection after a line that isn't a command, or 15 minutes of silence.
 
@@ -102,6 +107,9 @@ Apart from what they say of malformed requests, they start from a request that h
 - A check-in has the quote's fee and one tag for each of its bags. Disk faults aside, it's refused
   exactly when one of its bookings already has one. No save replaces a check-in or reuses an earlier
   check-in's tag number, and each save is checked for that too.
+- `PARTY` only repeats the booking's own saved tags, and only while they're good for every booking that
+  was in that check-in. A booking that's checked in never begins another visit. Only `ACCEPT` and
+  `PARTY` make `TAG` lines.
 
 **Checked at run time**
 - Every quote is checked to be the cheapest sharing of the allowances. It's proved that none costs
@@ -120,6 +128,8 @@ Apart from what they say of malformed requests, they start from a request that h
   back for generated routes of up to 8 flights.
 - That each connection's requests are carried out in turn, that `QUOTE` sends the quote and the advice
   for the visit's bags, and that `ACCEPT` saves a quote that stands and sends its tags.
+- That `PARTY` does repeat tags whenever they're good, and otherwise says `ERR flights_changed`. After
+  generated changes to the bookings file, it's compared with a new check-in on the same flights.
 - Kiosks that accept at the same time, and that tags survive crashes and disk faults.
 - Size: test/largest.py loads 50,000 bookings, runs 100 kiosks at once, and follows the advice for 24
   bags. The largest party's quote takes about a third of a second.

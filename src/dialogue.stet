@@ -121,13 +121,28 @@ fn Dialogue.begin(edit self, day: Bookings, lookup: Lookup) -> Text {
       and are_all_good(saved, day, found.date, check_in)
   }
 
+  // A booking that's checked in never begins another visit, whatever became of its flights.
+  claim if @visit is some(visit) {
+    succeeds
+      and last saved_state.Database<State>.state(_) returned saved
+      and saved.find(visit.party) is none
+  }
+
   // Someone else is at the kiosk now, so the last visit ends even if their booking isn't found.
   @visit = none
 
   party = day.find(lookup.reference, lookup.surname) else fail Refusal.not_found
 
   // A kiosk that lost its connection or its power can get the tags this way.
-  if database.state().find(party) is some(check_in) { return replies.checked_in(check_in) }
+  stored = database.state()
+  if stored.find(party) is some(check_in) {
+    for reference in stored.references_in(check_in) {
+      route = day.route_of(reference) else fail Refusal.flights_changed
+      if not check_in.is_good_for(route) { fail Refusal.flights_changed }
+    }
+
+    return replies.checked_in(check_in)
+  }
 
   @visit = Visit(party)
   replies.identified(@current_visit())

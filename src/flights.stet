@@ -27,3 +27,10 @@ pub fn Flight.allows(self, bag: Bag) -> Bool { @allows_weight(bag) and @allows_s
 
 // The flights of one journey, in order.
 pub type Route = List<Flight> where 1 <= it.size <= max_flights
+
+// Compares just the flights' numbers and airports, which is what a tag shows of them.
+pub fn has_same_legs(route: Route, other: Route) -> Bool { route.map(leg) == other.map(leg) }
+
+fn leg(flight: Flight) -> (FlightNumber, Airport, Airport) {
+  (flight.number, flight.from, flight.to)
+}

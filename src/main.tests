@@ -623,6 +623,19 @@ test "nobody in a party gets its tags while one of its bookings has changed or g
   })
 }
 
+test "a change to customs that wouldn't show on a tag leaves it good" {
+  (reading, number) = each(("STROLLER s 8 95x50x30", "KA410"), ("BAG a 29 70x45x28", "KA88"))
+  with_server(() => {
+    issued = check_in([tom], [reading])
+    restart_with(file => {
+      edit flight = file.flight(number)
+      flight.customs = not flight.customs
+    })
+
+    expect send("a", "PARTY {tom}") == issued
+  })
+}
+
 table Leg | number: Str {
   first   | "KA410"
   second  | "KA88"
@@ -725,8 +738,12 @@ test "tags are repeated exactly when each booking in the party would be issued t
       })
 
       for member in group {
-        expect send("a", "PARTY {member.reference} {member.surname}")
-          == if is_good { issued[i] } else { flights_changed }
+        reply = send("a", "PARTY {member.reference} {member.surname}")
+        if changes.has(:canceled(member)) {
+          expect reply == "ERR not_found No booking has that reference and surname."
+        } else {
+          expect reply == if is_good { issued[i] } else { flights_changed }
+        }
       }
     }
   })

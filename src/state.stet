@@ -9,9 +9,18 @@ import ./tags { CheckIn }
 // Airlines use a reference again, so it only names a booking on one day.
 type BookingKey = (time.Date, Text)
 
+data CheckInIndexes { first_tag: store.Index<Int> }
+
+// A check-in doesn't list its bookings, but they're the only ones that have its tags' numbers.
+CheckInIndexes is store.Indexes<BookingKey, CheckIn> {
+  fn add_keys(edit self, _booking: BookingKey, check_in: CheckIn) {
+    if check_in.tags.first() is some(tag) { @first_tag.add(tag.number) }
+  }
+}
+
 pub type State {
   // Each booking in a party has the whole party's check-in.
-  check_ins: store.Table<BookingKey, CheckIn> = store.Table(),
+  check_ins: store.Table<BookingKey, CheckIn, store.InMemory, CheckInIndexes> = store.Table(),
   tags_issued: Int = 0,
 }
 
@@ -51,6 +60,16 @@ pub fn State.find(self, party: Party) -> CheckIn? {
 // Whether this booking was one of those that checked in together.
 pub spec fn State.was_in(self, check_in: CheckIn, date: time.Date, reference: Text) -> Bool {
   @check_ins.row((date, reference)) == check_in
+}
+
+// The references of the bookings that share this check-in's tags.
+pub fn State.references_in(self, check_in: CheckIn) -> List<Text> {
+  claim check_in.tags.is_empty() or every key: BookingKey {
+    if @was_in(check_in, key.0, key.1) { result.has(key.1) }
+  }
+
+  tag = check_in.tags.first() else return []
+  @check_ins.all_with_key(it => it.first_tag, tag.number).keys().map(key => key.1)
 }
 
 // Issues the quote's tags, and records them and the fee under each of the party's bookings.

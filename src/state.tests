@@ -14,6 +14,18 @@ test "a reference can be checked in once on each day" {
   expect state.check_in(quote_for("AAAAAA", 2)) is not none
 }
 
+test "a check-in's bookings don't include others with the same bags, or from another day" {
+  var state = State {}, party = party_of([:standard], 32)
+  party.references = ["AAAAAA", "BBBBBB"]
+  quote = Quote(party, [bag("red", 20)]) else panic("the bag can fly")
+  together = state.check_in(quote) else panic("it's the first")
+  expect state.check_in(quote_for("CCCCCC", 1)) is not none
+  alone = state.check_in(quote_for("AAAAAA", 2)) else panic("it's another day")
+
+  expect state.references_in(together) == ["AAAAAA", "BBBBBB"]
+  expect state.references_in(alone) == ["AAAAAA"]
+}
+
 // Returns whether the rules allow this edit, starting from a State with one check-in.
 fn is_allowed(make_edit: fn(edit State)) -> Bool {
   var before = State {}

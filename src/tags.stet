@@ -50,6 +50,16 @@ pub spec fn are_good(check_in: CheckIn, route: Route) -> Bool {
   }
 }
 
+pub fn CheckIn.is_good_for(self, route: Route) -> Bool {
+  claim result == are_good(self, route)
+
+  @tags.all(tag => {
+    flights.has_same_legs(route, @route)
+      and collections(route, tag.bag.kind) == collections(@route, tag.bag.kind)
+      and route.all(flight => flight.allows(tag.bag))
+  })
+}
+
 pub type Reason = aircraft_door | airport_change | customs | destination
 
 // `flight` says which landing is meant, if the route has more than one at this airport.

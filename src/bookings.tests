@@ -27,6 +27,16 @@ test "a surname that was booked with two spaces can be found" {
   expect not is_found("de  Groot", each("de", "Groot"))
 }
 
+test is_found {
+  "O’Brien-Smith", "obrien smith"  => true
+  "O’Brien-Smith", "O'Brien-Smith" => true
+  "Işık", "ISIK"                   => true
+  "Işık", "IŞIK"                   => true
+  "Sørensen", "SORENSEN"           => true
+  "Wałęsa", "Walesa"               => true
+  "St. John", "stjohn"             => true
+}
+
 table Piece      | spelling: Str {
   letter         | "a"
   capital        | "İ"

@@ -110,6 +110,19 @@ test "a wrong surname looks the same as a wrong reference" {
   })
 }
 
+test "a surname can be typed on a plain keyboard, and is shown as it was booked" {
+  with_server(() => {
+    reply = send("a", "PARTY B5ZN4T MULLER")
+    expect reply.contains(" name=Zoë Müller\n") and reply.ends_with("\nOK party")
+    for surname in ["Mueller", "Mull", "-"] {
+      expect status("a", "PARTY B5ZN4T {surname}") == "ERR not_found"
+    }
+
+    expect status("a", "PARTY K7QX2M Rivera") == "OK party"
+    expect status("a", "JOIN P3LD9W DEGROOT") == "OK party"
+  })
+}
+
 test "a failed lookup still ends the last party's visit" {
   with_server(() => {
     expect status("a", "PARTY K7QX2M Rivera") == "OK party"

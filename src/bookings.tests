@@ -59,6 +59,95 @@ test "any surname is found as it was booked, and with plain spaces" (
   expect not is_found(booked, booked + "a")
 }
 
+// Each of `chars` counts as `plain`. The last six rows aren't Latin, so their marks count.
+table Glyph   | plain: Str | chars: Str {
+  a           | "a"        | "aAäÅąẬ"
+  e           | "e"        | "eEéĘệ"
+  i           | "i"        | "iIıİï"
+  o           | "o"        | "oOøØǿőỢ"
+  l           | "l"        | "lLłŁľ"
+  d           | "d"        | "dDđĐď"
+  s           | "s"        | "sSşȘš"
+  ae          | "ae"       | "æÆǣ"
+  oe          | "oe"       | "œŒ"
+  ss          | "ss"       | "ßẞ"
+  space       | ""         | " \u{a0}\u{3000}"
+  hyphen      | ""         | "-\u{ad}\u{2010}\u{2011}"
+  full_stop   | ""         | "."
+  apostrophe  | ""         | "'’‘ʼ"
+  comma       | ","        | ","
+  cyrillic_i  | "и"        | "иИ"
+  short_i     | "й"        | "йЙ"
+  alpha       | "α"        | "αΑ"
+  alpha_tonos | "ά"        | "άΆ"
+  ka          | "か"       | "か"
+  ga          | "が"       | "が"
+}
+
+data Written { glyph: Glyph, choice: u8, is_decomposed: Bool }
+type Spelling = List<Written> where it.size <= 15
+
+// It has a full stop, since a surname can't be blank.
+fn as_written(name: Spelling) -> Text {
+  "."
+    + name
+      .map(each => {
+        chars = each.glyph.chars.char_list()
+        text = "{chars[each.choice % chars.size]}"
+        if each.is_decomposed { unicode.nfd(text) } else { text }
+      })
+      .join("")
+}
+
+fn as_plain(name: Spelling) -> Text { name.map(each => each.glyph.plain).join("") }
+
+test "any surname is found by its plain letters" (name: Spelling) {
+  expect is_found("{as_written(name)}x", "{as_plain(name)}x")
+  expect is_found("x{as_plain(name)}", "x{as_written(name)}")
+}
+
+test "a surname with one glyph changed is found only if its plain letters are the same" (
+  name: Spelling,
+  other: Written,
+) {
+  for at in 0..name.size {
+    var typed = copy name
+    typed[at] = other
+    expect is_found(as_written(name), as_written(typed)) == (as_plain(name) == as_plain(typed))
+  }
+}
+
+test "every glyph matches its own plain letters, and no other's" {
+  booked = each(Glyph.all)
+  for c in booked.chars.chars {
+    day = load_with("de Groot", "x{c}")
+    for typed in Glyph.all {
+      expect (day.find("P3LD9W", "x{typed.plain}") is not none) == (typed.plain == booked.plain)
+    }
+  }
+}
+
+test "a surname of any script, or of punctuation alone, is found in any case or normal form" {
+  booked =
+    each("-", ".", "’", "\u{301}", "李", "김", "शर्मा", "Παπαδόπουλος", "ᾳ", "a\u{345}", "ŉ", "Þórð")
+  for typed in [Text(booked), unicode.upper(booked), unicode.fold_full(booked)] {
+    expect is_found(booked, unicode.nfc(typed)) and is_found(booked, unicode.nfd(typed))
+  }
+
+  expect not is_found(booked, each("x", "王"))
+}
+
+// So any two surnames that have the same strict form find each other.
+test "any surname matches its form with only case and spacing evened out" (
+  name: Spelling,
+  pieces: Pieces,
+  text: Text,
+) {
+  surname = as_written(name) + pieces.map(piece => piece.spelling).join("") + text
+  strict = unicode.name_key(unicode.words(surname).join(" "))
+  expect surname_key(strict) == surname_key(surname)
+}
+
 test "a file that contradicts itself is refused" {
   expect load_with(`"number": "KA88"`, `"number": "KA410"`) fails :repeated_flight("KA410")
   expect load_with("P3LD9W", "K7QX2M") fails :repeated_booking("K7QX2M")

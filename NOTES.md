@@ -17,8 +17,6 @@ SPEC.md is a brief, so these were decided here. The owner may want other answers
   To catch that, the protocol would need one command to add a bag and another to reweigh it.
 - **Should a booking's flights be checked for sense?** They aren't. A flight that's out of order or
   listed twice shows on the tag as an `airport_change`. Refusing it would stop the server from starting.
-- **Should a surname match more loosely?** `O'Brien` doesn't find `O’Brien`, `IŞIK` doesn't find `Işık`,
-  and `Muller` doesn't find `Müller`. Ignoring punctuation and accents would suit a plain keyboard.
 - **Should advice ever empty a bag?** It doesn't, so a basic fare with two 5 kg bags pays $110, and
   isn't told that one bag would cost $40.
 
@@ -35,11 +33,15 @@ SPEC.md is a brief, so these were decided here. The owner may want other answers
 7. If we shift weight as suggested, we pay what the suggestion said, and every bag can fly.
 8. A tag lists every place where we must collect the bag, and no other.
 9. A change of flights never loses our check-in or lets us be charged again.
+10. Any surname that has found our booking still finds it. So it always matches as it was booked, in any
+    case or spacing, even if it's only punctuation.
 
 ## Other rules
-- A reference and a surname match in any case, but accents count. Anyone's surname on the booking
-  will do, and a wrong surname gets the same reply as a wrong reference.
-- In a surname, any run of spaces, of any kind, matches any other.
+- A reference matches in any case. Anyone's surname on the booking will do, and a wrong surname gets
+  the same reply as a wrong reference.
+- In a surname, spaces of every kind are ignored, and so are the hyphens U+00AD, U+2010 and U+2011.
+  Dashes count, as do marks on letters that aren't Latin.
+- A surname of which nothing is left, such as `-`, matches any other like it, such as `.`.
 - A `PARTY` that's malformed, or whose booking isn't found, still ends the last visit. So does losing
   the connection.
 - The questions can be answered in any order, before or after weighing.

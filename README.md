@@ -61,6 +61,9 @@ then one that begins with `OK` or `ERR code`. src/refusals.stet explains each co
 | `ACCEPT number` | Saves the check-in, and ends the visit | `TAG` | `OK accepted fee=…` |
 | `QUIT` | Closes the connection | | `OK goodbye` |
 
+- A surname is matched whole, ignoring case, spaces, hyphens, full stops, apostrophes (`'`, `’`, `‘`, `ʼ`)
+  and accents on Latin letters. The letters ı, ø, ł, đ, æ, œ and ß count as i, o, l, d, ae, oe and ss. So
+  `Muller` finds `Müller`, but `Mueller` doesn't. Replies show names as booked.
 - A label is 1 to 20 of `a-z`, `0-9` and `-`. A party has up to 12 travelers and 24 bags and strollers.
 - A quote is canceled by the next `JOIN`, `ANSWER`, `BAG`, `STROLLER`, `REMOVE` or `QUOTE` that
   succeeds.
@@ -122,8 +125,8 @@ Apart from what they say of malformed requests, they start from a request that h
 - That advice is given whenever it would help, lowers the fee as far as it can and moves the least
   weight. It's compared with every way to pack two bags in tenths and three in whole kilograms, and
   for up to 24 bags, with going back to a packing that was jumbled.
-- Loading and finding bookings, reading weights and sizes, and telling whether a refused reading has
-  a label.
+- Loading and finding bookings, matching surnames, reading weights and sizes, and telling whether a
+  refused reading has a label.
 - The rest of the replies' text, including the `SHIFT`, `REPACKED` and `TAG` lines. `TAG` lines are read
   back for generated routes of up to 8 flights.
 - That each connection's requests are carried out in turn, that `QUOTE` sends the quote and the advice

@@ -69,11 +69,40 @@ fn party_of(booking: Booking, date: time.Date, schedule: Map<Text, Flight>) -> P
 // The flights that a booking is on, or none if it isn't in the file.
 pub fn Bookings.route_of(self, reference: Str) -> Route? { @parties.get(reference)?.route }
 
-// Finds a booking by its reference and the surname of anyone on it, in any case and spacing.
+// Finds a booking by its reference and the surname of anyone on it.
 pub fn Bookings.find(self, reference: Str, surname: Str) -> Party? {
   party = try @parties.get(reference.upper_ascii())
   key = surname_key(surname)
   if party.travelers.any(traveler => surname_key(traveler.surname) == key) { party } else { none }
 }
 
-fn surname_key(surname: Str) -> Text { unicode.name_key(unicode.words(surname).join(" ")) }
+// What counts of a surname, so that it can be typed on a plain keyboard. It may be empty.
+fn surname_key(surname: Str) -> Text {
+  var key = "", is_latin = false
+  for c in unicode.nfd(unicode.name_key(surname)).chars {
+    if is_separator(c) { continue }
+
+    // Only Latin letters lose their marks. In other scripts, one may be a vowel or a new letter.
+    if is_latin and unicode.category(c) is :nonspacing_mark { continue }
+    is_latin = unicode.script(c) is :latin
+    if plain_letters(c) is some(letters) { key.add(letters) } else { key.push_char(c) }
+  }
+
+  key
+}
+
+fn is_separator(c: Char) -> Bool {
+  is_hyphen = c is '-' | '\u{ad}' | '\u{2010}' | '\u{2011}'
+  c.is_space() or is_hyphen or c is '.' | '\'' | '’' | '‘' | 'ʼ'
+}
+
+// These have no accent to take off. Folding the case has already turned ß into ss.
+table plain_letters(c: Char) -> Str? {
+  'ı'  => "i"
+  'ø'  => "o"
+  'ł'  => "l"
+  'đ'  => "d"
+  'æ'  => "ae"
+  'œ'  => "oe"
+  else => none
+}

@@ -2,23 +2,11 @@
 
 ## Open questions
 SPEC.md is a brief, so these were decided here. The owner may want other answers.
-- **Where do bookings come from?** From a file that the server reads as it starts, with one day's
-  departures.
-- **Who takes the money?** The kiosk. The server only records the fee that was accepted.
-- **Can a party come back with another bag?** Not at a kiosk. A booking is checked in once, so that
-  its allowance isn't used twice, and later changes are for the desk.
-- **Is a worrying answer final?** No. It blocks the quote until it's changed, since the traveler may
-  have pressed the wrong button or taken the item out. No agent is alerted.
-- **Do kiosks sign in?** No. A reference and a surname open a booking, and guesses aren't limited, so
-  the server belongs on the airport's own network.
-- **What if a reading is refused?** The bag with that label can't be quoted until it's reweighed or
-  removed. If the label is missing or malformed, that goes for every bag. A well-formed new label
-  always means a new bag, so a kiosk that sends `rde` for `red` leaves red's earlier reading in force.
-  To catch that, the protocol would need one command to add a bag and another to reweigh it.
-- **Should a booking's flights be checked for sense?** They aren't. A flight that's out of order or
-  listed twice shows on the tag as an `airport_change`. Refusing it would stop the server from starting.
-- **Should advice ever empty a bag?** It doesn't, so a basic fare with two 5 kg bags pays $110, and
-  isn't told that one bag would cost $40.
+- **What if a party is rebooked onto another day?** The same reference in a file with another date is
+  another booking, since airlines use references again. So that party would check in and pay again.
+  For rule 9 to cover it, the file would have to say which earlier booking this one replaces.
+- **Should more letters have plain forms?** Those that README.md doesn't list, such as þ, ð and ħ, count as
+  themselves, so `Þórðarson` can't be typed on a plain keyboard.
 
 ## Rules that must always hold
 1. We pay the lowest fee that our allowances permit, and no allowance is used twice.
@@ -37,6 +25,15 @@ SPEC.md is a brief, so these were decided here. The owner may want other answers
     case or spacing, even if it's only punctuation.
 
 ## Other rules
+- Bookings are read at startup, from a file of one day's departures. Their flights aren't checked for
+  order or repeats, so one that's out of order or listed twice shows on the tag as an `airport_change`.
+- The kiosk takes the money. The server only records the fee that was accepted.
+- Kiosks don't sign in. A reference and a surname open a booking, and guesses aren't limited, so the
+  server belongs on the airport's own network.
+- A worrying answer can be changed, and blocks the quote until it is. No agent is alerted.
+- A well-formed new label always means a new bag, so a kiosk that sends `rde` for `red` leaves red's
+  earlier reading in force.
+- A booking is checked in once. Another bag, or any later change, is for the desk.
 - A reference matches in any case. Anyone's surname on the booking will do, and a wrong surname gets
   the same reply as a wrong reference.
 - In a surname, spaces of every kind are ignored, and so are the hyphens U+00AD, U+2010 and U+2011.
@@ -53,8 +50,10 @@ SPEC.md is a brief, so these were decided here. The owner may want other answers
 - A `JOIN`, `REMOVE`, `QUOTE`, `ACCEPT` or `QUIT` with bad arguments changes nothing.
 - When sharings tie for the lowest fee, which traveler gets a bag may depend on the order of weighing.
 - Repacking advice reaches the lowest fee that shifting can, however small the saving, by moving the
-  least weight. It never involves a stroller, empties a bag or asks whether things will fit. There's
+  least weight. It never involves a stroller or asks whether things will fit. There's
   none while some bag couldn't fly anyway.
+- Advice doesn't empty a bag, so a basic fare with two 5 kg bags pays $110, and isn't told that one
+  bag would cost $40.
 - Any booking in a party shows all of that party's tags, or none if any of them is no longer good.
 - Tag numbers count up from 1, and check-ins are kept for good. The same reference on another date is
   another booking.

@@ -135,4 +135,5 @@ Apart from what they say of malformed requests, they start from a request that h
   generated changes to the bookings file, it's compared with a new check-in on the same flights.
 - Kiosks that accept at the same time, and that tags survive crashes and disk faults.
 - Size: test/largest.py loads 50,000 bookings, runs 100 kiosks at once, and follows the advice for 24
-  bags. The largest party's quote takes about a third of a second.
+  bags. It also restarts and asks for the tags of 12 joined bookings. The largest party's quote takes
+  about a third of a second.

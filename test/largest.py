@@ -6,14 +6,16 @@ import socket
 import subprocess
 import time
 from concurrent.futures import ThreadPoolExecutor
+from contextlib import contextmanager
 from decimal import Decimal
 
 PORT = int(os.environ["PORT"])
 SOLO_BOOKINGS = 50_000
 KIOSKS = 100
+JOINED = [f"{i:06}" for i in range(SOLO_BOOKINGS - 12, SOLO_BOOKINGS)]
 
 
-def write_bookings():
+def write_bookings(canceled):
     def travelers(fares):
         return [{"given_name": "G" * 100, "surname": "Lee", "fare": fare, "child": True} for fare in fares]
 
@@ -28,6 +30,7 @@ def write_bookings():
     bookings = [
         {"reference": reference, "flights": route, "travelers": travelers(fares)}
         for reference, fares in parties.items()
+        if reference != canceled
     ]
     with open("bookings.json", "w") as file:
         json.dump({"date": "2027-03-01", "flights": flights, "bookings": bookings}, file)
@@ -35,7 +38,7 @@ def write_bookings():
 
 class Kiosk:
     def __init__(self):
-        self.lines = socket.create_connection(("127.0.0.1", PORT), timeout=50).makefile("rw")
+        self.lines = socket.create_connection(("127.0.0.1", PORT), timeout=50).makefile("rw", encoding="utf-8")
 
     def send(self, request, status="OK"):
         """Returns the reply's lines, the last of which has to begin with `status`."""
@@ -50,17 +53,19 @@ class Kiosk:
         return reply
 
 
-def begin(reference):
+def begin(reference, joined=()):
     kiosk = Kiosk()
     kiosk.send(f"PARTY {reference} Lee")
+    for other in joined:
+        kiosk.send(f"JOIN {other} Lee")
     for answer in ["packed yes", "others no", "dangerous no"]:
         kiosk.send(f"ANSWER {answer}")
     return kiosk
 
 
-def check_in(reference, weights):
+def check_in(reference, weights, joined=()):
     """Returns the tags' numbers."""
-    kiosk = begin(reference)
+    kiosk = begin(reference, joined)
     for index, weight in enumerate(weights):
         kiosk.send(f"BAG b{index} {weight} 70x45x28")
     kiosk.send("QUOTE")
@@ -97,6 +102,14 @@ def follow_advice(reference, weights):
     assert not fields(reply, "SHIFT"), reply
 
 
+def ask_for_tags(references, status, numbers):
+    """Sends PARTY for each booking, on a line of nearly the greatest length."""
+    kiosk = Kiosk()
+    for reference in references:
+        reply = kiosk.send(f"PARTY {reference} Lee" + "\u0301\u0323" * 123, status)
+        assert [int(tag.split()[1]) for tag in reply[:-1]] == numbers, reply
+
+
 def timed(what, work):
     began = time.monotonic()
     result = work()
@@ -104,12 +117,21 @@ def timed(what, work):
     return result
 
 
-write_bookings()
-command = [os.environ["PROGRAM"], "--listen", f"127.0.0.1:{PORT}", "--bookings", "bookings.json"]
-server = subprocess.Popen(command, stdout=subprocess.PIPE)
-try:
-    assert timed("starting", server.stdout.readline).startswith(b"listening")
+@contextmanager
+def running_server(canceled=None):
+    write_bookings(canceled)
+    command = [os.environ["PROGRAM"], "--listen", f"127.0.0.1:{PORT}", "--bookings", "bookings.json"]
+    server = subprocess.Popen(command, stdout=subprocess.PIPE)
+    try:
+        assert timed("starting", server.stdout.readline).startswith(b"listening")
+        yield
+        server.terminate()
+        assert server.wait(10) == 0
+    finally:
+        server.kill()
 
+
+with running_server():
     tenths = [Decimal(31 + i * 173 % 470) / 10 for i in range(24)]
     timed("repacking 24 bags", lambda: follow_advice("LARGE1", tenths))
 
@@ -124,7 +146,10 @@ try:
         numbers += timed("1,000 parties", lambda: sum(pool.map(solo, range(1000)), []))
     assert sorted(numbers) == list(range(1, 48 + 3000 + 1))
 
-    server.terminate()
-    assert server.wait(10) == 0
-finally:
-    server.kill()
+    shared = timed("12 joined bookings", lambda: check_in(JOINED[0], [20] * 24, JOINED[1:]))
+
+with running_server():
+    timed("repeating their tags", lambda: ask_for_tags(JOINED, "OK checked_in", shared))
+
+with running_server(canceled=JOINED[-1]):
+    timed("withholding their tags", lambda: ask_for_tags(JOINED[:-1], "ERR flights_changed", []))

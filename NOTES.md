@@ -2,11 +2,11 @@
 
 ## Open questions
 SPEC.md is a brief, so these were decided here. The owner may want other answers.
-- **What if a party is rebooked onto another day?** The same reference in a file with another date is
-  another booking, since airlines use references again. So that party would check in and pay again.
-  For rule 9 to cover it, the file would have to say which earlier booking this one replaces.
-- **Should more letters have plain forms?** Those that README.md doesn't list, such as þ, ð and ħ, count as
-  themselves, so `Þórðarson` can't be typed on a plain keyboard.
+- **Who settles up when the reply to an amendment is lost?** Only the fee is saved, and not what was due
+  or refunded. If the amendment was saved, a second `ACCEPT` gets `ERR superseded`, and a new `AMEND` counts
+  the new fee as paid. So the kiosk has to ask `PARTY`, and settle its quote if that's what was saved.
+- **What if a check-in's bookings now have more than 12 travelers between them?** The usual limit holds,
+  so `AMEND` gets `ERR party_too_large`, unless `ERR flights_changed` applies too.
 
 ## Rules that must always hold
 1. We pay the lowest fee that our allowances permit, and no allowance is used twice.
@@ -14,26 +14,39 @@ SPEC.md is a brief, so these were decided here. The owner may want other answers
 3. Reweighing a bag replaces its weight and cancels the old quote, so we only ever accept a fee for
    the bags as they are now. If the new reading is refused, the old one no longer counts either.
 4. No kiosk is ever sent a tag, new or repeated, for a bag above a limit of the flights that we're
-   now booked on, or for other flights than those.
+   now booked on, or for other flights than those. Nor is it told to keep one. `CHECKED` and `VOID`
+   lines only give a tag's number, so they may name such a bag.
 5. Nobody gets a tag before the required questions are answered. If a new answer is refused, the old
    one no longer counts.
-6. We're never checked in or charged twice, and tags that we were given survive a crash.
+6. We're never checked in or charged twice, and tags that we were given survive a crash. Only an
+   accepted amendment replaces or removes our check-in.
 7. If we shift weight as suggested, we pay what the suggestion said, and every bag can fly.
 8. A tag lists every place where we must collect the bag, and no other.
-9. A change of flights never loses our check-in or lets us be charged again.
+9. A change of flights never loses our check-in or lets us be charged again. If we amend it, we pay
+   only the difference.
 10. Any surname that has found our booking still finds it. So it always matches as it was booked, in any
     case or spacing, even if it's only punctuation.
+11. However often we amend, at however many kiosks, our payments less our refunds equal the saved fee:
+    what one check-in of those bags would have cost when we last accepted.
+12. Each checked bag has exactly one live tag. A voided tag never returns, and its number is never reused.
+13. Even in a crash, an amendment is saved for all our bookings or none.
 
 ## Other rules
 - Bookings are read at startup, from a file of one day's departures. Their flights aren't checked for
   order or repeats, so one that's out of order or listed twice shows on the tag as an `airport_change`.
-- The kiosk takes the money. The server only records the fee that was accepted.
+- The kiosk takes the money and gives the refunds. The server only records the fee that was accepted.
 - Kiosks don't sign in. A reference and a surname open a booking, and guesses aren't limited, so the
   server belongs on the airport's own network.
 - A worrying answer can be changed, and blocks the quote until it is. No agent is alerted.
 - A well-formed new label always means a new bag, so a kiosk that sends `rde` for `red` leaves red's
   earlier reading in force.
-- A booking is checked in once. Another bag, or any later change, is for the desk.
+- A booking has one check-in at a time. It can only leave a party's check-in if that's canceled.
+- An amendment uses the fares as now loaded, so a changed fare can make money due with the same bags.
+- A tag's name has to match a traveler's exactly, so even a corrected accent voids it in an amendment.
+- Canceling a check-in needs the safe answers too.
+- In an amendment, `ACCEPT` of a quote that doesn't stand gets `ERR stale_quote`, even if the check-in has
+  changed. The visit goes on after that, and after `ERR checked_in` or `ERR down`.
+- An amendment that changes nothing, or one that's been undone, doesn't supersede another kiosk's.
 - A reference matches in any case. Anyone's surname on the booking will do, and a wrong surname gets
   the same reply as a wrong reference.
 - In a surname, spaces of every kind are ignored, and so are the hyphens U+00AD, U+2010 and U+2011.
@@ -42,7 +55,7 @@ SPEC.md is a brief, so these were decided here. The owner may want other answers
 - A `PARTY` that's malformed, or whose booking isn't found, still ends the last visit. So does losing
   the connection.
 - The questions can be answered in any order, before or after weighing.
-- A party with no bags gets no quote, so it doesn't use up its check-in.
+- A party with no bags gets no quote, unless it's amending, so it doesn't use up its check-in.
 - A weight is 0.1 to 9999.9 kg, and one that's finer than a tenth is refused and not rounded. A side
   is 1 to 9999 cm. A bag that's exactly at a limit or a step is within it.
 - A refused reading with a new label doesn't add a bag, so the others can be checked in without it.
@@ -55,8 +68,7 @@ SPEC.md is a brief, so these were decided here. The owner may want other answers
 - Advice doesn't empty a bag, so a basic fare with two 5 kg bags pays $110, and isn't told that one
   bag would cost $40.
 - Any booking in a party shows all of that party's tags, or none if any of them is no longer good.
-- Tag numbers count up from 1, and check-ins are kept for good. The same reference on another date is
-  another booking.
+- Tag numbers count up from 1, and check-ins never expire.
 - The server doesn't compare the bookings' date with the clock.
 - A booking has 1 to 8 flights, and at least one traveler who isn't an infant. One bad entry in the
   bookings file stops the server from starting.

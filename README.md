@@ -62,8 +62,8 @@ then one that begins with `OK` or `ERR code`. src/refusals.stet explains each co
 | `QUIT` | Closes the connection | | `OK goodbye` |
 
 - A surname is matched whole, ignoring case, spaces, hyphens, full stops, apostrophes (`'`, `’`, `‘`, `ʼ`)
-  and accents on Latin letters. The letters ı, ø, ł, đ, æ, œ and ß count as i, o, l, d, ae, oe and ss. So
-  `Muller` finds `Müller`, but `Mueller` doesn't. Replies show names as booked.
+  and accents on Latin letters. The letters ı, ø, ł, đ, ð, ħ, þ, æ, œ and ß count as i, o, l, d, d, h, th,
+  ae, oe and ss. So `Muller` finds `Müller`, but `Mueller` doesn't. Replies show names as booked.
 - A label is 1 to 20 of `a-z`, `0-9` and `-`. A party has up to 12 travelers and 24 bags and strollers.
 - A quote is canceled by the next `JOIN`, `ANSWER`, `BAG`, `STROLLER`, `REMOVE` or `QUOTE` that
   succeeds.

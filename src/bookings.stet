@@ -102,6 +102,9 @@ table plain_letters(c: Char) -> Str? {
   'ø'  => "o"
   'ł'  => "l"
   'đ'  => "d"
+  'ð'  => "d"
+  'ħ'  => "h"
+  'þ'  => "th"
   'æ'  => "ae"
   'œ'  => "oe"
   else => none

@@ -35,6 +35,8 @@ test is_found {
   "Sørensen", "SORENSEN"           => true
   "Wałęsa", "Walesa"               => true
   "St. John", "stjohn"             => true
+  "Þórðarson", "THORDARSON"        => true
+  "Ħili", "hili"                   => true
 }
 
 table Piece      | spelling: Str {
@@ -66,7 +68,10 @@ table Glyph   | plain: Str | chars: Str {
   i           | "i"        | "iIıİï"
   o           | "o"        | "oOøØǿőỢ"
   l           | "l"        | "lLłŁľ"
-  d           | "d"        | "dDđĐď"
+  d           | "d"        | "dDđĐďðÐ"
+  h           | "h"        | "hHħĦĥ"
+  t           | "t"        | "tTț"
+  th          | "th"       | "þÞ"
   s           | "s"        | "sSşȘš"
   ae          | "ae"       | "æÆǣ"
   oe          | "oe"       | "œŒ"

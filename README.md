@@ -25,6 +25,9 @@ The bookings file has one day's departures, in the form of sample/bookings.json,
 startup. A flight's `max_kg` and `max_cm` are its absolute limits for one bag, and `customs` means
 that bags go through customs where it lands. There's no sign-in, so listen only where kiosks are.
 
+Airlines use references again, so the same reference in a file with another date is another booking. A
+party that's rebooked onto another day checks in and pays afresh, and can't amend the earlier check-in.
+
 ## The tariff
 | Fare | Included bags |
 |-|-|

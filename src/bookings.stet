@@ -4,6 +4,7 @@ import time
 import unicode
 import ./flights { Flight, FlightNumber, Route }
 import ./parties { Party, Reference, Travelers }
+import ./refusals { Refusal }
 
 pub data BookingsFile is Json { date: time.Date, flights: List<Flight>, bookings: List<Booking> }
 pub data Booking { reference: Reference, flights: List<FlightNumber>, travelers: Travelers }
@@ -68,6 +69,18 @@ fn party_of(booking: Booking, date: time.Date, schedule: Map<Text, Flight>) -> P
 
 // The flights that a booking is on, or none if it isn't in the file.
 pub fn Bookings.route_of(self, reference: Str) -> Route? { @parties.get(reference)?.route }
+
+// Pools the bookings of a check-in again, as they are now, in the order given.
+pub fn Bookings.reunite(self, references: [Text]) -> Party {
+  require not references.is_empty()
+
+  members = references.map(reference => @parties.get(reference) else fail Refusal.flights_changed)
+  var party = members[0]
+  if members.any(member => member.route != party.route) { fail Refusal.flights_changed }
+  for member in members[1..] { party.join(member) }
+
+  party
+}
 
 // Finds a booking by its reference and the surname of anyone on it.
 pub fn Bookings.find(self, reference: Str, surname: Str) -> Party? {

@@ -3,6 +3,7 @@ import cores
 import time
 import server/rules
 import server/saved_state
+import ./amendments { Original }
 import ./bags { Bag, has_distinct_labels }
 import ./bookings { Bookings }
 import ./parties { Party }
@@ -73,6 +74,7 @@ pub fn Dialogue.respond(edit self, day: Bookings, request: Request) -> Text fail
 
   match request {
     :party(lookup) => @begin(day, lookup)
+    :amend(lookup) => @begin_amending(day, lookup)
     :unnamed_party => {
       @visit = none
       fail Refusal.bad_arguments
@@ -156,6 +158,18 @@ spec fn are_all_good(saved: State, day: Bookings, date: time.Date, check_in: Che
       day.route_of(reference) is some(route) and tags.are_good(check_in, route)
     }
   }
+}
+
+fn Dialogue.begin_amending(edit self, day: Bookings, lookup: Lookup) -> Text {
+  @visit = none
+
+  booking = day.find(lookup.reference, lookup.surname) else fail Refusal.not_found
+  stored = database.state()
+  check_in = stored.find(booking) else fail Refusal.not_checked_in
+  original = Original { references: stored.references_in(check_in), check_in }
+
+  @visit = Visit.amending(day.reunite(original.references), original)
+  replies.amending(@current_visit(), check_in)
 }
 
 fn Dialogue.join(edit self, day: Bookings, lookup: Lookup) -> Text {

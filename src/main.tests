@@ -854,3 +854,108 @@ test "a visit agrees with a plain list of the latest readings" (steps: Steps) {
     }
   })
 }
+
+// ## Beginning an amendment
+
+const zoe = "B5ZN4T Müller"
+
+// Checks in bags of an ordinary size, each given as its label and weight, for this fee.
+fn pay(party: [Text], bags: [Str], fee: Int) {
+  readings = bags.map(bag => "BAG {bag} 70x45x28")
+  issued = check_in(party, readings.map(reading => reading[..])) else panic("they can all fly")
+  expect issued.ends_with(" fee={fee}")
+}
+
+test "AMEND lists the whole party by reference, and its bags in tag order" {
+  with_server(() => {
+    _ = check_in([tom, riveras], ["STROLLER s 8 95x50x30", "BAG a 29 70x45x28"])
+    expect send("a", "AMEND {each("p3ld9w DEGROOT", riveras)}") == """
+      FLIGHT KA410 MAN-ORD max_kg=32.0 max_cm=280
+      FLIGHT KA88 ORD-ASE max_kg=30.0 max_cm=203
+      TRAVELER 1 fare=plus name=Ana Rivera
+      TRAVELER 2 fare=basic name=Leo Rivera
+      TRAVELER 3 fare=infant name=Mia Rivera
+      TRAVELER 4 fare=standard name=Tom de Groot
+      CHECKED s tag=0000000001 kind=stroller kg=8.0 size=95x50x30
+      CHECKED a tag=0000000002 kind=bag kg=29.0 size=70x45x28
+      ASK packed Did you pack all these bags yourselves?
+      OK amending paid=45
+      """
+    expect status("a", "QUOTE") == "ERR unanswered"
+    expect send("a", "BAG b 15 70x45x28") == "OK weighed bags=3"
+    expect status("a", "JOIN {tom}") == "ERR checked_in"
+  })
+}
+
+test "an AMEND that's refused still ends the last visit" {
+  (request, refusal) = each(
+    ("AMEND P3LD9W Smith", "not_found"),
+    ("AMEND P3LD9W", "bad_arguments"),
+    ("AMEND", "bad_arguments"),
+    ("AMEND K7QX2M Rivera", "not_checked_in"),
+  )
+  with_server(() => {
+    pay([tom], ["a 20"], 0)
+    get_quote("a", riveras, "red 20")
+    expect status("a", request) == "ERR {refusal}"
+    expect status("a", "QUOTE") == "ERR no_party"
+  })
+}
+
+test "AMEND gives the limits that each bag is now over" {
+  with_server(() => {
+    pay([tom], ["a 29", "b 20"], 85)
+    restart_with(file => { file.flight("KA88").max_kg = 23 })
+    expect send("a", "AMEND {tom}").contains("""
+      CHECKED a tag=0000000001 kind=bag kg=29.0 size=70x45x28
+      LIMIT a flight=KA88 max_kg=23.0
+      CHECKED b tag=0000000002 kind=bag kg=20.0 size=70x45x28
+      ASK packed
+      """)
+  })
+}
+
+test "a party can't amend once it's split up, or a booking has gone" {
+  with_server(() => {
+    pay([tom, riveras], ["a 20"], 0)
+    restart_with(file => { file.booking("P3LD9W").flights = ["KA12"] })
+    for booking in [riveras, tom] { expect send("a", "AMEND {booking}") == flights_changed }
+    expect status("a", "QUOTE") == "ERR no_party"
+
+    restart_with(file => file.bookings.retain(booking => booking.reference != "P3LD9W"))
+    expect send("a", "AMEND {riveras}") == flights_changed
+    expect status("a", "AMEND {tom}") == "ERR not_found"
+
+    restart_with(file => {
+      for edit booking in file.bookings { booking.flights = ["KA12"] }
+    })
+
+    expect status("a", "AMEND {tom}") == "OK amending"
+  })
+}
+
+test "a party that has grown can amend with up to twelve travelers" {
+  (size, is_split, reply) = each(
+    (9, false, "OK amending"),
+    (10, false, "ERR party_too_large"),
+    (10, true, "ERR flights_changed"),
+  )
+  with_server(() => {
+    pay([tom, riveras], ["a 20"], 0)
+    restart_with(file => {
+      edit booking = file.booking("P3LD9W")
+      booking.travelers = List.filled(size, booking.travelers[0])
+      if is_split { booking.flights = ["KA12"] }
+    })
+
+    expect status("a", "AMEND {tom}") == reply
+  })
+}
+
+test "another day's check-in can't be amended" {
+  with_server(() => {
+    pay([zoe], ["a 20"], 0)
+    restart_with(file => { file.date.day = 2 })
+    expect status("a", "AMEND {zoe}") == "ERR not_checked_in"
+  })
+}

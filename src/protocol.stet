@@ -6,7 +6,8 @@ import ./refusals { Refusal }
 
 pub type Request =
   | party(Lookup)
-  | unnamed_party  // A PARTY that lacks its reference or its surname.
+  | amend(Lookup)
+  | unnamed_party  // A PARTY or AMEND that lacks its reference or its surname.
   | join(Lookup)
   | answer(Question, Answer)
   | unclear_answer(Question?)  // An ANSWER that's malformed, and the question if it names one.
@@ -20,7 +21,9 @@ pub type Request =
 pub data Lookup { reference: Text, surname: Text }
 
 // Nothing of the last visit outlives such a request, as Dialogue.respond claims.
-pub spec fn is_from_next_party(request: Request) -> Bool { request is :party(_) | :unnamed_party }
+pub spec fn is_from_next_party(request: Request) -> Bool {
+  request is :party(_) | :amend(_) | :unnamed_party
+}
 
 // An earlier answer to the question no longer counts, as Dialogue.respond claims.
 pub spec fn withdraws_answer(request: Request, question: Question) -> Bool {
@@ -32,8 +35,8 @@ pub spec fn withdraws_answer(request: Request, question: Question) -> Bool {
 }
 
 pub fn parse(line: [u8]) -> Request {
-  // A PARTY always ends the last visit, however malformed it is.
-  claim if is_utf8(line) and line.word_list() is ["PARTY", ..] {
+  // A PARTY or AMEND always ends the last visit, however malformed it is.
+  claim if is_utf8(line) and line.word_list() is ["PARTY" | "AMEND", ..] {
     succeeds and is_from_next_party(result)
   }
 
@@ -68,7 +71,8 @@ pub fn parse(line: [u8]) -> Request {
   words = text.words().list()
   match words {
     ["PARTY", reference, _, ..] => :party(Lookup { reference, surname: words[2..].join(" ") })
-    ["PARTY", ..] => :unnamed_party
+    ["AMEND", reference, _, ..] => :amend(Lookup { reference, surname: words[2..].join(" ") })
+    ["PARTY" | "AMEND", ..] => :unnamed_party
     ["JOIN", reference, _, ..] => :join(Lookup { reference, surname: words[2..].join(" ") })
     ["ANSWER", ..] => parse_answer(words[1..])
     ["BAG", ..] => parse_reading(:bag, words[1..])

@@ -2,6 +2,7 @@
 // with OK or ERR. A line has at most one field that may contain spaces, and it comes last.
 import ./bags { Bag }
 import ./flights { Flight }
+import ./parties { Party }
 import ./questions { Question }
 import ./quotes { Assignment }
 import ./refusals { Refusal }
@@ -15,17 +16,36 @@ pub const goodbye = "OK goodbye\n"
 pub fn refused(reason: Refusal) -> Text { "ERR {reason.name} {reason.explanation}\n" }
 
 pub fn identified(visit: Visit) -> Text {
+  party_lines(visit.party) + ask_next(visit) + "OK party\n"
+}
+
+pub fn amending(visit: Visit, check_in: CheckIn) -> Text {
+  var reply = party_lines(visit.party)
+  for tag in check_in.tags {
+    reply.add(checked_line(tag) + broken_limits(visit.party.route, tag.bag))
+  }
+
+  reply + ask_next(visit) + "OK amending paid={check_in.fee}\n"
+}
+
+fn checked_line(tag: Tag) -> Text {
+  Bag { label, kind, weight, length, width, height } = tag.bag
+  "CHECKED {label} tag={tag_number(tag)} kind={kind.name} kg={weight}"
+    + " size={length}x{width}x{height}\n"
+}
+
+fn party_lines(party: Party) -> Text {
   var reply = ""
-  for flight in visit.party.route {
+  for flight in party.route {
     reply.add("FLIGHT {flight.number} {flight.from}-{flight.to}")
     reply.add(" max_kg={flight.max_kg} max_cm={flight.max_cm}\n")
   }
 
-  for index, traveler in visit.party.travelers {
+  for index, traveler in party.travelers {
     reply.add("TRAVELER {index + 1} fare={traveler.fare.name} name={traveler.full_name()}\n")
   }
 
-  reply + ask_next(visit) + "OK party\n"
+  reply
 }
 
 pub fn answered(visit: Visit, question: Question) -> Text {
@@ -123,9 +143,11 @@ fn tag_line(tag: Tag, route: [Flight]) -> Text {
 
   legs = route.map(flight => "{flight.number}:{flight.from}-{flight.to}")
   stops = tags.collections(route, tag.bag.kind)
-  "TAG {tag.number.zero_pad(10)} bag={tag.bag.label} kg={tag.bag.weight} route={legs.join(",")}"
+  "TAG {tag_number(tag)} bag={tag.bag.label} kg={tag.bag.weight} route={legs.join(",")}"
     + " collect={collect_field(stops)} name={tag.traveler_name}\n"
 }
+
+fn tag_number(tag: Tag) -> Text { tag.number.zero_pad(10) }
 
 fn collect_field(stops: [Collection]) -> Text { stops.map(collection_point).join(",") }
 

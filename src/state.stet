@@ -62,7 +62,7 @@ pub spec fn State.was_in(self, check_in: CheckIn, date: time.Date, reference: Te
   @check_ins.row((date, reference)) == check_in
 }
 
-// The references of the bookings that share this check-in's tags.
+// The references of the bookings that share this check-in's tags, in order.
 pub fn State.references_in(self, check_in: CheckIn) -> List<Text> {
   claim check_in.tags.is_empty() or every key: BookingKey {
     if @was_in(check_in, key.0, key.1) { result.has(key.1) }

@@ -1,4 +1,5 @@
 // One party's visit to a kiosk, from being identified until it accepts a quote.
+import ./amendments { Original }
 import ./bags { Bag, Label }
 import ./parties { Party }
 import ./questions { Answer, Question }
@@ -16,6 +17,7 @@ pub type Visit {
   pub readonly bags: List<Bag> = [],
   pub readonly misread: Set<Text> = Set(),  // The labels of bags whose latest reading was refused.
   pub readonly offer: Offer? = none,
+  pub readonly original: Original? = none,  // The check-in that's being amended, if any.
 }
   // A quote that still stands is for this party's bags as they are now, and every question has had
   // its safe answer.
@@ -40,6 +42,17 @@ pub fn Visit.new(take party: Party) -> Visit {
   claim result.party == party and result.cleared.is_empty() and result.bags.is_empty()
 
   Visit { party }
+}
+
+// Begins with the check-in's bags already weighed.
+pub fn Visit.amending(take party: Party, take original: Original) -> Visit {
+  // These hold of any check-in that a visit saved.
+  require original.check_in.tags.size <= max_bags
+  require every i, tag in original.check_in.tags {
+    every j in 0..i { original.check_in.tags[j].bag.label != tag.bag.label }
+  }
+
+  Visit { party, bags: original.check_in.tags.map(tag => tag.bag), original }
 }
 
 // Adds another booking's travelers. They haven't been asked the questions, so those start again.

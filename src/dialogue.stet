@@ -195,7 +195,7 @@ fn Dialogue.quote(edit self) -> Text {
   }
 
   @quotes_made = number
-  replies.quoted(offer, plan)
+  replies.quoted(offer, plan, visit.original?.check_in.fee)
 }
 
 // The largest party takes a third of a second, which other kiosks shouldn't wait for.

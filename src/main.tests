@@ -959,3 +959,50 @@ test "another day's check-in can't be amended" {
     expect status("a", "AMEND {zoe}") == "ERR not_checked_in"
   })
 }
+
+// ## Quotes for amendments
+
+// Begins an amendment, gives the safe answers and weighs these bags.
+fn amend(kiosk: Str, booking: Str, bags: [Str]) {
+  expect status(kiosk, "AMEND {booking}") == "OK amending"
+  answer_safely(kiosk)
+  for bag in bags { weigh(kiosk, bag) }
+}
+
+test "an amendment's quote and advice give the fee for all the bags" {
+  with_server(() => {
+    pay([tom], ["a 29"], 45)
+    amend("a", tom, ["b 6"])
+    expect send("a", "QUOTE").ends_with("""
+      SHIFT kg=6.0 from=a to=b
+      REPACKED fee=40
+      OK quote number=2 fee=85 due=40 refund=0
+      """)
+    for bag in ["a 23", "b 12"] { weigh("a", bag) }
+    expect send("a", "QUOTE").ends_with("OK quote number=3 fee=40 due=0 refund=5")
+
+    get_quote("a", riveras, "red 20")
+    expect send("a", "QUOTE").ends_with("OK quote number=5 fee=0")
+  })
+}
+
+test "an amendment with no bags is quoted a full refund, even on a fare with no allowance" {
+  with_server(() => {
+    pay([tom], ["a 29"], 45)
+    restart_with(file => { file.booking("P3LD9W").travelers[0].fare = :basic })
+    expect status("a", "AMEND {tom}") == "OK amending"
+    expect send("a", "REMOVE a") == "OK removed bags=0"
+    expect status("a", "QUOTE") == "ERR unanswered"
+    answer_safely("a")
+    expect send("a", "QUOTE") == "OK quote number=1 fee=0 due=0 refund=45"
+  })
+}
+
+test "a refused reading puts a bag that's already checked in doubt" {
+  with_server(() => {
+    pay([tom], ["a 20"], 0)
+    amend("a", tom, [])
+    expect status("a", each("BAG a 46.25 70x45x28", "BAG")) == "ERR bad_arguments"
+    expect send("a", "QUOTE").starts_with("REWEIGH a\nERR misread ")
+  })
+}

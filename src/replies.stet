@@ -1,5 +1,6 @@
 // The text that kiosks are sent. A reply is any number of lines of detail, and then one that begins
 // with OK or ERR. A line has at most one field that may contain spaces, and it comes last.
+import ./amendments { Balance }
 import ./bags { Bag }
 import ./flights { Flight }
 import ./parties { Party }
@@ -85,17 +86,25 @@ pub fn over_limit(visit: Visit, plan: Plan?) -> Text {
   limits + suggestion(plan) + refused(:over_limit)
 }
 
-pub fn quoted(offer: Offer, plan: Plan?) -> Text {
+// `paid` is the saved fee, if the quote is for an amendment.
+pub fn quoted(offer: Offer, plan: Plan?, paid: Int? = none) -> Text {
   // There's a line for each assignment, and the fee on the last line is the sum of their charges.
   spec lines = offer.quote.assignments()
   claim result
     == lines.map(assign_line).join("")
       + suggestion(plan)
-      + "OK quote number={offer.number} fee={quotes.total_charges(lines)}\n"
+      + "OK quote number={offer.number} fee={quotes.total_charges(lines)}"
+      + "{balance_fields(paid, offer.quote.fee)}\n"
 
   offer.quote.assignments().map(assign_line).join("")
     + suggestion(plan)
-    + "OK quote number={offer.number} fee={offer.quote.fee}\n"
+    + "OK quote number={offer.number} fee={offer.quote.fee}"
+    + "{balance_fields(paid, offer.quote.fee)}\n"
+}
+
+fn balance_fields(paid: Int?, fee: Int) -> Text {
+  Balance { due, refund } = Balance(paid else return "", fee)
+  " due={due} refund={refund}"
 }
 
 fn assign_line(line: Assignment) -> Text {

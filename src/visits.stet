@@ -172,14 +172,14 @@ pub fn Visit.remove(edit self, label: Str) {
 pub fn Visit.make_offer(edit self, number: Int) -> Offer {
   claim succeeds
     == ((every question: Question { @cleared.has(question) })
-      and not @bags.is_empty()
+      and (not @bags.is_empty() or @original is not none)
       and @misread.is_empty()
       and every bag in @bags { quotes.can_fly(bag, @party.route) })
   claim identical(self, Visit { ..old self, offer: @offer })
   claim if succeeds { result.number == number and @offer == result }
 
   if @next_question() is not none { fail Refusal.unanswered }
-  if @bags.is_empty() { fail Refusal.no_bags }
+  if @bags.is_empty() and @original is none { fail Refusal.no_bags }
   if not @misread.is_empty() { fail Refusal.misread }
   offer = Offer { number, quote: Quote(@party, @bags) else fail Refusal.over_limit }
   @offer = offer

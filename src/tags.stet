@@ -27,13 +27,37 @@ pub fn CheckIn.new(quote: Quote, first_number: Int) -> CheckIn {
     tag.traveler_name == quote.party.travelers[quote.place_of(i).traveler].full_name()
   }
 
-  tags = List.filled_by(quote.bags.size, i => Tag {
-    number: first_number + i,
-    bag: quote.bags[i],
-    traveler_name: quote.party.travelers[quote.place_of(i).traveler].full_name(),
-  })
-
+  tags = List.filled_by(quote.bags.size, i => new_tag(quote, i, first_number + i))
   CheckIn { route: quote.party.route, fee: quote.fee, tags }
+}
+
+fn new_tag(quote: Quote, index: Size, number: Int) -> Tag {
+  traveler = quote.party.travelers[quote.place_of(index).traveler]
+  Tag { number, bag: quote.bags[index], traveler_name: traveler.full_name() }
+}
+
+// The check-in that takes this one's place: the tags that can be kept, and then the new ones.
+pub fn CheckIn.amended(self, quote: Quote, first_number: Int) -> CheckIn {
+  kept = @tags.filter(tag => @can_keep(tag, quote))
+  var issued = List<Tag>()
+  for index, bag in quote.bags {
+    if not kept.any(tag => tag.bag == bag) {
+      issued.push(new_tag(quote, index, first_number + issued.size))
+    }
+  }
+
+  CheckIn { route: quote.party.route, fee: quote.fee, tags: kept + issued }
+}
+
+fn CheckIn.can_keep(self, tag: Tag, quote: Quote) -> Bool {
+  quote.bags.has(tag.bag)
+    and @reads_same_on(quote.party.route, tag.bag.kind)
+    and quote.party.travelers.any(traveler => traveler.full_name() == tag.traveler_name)
+}
+
+// Whether a tag's route and collection points would be the same on these flights.
+fn CheckIn.reads_same_on(self, route: Route, kind: Kind) -> Bool {
+  flights.has_same_legs(route, @route) and collections(route, kind) == collections(@route, kind)
 }
 
 // Every tag would read the same on this route, and its bag is within the route's limits.
@@ -54,9 +78,7 @@ pub fn CheckIn.is_good_for(self, route: Route) -> Bool {
   claim result == are_good(self, route)
 
   @tags.all(tag => {
-    flights.has_same_legs(route, @route)
-      and collections(route, tag.bag.kind) == collections(@route, tag.bag.kind)
-      and route.all(flight => flight.allows(tag.bag))
+    @reads_same_on(route, tag.bag.kind) and route.all(flight => flight.allows(tag.bag))
   })
 }
 

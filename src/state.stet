@@ -2,9 +2,11 @@
 import time
 import server/saved_state
 import server/store
+import ./amendments { Original }
 import ./parties { Party }
 import ./quotes { Quote }
-import ./tags { CheckIn }
+import ./refusals { Refusal }
+import ./tags { CheckIn, Tag }
 
 // Airlines use a reference again, so it only names a booking on one day.
 type BookingKey = (time.Date, Text)
@@ -31,21 +33,34 @@ pub const database = saved_state.Database<State>.new()
 pub State is saved_state.Stored {
   // This runs after every change, and nothing is saved if a rule is broken.
   fn rules(before: State, after: State, edit tx: saved_state.Tx) {
-    are_fixed = after.check_ins.all_old_rows(before.check_ins, _ => false)
-    kept_are_fixed = tx.keeps_rule("a check-in is never replaced or removed", are_fixed)
-    proved require kept_are_fixed
+    are_whole = after.check_ins.all_changes(before.check_ins, ((date, _), earlier, later) => {
+      replaced = earlier else return true
+      before.references_in(replaced)
+        .all(reference => after.check_ins.get((date, reference)) == later)
+    })
 
-    are_fresh = after.check_ins.all_new_values(
-      before.check_ins,
-      check_in => check_in.tags.map(tag => tag.number),
-      numbers => numbers.all(number => before.tags_issued < number <= after.tags_issued),
-    )
+    kept_are_whole = tx.keeps_rule("a check-in changes for all of its bookings or none", are_whole)
+    proved require kept_are_whole
+
+    // Each tag has a new number, or is one that a booking in its party had until now.
+    are_fresh = after.check_ins.all_changes(before.check_ins, ((date, _), _, later) => {
+      check_in = later else return true
+      check_in.tags.all(tag => {
+        before.tags_issued < tag.number <= after.tags_issued
+          or after.references_in(check_in).any(reference => before.has_tag((date, reference), tag))
+      })
+    })
+
     kept_are_fresh = tx.keeps_rule(
       "a tag's number is never used again",
       are_fresh and before.tags_issued <= after.tags_issued,
     )
     proved require kept_are_fresh
   }
+}
+
+fn State.has_tag(self, booking: BookingKey, tag: Tag) -> Bool {
+  @check_ins.get(booking) is some(check_in) and check_in.tags.has(tag)
 }
 
 // Finds the check-in that one of the party's bookings already has.
@@ -116,4 +131,40 @@ pub fn State.check_in(edit self, quote: Quote) -> CheckIn? {
   }
 
   check_in
+}
+
+// Replaces the original with a check-in for the quote, under each of the party's bookings. If that
+// has no tags, they're left with no check-in.
+pub fn State.amend(edit self, original: Original, quote: Quote) -> CheckIn fails Refusal {
+  Party { date, references, .. } = quote.party
+  if not original.references.all(reference => @still_has((date, reference), original)) {
+    fail Refusal.superseded
+  }
+
+  if references.any(each => not original.references.has(each) and @check_ins.has((date, each))) {
+    fail Refusal.checked_in
+  }
+
+  amended = original.check_in.amended(quote, @tags_issued + 1)
+
+  // Any new tags come last.
+  if amended.tags.last() is some(tag) and tag.number > @tags_issued { @tags_issued = tag.number }
+  for reference in references {
+    if amended.tags.is_empty() {
+      @check_ins.remove((date, reference))
+    } else {
+      @check_ins.put((date, reference), amended)
+    }
+  }
+
+  amended
+}
+
+// The route isn't compared, since even an amendment that changes nothing saves the flights' limits
+// as they are now.
+fn State.still_has(self, booking: BookingKey, original: Original) -> Bool {
+  @check_ins.get(booking) is some(saved)
+    and saved.tags == original.check_in.tags
+    and saved.fee == original.check_in.fee
+    and @references_in(saved) == original.references
 }

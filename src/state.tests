@@ -1,3 +1,4 @@
+import ./bags { Label }
 import ./samples { bag, party_of }
 
 fn quote_for(reference: Str, day: Int) -> Quote {
@@ -26,10 +27,24 @@ test "a check-in's bookings don't include others with the same bags, or from ano
   expect state.references_in(alone) == ["AAAAAA"]
 }
 
-// Returns whether the rules allow this edit, starting from a State with one check-in.
-fn is_allowed(make_edit: fn(edit State)) -> Bool {
+// A quote for AAAAAA and ZZZZZZ together, with a bag for each label.
+fn pair_quote(labels: [Label]) -> Quote {
+  party = Party { ..party_of([:standard], 32), references: ["AAAAAA", "ZZZZZZ"] }
+  Quote(party, labels.map(label => bag(label, 20))) else panic("they can all fly")
+}
+
+fn State.amend_pair(edit self, labels: [Label]) {
+  quote = pair_quote(labels)
+  check_in = @find(quote.party) else panic("they're checked in")
+  _ = @amend(Original { references: @references_in(check_in), check_in }, quote)
+}
+
+// Returns whether the rules allow this edit, starting from a State in which the pair's tag 1 has
+// been voided, and they have tag 2.
+fn is_allowed<E>(make_edit: fn(edit State) fails E) -> Bool {
   var before = State {}
-  _ = before.check_in(quote_for("AAAAAA", 1))
+  _ = before.check_in(pair_quote(["red"]))
+  before.amend_pair(["blue"])
 
   var after = copy before, tx = saved_state.fake_tx("", Moment.epoch())
   make_edit(edit after)
@@ -44,5 +59,26 @@ test "the rules refuse to lose a check-in or to use a number again" {
   expect not is_allowed(state => state.check_ins.remove((day, "AAAAAA")))
   expect not is_allowed(state => state.check_ins.put((day, "BBBBBB"), CheckIn(next, 1)))
   expect not is_allowed(state => state.check_ins.put((day, "BBBBBB"), CheckIn(next, 2)))
+  expect not is_allowed(state => state.check_ins.put((day, "BBBBBB"), CheckIn(next, 3)))
   expect not is_allowed(state => { state.tags_issued = 0 })
+}
+
+test "the rules allow an amendment, but not half of one, nor a voided tag's return" {
+  expect is_allowed(state => state.amend_pair([]))
+  expect is_allowed(state => state.amend_pair(["red", "blue"]))
+
+  quote = pair_quote(["red"])
+  day = quote.party.date
+  expect not is_allowed(state => {
+    state.tags_issued = 3
+    state.check_ins.put((day, "AAAAAA"), CheckIn(quote, 3))
+  })
+
+  // Tag 1 was this bag's, and tag 2 is another's.
+  number = each(1, 2)
+  expect not is_allowed(state => {
+    for reference in quote.party.references {
+      state.check_ins.put((day, reference), CheckIn(quote, number))
+    }
+  })
 }

@@ -1,5 +1,6 @@
 // Carries out one kiosk's requests. A kiosk serves one party after another on the same connection.
 import cores
+import error
 import time
 import server/rules
 import server/saved_state
@@ -206,9 +207,22 @@ fn suggest_repacking(party: Party, bags: [Bag]) -> Plan? {
 }
 
 fn Dialogue.accept(edit self, number: Int) -> Text {
-  check_in = save_check_in(@current_visit().quote_to_accept(number))
+  quote = @current_visit().quote_to_accept(number)
+  if @visit?.original is some(original) { return @accept_amendment(original, quote) }
+
+  check_in = save_check_in(quote)
   @visit = none
   replies.accepted(check_in)
+}
+
+fn Dialogue.accept_amendment(edit self, original: Original, quote: Quote) -> Text {
+  amended = save_amendment(original, quote) catch reason {
+    if reason is :superseded { @visit = none }
+    fail reason
+  }
+
+  @visit = none
+  replies.amended(original.check_in, amended)
 }
 
 // Returns once the check-in is on disk.
@@ -222,6 +236,17 @@ fn save_check_in(quote: Quote) -> CheckIn fails Refusal {
   }
 
   saved else fail Refusal.checked_in
+}
+
+// Returns once the amendment is on disk.
+fn save_amendment(original: Original, quote: Quote) -> CheckIn fails Refusal {
+  database.change(
+    rules.no_caller(),
+    (state, _) => state.amend(original, quote),
+  ) catch error.Error(e) {
+    Log.line("can't save an amendment: {e}")
+    fail Refusal.down
+  }
 }
 
 // ## What a request does to a visit

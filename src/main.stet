@@ -16,16 +16,24 @@ import ./state { database }
 import ./tags
 import ./talk
 
-// So the claims on these two cover every way to be checked in.
-claim never uses saved_state.Database.change except [dialogue.save_check_in]
+// So the claims on these three cover every way to be checked in, or to have that changed.
+claim never uses saved_state.Database.change except [
+  dialogue.save_check_in,
+  dialogue.save_amendment,
+]
+
 claim never uses dialogue.save_check_in except [dialogue.Dialogue.respond]
+claim never uses dialogue.save_amendment except [dialogue.Dialogue.respond]
+claim never uses state.State.amend except [dialogue.save_amendment]
 
 // Tags are only made as part of a save.
 claim never uses tags.CheckIn.new except [dialogue.save_check_in]
+claim never uses tags.CheckIn.amended except [dialogue.save_amendment]
 
 // A reply only has tags that were just saved, or that Dialogue.begin has found to be still good.
-claim never uses replies.tag_line except [replies.accepted, replies.checked_in]
+claim never uses replies.tag_line except [replies.accepted, replies.amended, replies.checked_in]
 claim never uses replies.accepted except [dialogue.Dialogue.respond]
+claim never uses replies.amended except [dialogue.Dialogue.respond]
 claim never uses replies.checked_in except [dialogue.Dialogue.begin]
 
 data Options is cli.Cli {

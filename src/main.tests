@@ -1006,3 +1006,165 @@ test "a refused reading puts a bag that's already checked in doubt" {
     expect send("a", "QUOTE").starts_with("REWEIGH a\nERR misread ")
   })
 }
+
+// ## Accepting an amendment
+
+// Gets a quote that ends with these amounts, and returns the request that would accept it.
+fn quote_at(kiosk: Str, amounts: Str) -> Text {
+  reply = send(kiosk, "QUOTE")
+  expect reply.ends_with(" {amounts}")
+  "ACCEPT {(reply.cut_text("OK quote number=").1 else panic("it's a quote")).cut(' ').0}"
+}
+
+// Shortens each line about a tag, as in "KEEP 1 a", and joins the lines with commas.
+fn outline(reply: Str) -> Text {
+  lines = reply.lines().map(line => {
+    if line.words().list() is [word, number, label, ..] and number.to_int() is some(short) {
+      "{word} {short} {label.trim_prefix("bag=")}"
+    } else {
+      Text(line)
+    }
+  })
+
+  lines.join(", ")
+}
+
+// Accepts an amendment for these amounts, and outlines what became of the tags.
+fn settle(kiosk: Str, amounts: Str) -> Text {
+  reply = send(kiosk, quote_at(kiosk, amounts))
+  last_line = "\nOK amended {amounts}"
+  expect reply.ends_with(last_line)
+  outline(reply.trim_suffix(last_line))
+}
+
+fn live_tags(kiosk: Str, booking: Str) -> Text { outline(send(kiosk, "PARTY {booking}")) }
+
+test "a forgotten bag is added once it's accepted, and survives a power failure" {
+  with_server(() => {
+    pay([tom], ["a 20"], 0)
+    expect send("a", "AMEND {tom}") == """
+      FLIGHT KA410 MAN-ORD max_kg=32.0 max_cm=280
+      FLIGHT KA88 ORD-ASE max_kg=30.0 max_cm=203
+      TRAVELER 1 fare=standard name=Tom de Groot
+      CHECKED a tag=0000000001 kind=bag kg=20.0 size=70x45x28
+      ASK packed Did you pack all these bags yourselves?
+      OK amending paid=0
+      """
+    expect status("a", "QUOTE") == "ERR unanswered"
+    answer_safely("a")
+    weigh("a", "b 15")
+    accept = quote_at("a", "fee=40 due=40 refund=0")
+    expect live_tags("b", tom) == "TAG 1 a, OK checked_in fee=0"
+    expect send("a", accept) == """
+      KEEP 0000000001 bag=a
+      TAG 0000000002 bag=b kg=15.0 route=KA410:MAN-ORD,KA88:ORD-ASE collect=ORD:customs,ASE:destination name=Tom de Groot
+      OK amended fee=40 due=40 refund=0
+      """
+    expect status("a", accept) == "ERR no_party"
+
+    power_loss()
+    start([])
+    expect live_tags("c", tom) == "TAG 1 a, TAG 2 b, OK checked_in fee=40"
+  })
+}
+
+test "allowances are shared afresh, and a tag is kept until its bag changes" {
+  with_server(() => {
+    pay([zoe], ["a 20", "b 20"], 0)
+    amend("a", zoe, ["a 20", "c 30"])
+    expect settle("a", "fee=40 due=40 refund=0") == "KEEP 1 a, KEEP 2 b, TAG 3 c"
+
+    amend("a", zoe, ["a 20.1"])
+    expect settle("a", "fee=40 due=0 refund=0") == "VOID 1 a, KEEP 2 b, KEEP 3 c, TAG 4 a"
+    expect live_tags("a", zoe) == "TAG 2 b, TAG 3 c, TAG 4 a, OK checked_in fee=40"
+
+    amend("a", zoe, ["a 20"])
+    expect status("a", "REMOVE b") == "OK removed"
+    weigh("a", "b 20")
+    expect settle("a", "fee=40 due=0 refund=0") == "VOID 4 a, KEEP 2 b, KEEP 3 c, TAG 5 a"
+  })
+}
+
+test "a bag over a new limit is repacked, and its tag doesn't return with the old limit" {
+  with_server(() => {
+    pay([tom], ["a 29"], 45)
+    restart_with(file => { file.flight("KA88").max_kg = 23 })
+    reply = send("a", "AMEND {tom}")
+    expect reply.contains("x28\nLIMIT a flight=KA88 max_kg=23.0\n") and reply.ends_with(" paid=45")
+    answer_safely("a")
+    expect status("a", "QUOTE") == "ERR over_limit"
+    for bag in ["a 23", "b 6"] { weigh("a", bag) }
+    expect settle("a", "fee=40 due=0 refund=5") == "VOID 1 a, TAG 2 a, TAG 3 b"
+
+    restart_with(_ => {})
+    expect live_tags("a", tom) == "TAG 2 a, TAG 3 b, OK checked_in fee=40"
+  })
+}
+
+test "a rebooked party gets new tags for nothing" {
+  with_server(() => {
+    pay([tom], ["a 29"], 45)
+    restart_with(file => { file.booking("P3LD9W").flights = ["KA12"] })
+    amend("a", tom, [])
+    expect send("a", quote_at("a", "fee=45 due=0 refund=0")) == """
+      VOID 0000000001 bag=a
+      TAG 0000000002 bag=a kg=29.0 route=KA12:MAN-LHR collect=LHR:destination name=Tom de Groot
+      OK amended fee=45 due=0 refund=0
+      """
+  })
+}
+
+test "a booking that joins an amendment shares its allowances and the check-in" {
+  with_server(() => {
+    pay([tom], ["a 20", "b 20"], 40)
+    amend_and_join("a")
+    expect settle("a", "fee=0 due=0 refund=40") == "KEEP 1 a, KEEP 2 b"
+    expect live_tags("a", riveras) == "TAG 1 a, TAG 2 b, OK checked_in fee=0"
+    expect send("a", "PARTY {riveras}").count(" name=Tom de Groot\n") == 2
+
+    reply = send("a", "AMEND {tom}")
+    expect reply.contains("TRAVELER 1 fare=plus name=Ana Rivera")
+    expect reply.contains("TRAVELER 4 fare=standard name=Tom de Groot")
+
+    restart_with(file => { file.booking("P3LD9W").flights = ["KA12"] })
+    for booking in [riveras, tom] { expect send("a", "AMEND {booking}") == flights_changed }
+  })
+}
+
+// Begins amending Tom's check-in, with the Riveras joining it.
+fn amend_and_join(kiosk: Str) {
+  expect status(kiosk, "AMEND {tom}") == "OK amending"
+  expect status(kiosk, "JOIN {riveras}") == "OK party"
+  answer_safely(kiosk)
+}
+
+test "accepting no bags cancels the check-in, and its number isn't used again" {
+  with_server(() => {
+    pay([tom], ["a 29"], 45)
+    amend("a", tom, [])
+    expect status("a", "REMOVE a") == "OK removed"
+    expect send("a", "QUOTE") == "OK quote number=2 fee=0 due=0 refund=45"
+    expect send("a", "ACCEPT 2") == "VOID 0000000001 bag=a\nOK amended fee=0 due=0 refund=45"
+    expect status("a", "AMEND {tom}") == "ERR not_checked_in"
+
+    begin("a", tom)
+    expect status("a", "QUOTE") == "ERR no_bags"
+    pay([tom], ["a 29"], 45)
+    expect live_tags("a", tom) == "TAG 2 a, OK checked_in fee=45"
+  })
+}
+
+test "the second of two kiosks is superseded, so there's only one refund" {
+  with_server(() => {
+    pay([tom], ["a 29"], 45)
+    amend("a", tom, ["a 23"])
+    amend("b", tom, ["a 22"])
+    accept = quote_at("b", "refund=45")
+    expect settle("a", "fee=0 due=0 refund=45") == "VOID 1 a, TAG 2 a"
+    expect status("b", "ACCEPT 0") == "ERR stale_quote"
+    expect status("b", accept) == "ERR superseded"
+    expect status("b", "QUOTE") == "ERR no_party"
+    expect live_tags("b", tom) == "TAG 2 a, OK checked_in fee=0"
+    expect send("b", "PARTY {tom}").contains(" kg=23.0 ")
+  })
+}

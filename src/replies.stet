@@ -140,6 +140,16 @@ pub fn checked_in(check_in: CheckIn) -> Text {
   tag_lines(check_in) + "OK checked_in fee={check_in.fee}\n"
 }
 
+pub fn amended(earlier: CheckIn, later: CheckIn) -> Text {
+  voided = earlier.tags.filter(tag => not later.tags.has(tag))
+  kept = later.tags.filter(tag => earlier.tags.has(tag))
+  issued = later.tags.filter(tag => not earlier.tags.has(tag))
+  voided.map(tag => "VOID {tag_number(tag)} bag={tag.bag.label}\n").join("")
+    + kept.map(tag => "KEEP {tag_number(tag)} bag={tag.bag.label}\n").join("")
+    + issued.map(tag => tag_line(tag, later.route)).join("")
+    + "OK amended fee={later.fee}{balance_fields(earlier.fee, later.fee)}\n"
+}
+
 fn tag_lines(check_in: CheckIn) -> Text {
   check_in.tags.map(tag => tag_line(tag, check_in.route)).join("")
 }

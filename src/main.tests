@@ -1168,3 +1168,115 @@ test "the second of two kiosks is superseded, so there's only one refund" {
     expect send("b", "PARTY {tom}").contains(" kg=23.0 ")
   })
 }
+
+// ## Amendments that race or fail
+
+test "a booking that joins supersedes an amendment, though the tags and the fee are the same" {
+  with_server(() => {
+    pay([tom], ["a 20"], 0)
+    for kiosk in ["a", "b"] { amend_and_join(kiosk) }
+    expect settle("a", "fee=0 due=0 refund=0") == "KEEP 1 a"
+    expect status("b", quote_at("b", "refund=0")) == "ERR superseded"
+  })
+}
+
+test "a new fee supersedes an amendment, though the tags are the same" {
+  with_server(() => {
+    pay([tom], ["a 29"], 45)
+    restart_with(file => { file.booking("P3LD9W").travelers[0].fare = :business })
+    for kiosk in ["a", "b"] { amend(kiosk, tom, []) }
+    expect settle("a", "fee=0 due=0 refund=45") == "KEEP 1 a"
+    expect status("b", quote_at("b", "refund=45")) == "ERR superseded"
+  })
+}
+
+test "amendments that leave the bookings, tags and fee as they were supersede nothing" {
+  with_server(() => {
+    pay([tom], ["a 20"], 0)
+    restart_with(file => { file.flight("KA88").max_kg = 32 })
+    amend("b", tom, ["c 31"])
+    amend("a", tom, ["b 5"])
+    expect settle("a", "fee=40 due=40 refund=0") == "KEEP 1 a, TAG 2 b"
+    amend("a", tom, [])
+    expect status("a", "REMOVE b") == "OK removed"
+    expect settle("a", "fee=0 due=0 refund=40") == "VOID 2 b, KEEP 1 a"
+    expect settle("b", "fee=85 due=85 refund=0") == "KEEP 1 a, TAG 3 c"
+  })
+}
+
+test "nothing is amended or canceled once a joined booking has checked in by itself" {
+  with_server(() => {
+    pay([tom], ["a 29"], 45)
+    amend_and_join("b")
+    expect send("b", each("BAG a 20 70x45x28", "REMOVE a")).starts_with("OK ")
+    accept = quote_at("b", "refund=45")
+    pay([riveras], ["c 20"], 0)
+    for _ in 0..2 { expect status("b", accept) == "ERR checked_in" }
+    expect live_tags("a", tom) == "TAG 1 a, OK checked_in fee=45"
+    expect live_tags("a", riveras) == "TAG 2 c, OK checked_in fee=0"
+  })
+}
+
+test "when kiosks cancel at once, one gives the refund, and every booking can check in afresh" {
+  with_server(() => {
+    pay([tom, riveras], ["a 29"], 45)
+    for i, booking in [tom, riveras, tom] {
+      amend("kiosk-{i}", booking, [])
+      expect status("kiosk-{i}", "REMOVE a") == "OK removed"
+      expect quote_at("kiosk-{i}", "refund=45") == "ACCEPT 1"
+    }
+
+    replies = simulate(only: [], () => tasks.map_index(3, i => status("kiosk-{i}", "ACCEPT 1")))
+    expect replies.sorted() == ["ERR superseded", "ERR superseded", "OK amended"]
+    for booking in [tom, riveras] { pay([booking], ["a 20"], 0) }
+  })
+}
+
+test "a booking that joins an amendment and checks in at once does only one" {
+  with_server(() => {
+    pay([tom], ["a 20", "b 20"], 40)
+    amend_and_join("kiosk-0")
+    expect quote_at("kiosk-0", "refund=40") == "ACCEPT 1"
+    get_quote("kiosk-1", riveras, "c 20")
+
+    replies = simulate(only: [], () => tasks.map_index(2, i => status("kiosk-{i}", "ACCEPT 1")))
+    expect replies == ["OK amended", "ERR checked_in"]
+      or replies == ["ERR checked_in", "OK accepted"]
+    fee = if replies[0] == "OK amended" { 0 } else { 40 }
+    expect live_tags("a", tom) == "TAG 1 a, TAG 2 b, OK checked_in fee={fee}"
+  })
+}
+
+test "nothing is amended while the disk is full, and the quote still stands" {
+  with_server(() => {
+    pay([tom], ["a 29"], 45)
+    amend("a", tom, ["a 23"])
+    accept = quote_at("a", "refund=45")
+    set_disk_fault(:full)
+    expect send("a", accept).starts_with("ERR down ")
+    expect live_tags("b", tom) == "TAG 1 a, OK checked_in fee=45"
+    set_disk_fault(:ok)
+    expect outline(send("a", accept)) == "VOID 1 a, TAG 2 a, OK amended fee=0 due=0 refund=45"
+  })
+}
+
+test "whatever fails, an amendment is saved for every booking or none, and one that was sent is kept" {
+  (requests, amended) = each(
+    (["BAG b 21 70x45x28", "BAG c 5 70x45x28"], "TAG 1 a, TAG 3 b, TAG 4 c, OK checked_in fee=0"),
+    (["REMOVE a", "REMOVE b"], "OK party"),
+  )
+  with_server(() => {
+    pay([tom, riveras], ["a 20", "b 29"], 45)
+    amend("a", tom, [])
+    for request in requests { expect send("a", request).starts_with("OK ") }
+    accept = quote_at("a", "refund=45")
+    reply = simulate(() => send("a", accept))
+
+    later = live_tags("b", tom)
+    expect live_tags("b", riveras).ends_with(amended) == later.ends_with(amended)
+    if not later.ends_with(amended) {
+      expect later == "TAG 1 a, TAG 2 b, OK checked_in fee=45" and live_tags("b", riveras) == later
+      expect not reply.contains("VOID")
+    }
+  })
+}

@@ -1280,3 +1280,154 @@ test "whatever fails, an amendment is saved for every booking or none, and one t
     }
   })
 }
+
+// ## A model of two kiosks that check in and amend
+
+table Load | kg: Str {
+  absent   | ""
+  light    | "20"
+  heavy    | "30"
+}
+
+type Kiosk = left | right
+
+// The kiosk accepts the quote that it has waiting, if any, and then gets one for this visit.
+data Turn { kiosk: Kiosk, member: Member, joins: Bool, red: Load, blue: Load }
+type Turns = List<Turn> where it.size <= 8
+
+data Piece { color: Color, load: Load }
+data Record { members: Set<Member>, tags: List<(Int, Piece)>, fee: Int }
+data Waiting { request: Text, found: Record?, members: Set<Member>, pieces: List<Piece>, fee: Int }
+
+type Model {
+  records: List<Record> = [],
+  waiting: Map<Kiosk, Waiting> = Map(),
+  last_number: Int = 0,
+  takings: Int = 0,  // Payments less refunds, going by the server's replies alone.
+}
+
+fn Member.booking(self) -> Text { "{@reference} {@surname}" }
+
+fn Model.record_of(self, member: Member) -> Record? {
+  @records.first_where(record => record.members.has(member))
+}
+
+fn listed(word: Str, tags: [(Int, Piece)]) -> Text {
+  tags.map(((number, piece)) => "{word} {number} {piece.color.name}, ").join("")
+}
+
+fn amounts(found: Record?, fee: Int) -> Text {
+  paid = found?.fee else return "fee={fee}"
+  "fee={fee} " + if fee > paid { "due={fee - paid} refund=0" } else { "due=0 refund={paid - fee}" }
+}
+
+fn Model.visit(edit self, turn: Turn) {
+  kiosk = turn.kiosk.name
+  found = @record_of(turn.member)
+  expect status(kiosk, "AMEND {turn.member.booking()}")
+    == if found is none { "ERR not_checked_in" } else { "OK amending" }
+  if found is none {
+    expect status(kiosk, "PARTY {turn.member.booking()}") == "OK party"
+  }
+
+  var members = found?.members else Set.of([turn.member])
+  if turn.joins {
+    other: Member = if turn.member is :tom { :ana } else { :tom }
+    is_free = @record_of(other) is none
+    expect status(kiosk, "JOIN {other.booking()}")
+      == if is_free { "OK party" } else { "ERR checked_in" }
+    if is_free { members.add(other) }
+  }
+
+  var pieces = List<Piece>()
+  for piece in [Piece { color: :red, load: turn.red }, Piece { color: :blue, load: turn.blue }] {
+    _ = send(kiosk, "REMOVE {piece.color.name}")
+    if piece.load is :absent { continue }
+    weigh(kiosk, "{piece.color.name} {piece.load.kg}")
+    pieces.push(piece)
+  }
+
+  if pieces.is_empty() and found is none { return }
+
+  // Ana has two included bags, and Tom has one.
+  extra = if pieces.size == 2 and not members.has(:ana) { 40 } else { 0 }
+  fee = extra + 45 * pieces.count(piece => piece.load is :heavy)
+  answer_safely(kiosk)
+  request = quote_at(kiosk, amounts(found, fee))
+  @waiting[turn.kiosk] = Waiting { request, found, members, pieces, fee }
+}
+
+fn Model.accept(edit self, kiosk: Kiosk) {
+  Waiting { request, found, members, pieces, fee } = @waiting.swap_remove(kiosk) else return
+  reply = send(kiosk.name, request)
+  others = @records.filter(record => record != found)
+  if found is some(record) and not @records.has(record) {
+    expect reply.starts_with("ERR superseded ")
+    return
+  }
+
+  if others.any(record => record.members.has_any(members)) {
+    expect reply.starts_with("ERR checked_in ")
+    return
+  }
+
+  earlier = found?.tags else []
+  voided = earlier.filter(tag => not pieces.has(tag.1))
+  kept = earlier.filter(tag => pieces.has(tag.1))
+  var issued = List<(Int, Piece)>()
+  for piece in pieces.filter(each => not kept.any(tag => tag.1 == each)) {
+    @last_number += 1
+    issued.push((@last_number, piece))
+  }
+
+  word = if found is none { "accepted" } else { "amended" }
+  expect outline(reply)
+    == listed("VOID", voided)
+      + listed("KEEP", kept)
+      + listed("TAG", issued)
+      + "OK {word} {amounts(found, fee)}"
+
+  @records = others
+  if not pieces.is_empty() { @records.push(Record { members, tags: kept + issued, fee }) }
+  @takings += if found is none {
+    dollars(reply, "fee")
+  } else {
+    dollars(reply, "due") - dollars(reply, "refund")
+  }
+}
+
+fn dollars(reply: Str, name: Str) -> Int {
+  reply.words().filter_map(word => (try word.strip_prefix("{name}=")).to_int()).first()
+    else panic("no such field")
+}
+
+test "check-ins and amendments at two kiosks agree with the model, and the money adds up" (
+  turns: Turns,
+) {
+  with_server(() => {
+    var model = Model {}
+    model.visit(Turn { kiosk: :left, member: :tom, joins: false, red: :heavy, blue: :light })
+    model.accept(:left)
+
+    for turn in turns {
+      model.accept(turn.kiosk)
+      model.visit(turn)
+      model.compare()
+    }
+
+    for kiosk in Kiosk.all { model.accept(kiosk) }
+    model.compare()
+  })
+}
+
+fn Model.compare(self) {
+  expect @takings == @records.sum(record => record.fee)
+  for member in Member.all {
+    reply = live_tags("a", member.booking())
+    if @record_of(member) is some(record) {
+      expect reply == listed("TAG", record.tags) + "OK checked_in fee={record.fee}"
+    } else {
+      expect reply.ends_with("OK party")
+    }
+  }
+}

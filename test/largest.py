@@ -53,9 +53,9 @@ class Kiosk:
         return reply
 
 
-def begin(reference, joined=()):
+def begin(reference, joined=(), command="PARTY"):
     kiosk = Kiosk()
-    kiosk.send(f"PARTY {reference} Lee")
+    kiosk.send(f"{command} {reference} Lee")
     for other in joined:
         kiosk.send(f"JOIN {other} Lee")
     for answer in ["packed yes", "others no", "dangerous no"]:
@@ -72,6 +72,15 @@ def check_in(reference, weights, joined=()):
     tags = kiosk.send("ACCEPT 1")[:-1]
     assert len(tags) == len(weights), tags
     return [int(tag.split()[1]) for tag in tags]
+
+
+def amend(reference, requests):
+    """Returns the numbers of the voided, the kept and the new tags."""
+    kiosk = begin(reference, command="AMEND")
+    for request in requests + ["QUOTE"]:
+        kiosk.send(request)
+    lines = [line.split() for line in kiosk.send("ACCEPT 1", "OK amended")]
+    return [[int(line[1]) for line in lines if line[0] == word] for word in ["VOID", "KEEP", "TAG"]]
 
 
 def fields(reply, word):
@@ -153,3 +162,23 @@ with running_server():
 
 with running_server(canceled=JOINED[-1]):
     timed("withholding their tags", lambda: ask_for_tags(JOINED[:-1], "ERR flights_changed", []))
+    Kiosk().send(f"AMEND {JOINED[0]} Lee", "ERR flights_changed")
+
+with running_server():
+    readings = [f"BAG b{index} 21 70x45x28" for index in range(12)]
+    voided, kept, issued = timed("amending their check-in", lambda: amend(JOINED[5], readings))
+    assert (voided, kept, issued) == (shared[:12], shared[12:], [shared[-1] + 1 + i for i in range(12)])
+
+    def add_bag(index):
+        return amend(f"{index:06}", ["BAG late 20 70x45x28"])[2]
+
+    with ThreadPoolExecutor(KIOSKS) as pool:
+        added = timed("1,000 amendments", lambda: sum(pool.map(add_bag, range(1000)), []))
+    assert sorted(added) == [issued[-1] + 1 + i for i in range(1000)]
+
+with running_server():
+    ask_for_tags(JOINED, "OK checked_in", kept + issued)
+    removals = [f"REMOVE b{index}" for index in range(24)]
+    assert timed("canceling it", lambda: amend(JOINED[-1], removals)) == [kept + issued, [], []]
+    for reference in JOINED:
+        Kiosk().send(f"AMEND {reference} Lee", "ERR not_checked_in")

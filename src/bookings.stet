@@ -3,7 +3,7 @@ import json { Json }
 import time
 import unicode
 import ./flights { Flight, FlightNumber, Route }
-import ./parties { Party, Reference, Travelers }
+import ./parties { Party, Reference, Traveler, Travelers }
 import ./refusals { Refusal }
 
 pub data BookingsFile is Json { date: time.Date, flights: List<Flight>, bookings: List<Booking> }
@@ -27,6 +27,7 @@ pub FileError is Shown {
 }
 
 pub type Bookings { parties: Map<Text, Party> }
+  claim every reference, party in @parties { party.references is [only] and only == reference }
 
 pub fn Bookings.new(file: BookingsFile) -> Bookings {
   var schedule = Map<Text, Flight>()
@@ -70,14 +71,36 @@ fn party_of(booking: Booking, date: time.Date, schedule: Map<Text, Flight>) -> P
 // The flights that a booking is on, or none if it isn't in the file.
 pub fn Bookings.route_of(self, reference: Str) -> Route? { @parties.get(reference)?.route }
 
+// The party is just these bookings, with all their travelers, and is on each one's flights.
+pub spec fn Bookings.makes_up(self, references: [Text], party: Party) -> Bool {
+  party.references.size == references.size
+    and party.travelers == references.flat_map(reference => @travelers_of(reference))
+    and every i, reference in references {
+      party.references[i] == reference
+        and @parties.get(reference) is some(member)
+        and member.date == party.date
+        and member.route == party.route
+    }
+}
+
+spec fn Bookings.travelers_of(self, reference: Text) -> [Traveler] {
+  member = @parties.get(reference) else return []
+  member.travelers
+}
+
 // Pools the bookings of a check-in again, as they are now, in the order given.
 pub fn Bookings.reunite(self, references: [Text]) -> Party {
   require not references.is_empty()
+  claim if succeeds { @makes_up(references, result) }
 
   members = references.map(reference => @parties.get(reference) else fail Refusal.flights_changed)
   var party = members[0]
   if members.any(member => member.route != party.route) { fail Refusal.flights_changed }
-  for member in members[1..] { party.join(member) }
+  for index in 1..members.size {
+    invariant @makes_up(references[..index], party)
+
+    party.join(members[index])
+  }
 
   party
 }

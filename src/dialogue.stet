@@ -39,11 +39,28 @@ pub fn Dialogue.respond(edit self, day: Bookings, request: Request) -> Text fail
     any save_check_in(_) returned saved { saved == check_in }
   }
 
+  // The same goes for an amendment, which is settled against the check-in that AMEND found.
+  claim before save_amendment(original, quote) {
+    request is :accept(number)
+      and (old @visit)?.original == original
+      and (old @visit)?.offer is some(offer)
+      and offer.number == number
+      and offer.quote == quote
+  }
+
+  claim before replies.amended(earlier, later) {
+    (old @visit)?.original is some(original)
+      and earlier == original.check_in
+      and any save_amendment(_, _) returned saved { saved == later }
+  }
+
   claim if @visit is some(now) {
     if protocol.is_from_next_party(request) {
-      now.bags.is_empty() and now.cleared.is_empty()
+      now.is_new() and (now.original is not none) == (request is :amend(_))
     } else {
-      old @visit is some(earlier) and follows(earlier, request, succeeds, now)
+      old @visit is some(earlier)
+        and now.original == earlier.original
+        and follows(earlier, request, succeeds, now)
     }
   }
 
@@ -51,6 +68,7 @@ pub fn Dialogue.respond(edit self, day: Bookings, request: Request) -> Text fail
   claim if @visit is some(now) {
     match request {
       :party(lookup) => day.find(lookup.reference, lookup.surname) == now.party
+      :amend(_) => now.original is some(original) and day.makes_up(original.references, now.party)
       :unnamed_party => false
       :join(lookup) if succeeds => old @visit is some(earlier)
         and day.find(lookup.reference, lookup.surname) is some(other)
@@ -124,7 +142,7 @@ fn Dialogue.begin(edit self, day: Bookings, lookup: Lookup) -> Text {
       and are_all_good(saved, day, found.date, check_in)
   }
 
-  // A booking that's checked in never begins another visit, whatever became of its flights.
+  // A booking that's checked in never begins an ordinary visit, whatever became of its flights.
   claim if @visit is some(visit) {
     succeeds
       and last saved_state.Database<State>.state(_) returned saved
@@ -162,6 +180,22 @@ spec fn are_all_good(saved: State, day: Bookings, date: time.Date, check_in: Che
 }
 
 fn Dialogue.begin_amending(edit self, day: Bookings, lookup: Lookup) -> Text {
+  // Only the named booking's own check-in is amended, and none of its bookings is left out.
+  claim if @visit is some(visit) {
+    day.find(lookup.reference, lookup.surname) is some(found)
+      and visit.original is some(original)
+      and last saved_state.Database<State>.state(_) returned saved
+      and saved.find(found) == original.check_in
+      and saved.references_in(original.check_in) == original.references
+  }
+
+  claim if @visit is some(visit) {
+    succeeds
+      and visit.is_new()
+      and visit.original is some(original)
+      and day.makes_up(original.references, visit.party)
+  }
+
   @visit = none
 
   booking = day.find(lookup.reference, lookup.surname) else fail Refusal.not_found
@@ -216,6 +250,8 @@ fn Dialogue.accept(edit self, number: Int) -> Text {
 }
 
 fn Dialogue.accept_amendment(edit self, original: Original, quote: Quote) -> Text {
+  proved require original.is_within(quote.party)
+
   amended = save_amendment(original, quote) catch reason {
     if reason is :superseded { @visit = none }
     fail reason
@@ -240,6 +276,10 @@ fn save_check_in(quote: Quote) -> CheckIn fails Refusal {
 
 // Returns once the amendment is on disk.
 fn save_amendment(original: Original, quote: Quote) -> CheckIn fails Refusal {
+  proved require original.is_within(quote.party)
+  claim before State.amend(_, replaced, accepted) { replaced == original and accepted == quote }
+  claim if succeeds { saved_state.Database.change returned _ }
+
   database.change(
     rules.no_caller(),
     (state, _) => state.amend(original, quote),

@@ -141,6 +141,10 @@ pub fn checked_in(check_in: CheckIn) -> Text {
 }
 
 pub fn amended(earlier: CheckIn, later: CheckIn) -> Text {
+  // The kiosk is told to take or give back just the difference between the two fees.
+  spec balance = Balance(earlier.fee, later.fee)
+  claim result.ends_with("OK amended fee={later.fee} due={balance.due} refund={balance.refund}\n")
+
   voided = earlier.tags.filter(tag => not later.tags.has(tag))
   kept = later.tags.filter(tag => earlier.tags.has(tag))
   issued = later.tags.filter(tag => not earlier.tags.has(tag))

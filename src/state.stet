@@ -136,6 +136,60 @@ pub fn State.check_in(edit self, quote: Quote) -> CheckIn? {
 // Replaces the original with a check-in for the quote, under each of the party's bookings. If that
 // has no tags, they're left with no check-in.
 pub fn State.amend(edit self, original: Original, quote: Quote) -> CheckIn fails Refusal {
+  proved require original.is_within(quote.party)
+
+  // So the fee that the party is credited with is the one that's saved, and no joined booking's
+  // own check-in is lost.
+  spec is_current = every reference in original.references {
+    (old self).is_as_found((quote.party.date, reference), original)
+  }
+
+  spec are_free = every reference in quote.party.references {
+    original.references.has(reference)
+      or (old @check_ins).row((quote.party.date, reference)) is none
+  }
+
+  claim if not is_current {
+    fails :superseded
+  } else if not are_free {
+    fails :checked_in
+  } else {
+    succeeds
+  }
+
+  claim if fails { identical(self, old self) }
+
+  claim if succeeds {
+    result == original.check_in.amended(quote, old @tags_issued + 1)
+      and old @tags_issued <= @tags_issued
+      and every tag in result.tags {
+        original.check_in.tags.has(tag) or old @tags_issued < tag.number <= @tags_issued
+      }
+  }
+
+  // It's saved for all of the party's bookings, and nobody else's check-in changes.
+  claim if succeeds {
+    every key: BookingKey {
+      if key.0 != quote.party.date or not quote.party.references.any(each => each == key.1) {
+        identical(@check_ins.row(key), (old @check_ins).row(key))
+      } else if quote.bags.is_empty() {
+        @check_ins.row(key) is none
+      } else {
+        identical(@check_ins.row(key), some(result))
+      }
+    }
+  }
+
+  // A tag that's kept was live until now, under a booking that still has it.
+  claim if succeeds {
+    every tag in result.tags {
+      if original.check_in.tags.has(tag) {
+        @was_in(result, quote.party.date, original.references[0])
+          and (old self).has_tag((quote.party.date, original.references[0]), tag)
+      }
+    }
+  }
+
   Party { date, references, .. } = quote.party
   if not original.references.all(reference => @still_has((date, reference), original)) {
     fail Refusal.superseded
@@ -158,6 +212,12 @@ pub fn State.amend(edit self, original: Original, quote: Quote) -> CheckIn fails
   }
 
   amended
+}
+
+spec fn State.is_as_found(self, booking: BookingKey, original: Original) -> Bool {
+  saved = @check_ins.row(booking) else return false
+  (@references_in(saved), saved.tags, saved.fee)
+    == (original.references, original.check_in.tags, original.check_in.fee)
 }
 
 // The route isn't compared, since even an amendment that changes nothing saves the flights' limits

@@ -38,9 +38,47 @@ fn new_tag(quote: Quote, index: Size, number: Int) -> Tag {
 
 // The check-in that takes this one's place: the tags that can be kept, and then the new ones.
 pub fn CheckIn.amended(self, quote: Quote, first_number: Int) -> CheckIn {
+  claim result.fee == quote.fee and result.route == quote.party.route
+
+  // A tag is kept exactly when it still fits. Any other has a new number, and the last is highest.
+  claim every tag in @tags {
+    if still_fits(tag, @route, quote) { result.tags.has(tag) }
+  }
+
+  claim every tag in result.tags {
+    (@tags.has(tag) and still_fits(tag, @route, quote))
+      or first_number <= tag.number <= result.tags[result.tags.size - 1].number
+  }
+
+  // Each of the quote's bags has exactly one tag, and nothing else has any.
+  claim every bag in quote.bags {
+    any tag in result.tags { tag.bag == bag }
+  }
+
+  claim every tag in result.tags { quote.bags.has(tag.bag) }
+  claim if bags.has_distinct_labels(quote.bags) and are_for_distinct_bags(@tags) {
+    are_for_distinct_bags(result.tags)
+  }
+
+  claim if are_in_order(@tags) and every tag in @tags { tag.number < first_number } {
+    are_in_order(result.tags)
+  }
+
   kept = @tags.filter(tag => @can_keep(tag, quote))
   var issued = List<Tag>()
   for index, bag in quote.bags {
+    invariant every i, tag in issued {
+      tag.number == first_number + i
+        and quote.bags[..index].has(tag.bag)
+        and not kept.any(other => other.bag == tag.bag)
+    }
+
+    invariant every done in quote.bags[..index] {
+      kept.any(tag => tag.bag == done) or issued.any(tag => tag.bag == done)
+    }
+
+    invariant if bags.has_distinct_labels(quote.bags) { are_for_distinct_bags(issued) }
+
     if not kept.any(tag => tag.bag == bag) {
       issued.push(new_tag(quote, index, first_number + issued.size))
     }
@@ -49,7 +87,32 @@ pub fn CheckIn.amended(self, quote: Quote, first_number: Int) -> CheckIn {
   CheckIn { route: quote.party.route, fee: quote.fee, tags: kept + issued }
 }
 
+spec fn are_for_distinct_bags(tags: [Tag]) -> Bool { tags.all_distinct(tag => tag.bag) }
+
+spec fn are_in_order(tags: [Tag]) -> Bool {
+  every i in 0..tags.size {
+    every j in 0..i { tags[j].number < tags[i].number }
+  }
+}
+
+// A tag that was issued for `route` says nothing untrue of the quote's bags, flights or party.
+pub spec fn still_fits(tag: Tag, route: Route, quote: Quote) -> Bool {
+  (any bag in quote.bags { bag == tag.bag })
+    and reads_alike(quote.party.route, route, tag.bag.kind)
+    and any traveler in quote.party.travelers { traveler.full_name() == tag.traveler_name }
+}
+
+spec fn reads_alike(route: Route, other: Route, kind: Kind) -> Bool {
+  route.size == other.size
+    and (every i, flight in other {
+      route[i].number == flight.number and route[i].from == flight.from and route[i].to == flight.to
+    })
+    and collections(route, kind) == collections(other, kind)
+}
+
 fn CheckIn.can_keep(self, tag: Tag, quote: Quote) -> Bool {
+  claim result == still_fits(tag, @route, quote)
+
   quote.bags.has(tag.bag)
     and @reads_same_on(quote.party.route, tag.bag.kind)
     and quote.party.travelers.any(traveler => traveler.full_name() == tag.traveler_name)
@@ -63,14 +126,7 @@ fn CheckIn.reads_same_on(self, route: Route, kind: Kind) -> Bool {
 // Every tag would read the same on this route, and its bag is within the route's limits.
 pub spec fn are_good(check_in: CheckIn, route: Route) -> Bool {
   every tag in check_in.tags {
-    route.size == check_in.route.size
-      and (every i, flight in check_in.route {
-        route[i].number == flight.number
-          and route[i].from == flight.from
-          and route[i].to == flight.to
-      })
-      and collections(route, tag.bag.kind) == collections(check_in.route, tag.bag.kind)
-      and quotes.can_fly(tag.bag, route)
+    reads_alike(route, check_in.route, tag.bag.kind) and quotes.can_fly(tag.bag, route)
   }
 }
 

@@ -29,6 +29,7 @@ pub type Visit {
   }
 
   claim @bags.size <= max_bags
+  claim if @original is some(original) { original.is_within(@party) }
 
   // So a misread bag can always be reweighed or removed.
   claim every label in @misread { @bags.any(bag => bag.label == label) }
@@ -40,6 +41,7 @@ pub type Visit {
 
 pub fn Visit.new(take party: Party) -> Visit {
   claim result.party == party and result.cleared.is_empty() and result.bags.is_empty()
+  claim result.original is none
 
   Visit { party }
 }
@@ -52,7 +54,18 @@ pub fn Visit.amending(take party: Party, take original: Original) -> Visit {
     every j in 0..i { original.check_in.tags[j].bag.label != tag.bag.label }
   }
 
+  proved require original.is_within(party)
+  claim result.party == party and result.original == original and result.is_new()
+
   Visit { party, bags: original.check_in.tags.map(tag => tag.bag), original }
+}
+
+// Nothing has been answered or quoted, and the only bags are those that were checked in.
+pub spec fn Visit.is_new(self) -> Bool {
+  @cleared.is_empty() and @offer is none and match @original {
+    some(original) => @bags == original.check_in.tags.map(tag => tag.bag)
+    none => @bags.is_empty()
+  }
 }
 
 // Adds another booking's travelers. They haven't been asked the questions, so those start again.

@@ -103,6 +103,11 @@ pub fn quoted(offer: Offer, plan: Plan?, paid: Int? = none) -> Text {
 }
 
 fn balance_fields(paid: Int?, fee: Int) -> Text {
+  claim match paid {
+    some(amount) => result == " due={Balance(amount, fee).due} refund={Balance(amount, fee).refund}"
+    none => result == ""
+  }
+
   Balance { due, refund } = Balance(paid else return "", fee)
   " due={due} refund={refund}"
 }

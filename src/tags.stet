@@ -73,6 +73,7 @@ pub fn CheckIn.amended(self, quote: Quote, first_number: Int) -> CheckIn {
         and not kept.any(other => other.bag == tag.bag)
     }
 
+    // Every bag so far has a tag.
     invariant every done in quote.bags[..index] {
       kept.any(tag => tag.bag == done) or issued.any(tag => tag.bag == done)
     }

@@ -13,7 +13,7 @@ pub table Refusal | explanation: Str {
   stale_quote     | "That quote doesn't stand. Ask for a new one."
   checked_in      | "A booking is already checked in."
   not_checked_in  | "That booking has no check-in to amend."
-  superseded      | "The check-in was changed at another kiosk. Please start again."
+  superseded      | "The check-in has changed since this visit began. Please start again."
   flights_changed | "The flights have changed since check-in. Please see an agent."
   down            | "The check-in may not have been saved. Send ACCEPT again."
   already_joined  | "That booking is in the party already."

@@ -55,7 +55,7 @@ SPEC.md is a brief, so these were decided here. The owner may want other answers
 - A `PARTY` that's malformed, or whose booking isn't found, still ends the last visit. So does losing
   the connection.
 - The questions can be answered in any order, before or after weighing.
-- A party with no bags gets no quote, unless it's amending, so it doesn't use up its check-in.
+- A party with no bags gets no quote, unless it's amending.
 - A weight is 0.1 to 9999.9 kg, and one that's finer than a tenth is refused and not rounded. A side
   is 1 to 9999 cm. A bag that's exactly at a limit or a step is within it.
 - A refused reading with a new label doesn't add a bag, so the others can be checked in without it.

@@ -1,7 +1,7 @@
 # Baggage kiosk dialogue
 A TCP server that takes an airline kiosk through checking in a party's bags. It identifies the
 party, asks the required questions, shares the travelers' allowances out for the lowest fee, suggests
-weight to shift, and issues tags once the quote is accepted.
+weight to shift, and issues tags once the quote is accepted. A party can come back to amend its check-in.
 
     stet build
     tmp/main --listen 127.0.0.1:7400 --bookings sample/bookings.json --data data
@@ -53,6 +53,7 @@ then one that begins with `OK` or `ERR code`. src/refusals.stet explains each co
 | `PARTY reference surname` | Ends any visit, and begins one | `FLIGHT`, `TRAVELER`, `ASK` | `OK party` |
 | | or, if the booking is checked in, repeats its tags | `TAG` | `OK checked_in fee=…` |
 | | or, if those tags are no longer good, sends the party to an agent | | `ERR flights_changed …` |
+| `AMEND reference surname` | Ends any visit, and begins one from the booking's check-in | `FLIGHT`, `TRAVELER`, `CHECKED`, `LIMIT`, `ASK` | `OK amending paid=…` |
 | `JOIN reference surname` | Adds a booking on the same flights, and asks the questions again | `FLIGHT`, `TRAVELER`, `ASK` | `OK party` |
 | `ANSWER question yes` or `no` | Answers `packed`, `others` or `dangerous` | `ADVICE`, `ASK` | `OK answered` |
 | `BAG label 22.5 70x45x28` | Adds or reweighs a bag, in kg and whole cm | `LIMIT` | `OK weighed bags=…` |
@@ -62,6 +63,7 @@ then one that begins with `OK` or `ERR code`. src/refusals.stet explains each co
 | | or, if a bag can't fly, says why | `LIMIT`, `SHIFT`, `REPACKED` | `ERR over_limit …` |
 | | or, if a bag's last reading was refused, says which | `REWEIGH` | `ERR misread …` |
 | `ACCEPT number` | Saves the check-in, and ends the visit | `TAG` | `OK accepted fee=…` |
+| | or, after `AMEND`, saves the amendment | `VOID`, `KEEP`, `TAG` | `OK amended fee=… due=… refund=…` |
 | `QUIT` | Closes the connection | | `OK goodbye` |
 
 - A surname is matched whole, ignoring case, spaces, hyphens, full stops, apostrophes (`'`, `’`, `‘`, `ʼ`)
@@ -82,9 +84,34 @@ then one that begins with `OK` or `ERR code`. src/refusals.stet explains each co
 - Tags are good while every booking that was in their check-in is still in the bookings file, on flights
   where each tag's `route` and `collect` would read the same and its bag is within the limits. Otherwise
   `PARTY` gets `ERR flights_changed`, for any of those bookings that's in the file. They stay checked
-  in, and the same tags return if the file is put back.
-- After `ERR down` or a lost reply, a check-in may or may not have been saved. `PARTY` shows which.
+  in, and the same tags return if the file is put back, unless an amendment has voided them.
+- After `ERR down` or a lost reply, a check-in or an amendment may or may not have been saved. `PARTY`
+  shows which.
 - The server closes the connection after a line that isn't a command, or 15 minutes of silence.
+
+## Amending a check-in
+`AMEND` begins a visit for every booking in the check-in, as now loaded and in order of reference. The
+tagged bags are already weighed, and the questions are asked again. Nothing saved changes until `ACCEPT`.
+These are some of the lines for a traveler who adds a forgotten bag:
+
+    CHECKED a tag=0000000001 kind=bag kg=20.0 size=70x45x28
+    OK amending paid=0
+    OK quote number=1 fee=40 due=40 refund=0
+    KEEP 0000000001 bag=a
+    TAG 0000000002 bag=b kg=15.0 route=KA410:MAN-ORD,KA88:ORD-ASE collect=ORD:customs,ASE:destination name=Tom de Groot
+    OK amended fee=40 due=40 refund=0
+
+- It works after a change of flights too. But it gets `ERR flights_changed` if one of the bookings has left
+  the file or they're no longer on the same flights, and `ERR not_checked_in` if there's no check-in.
+- The allowances are shared out afresh, and `fee` is for all the bags. `due` is how far that's above what
+  was paid, and `refund` how far below. `JOIN` can add a booking that has no check-in.
+- A tag is kept if a bag with its label has the same kind, weight and sides, its `route` and `collect`
+  would read the same, and someone in the party has its name. Every other tag is void, and each bag that's
+  left without one gets the next number. `PARTY` then gives the kept and the new tags.
+- Accepting no bags cancels the check-in, so each booking can check in afresh.
+- `ACCEPT` gets `ERR superseded`, and the visit ends, if the check-in's bookings, tags or fee aren't those
+  that `AMEND` found. Failing that, it gets `ERR checked_in` if a newly joined booking has since checked
+  in. Neither saves anything.
 
 ## How sure it is
 The proofs are about calls that return, and take the store's word for what it saves and reads back.
@@ -94,7 +121,7 @@ Apart from what they say of malformed requests, they start from a request that h
 - No check-in holds a tag for a bag above any of its flights' limits. Bags within them can always be
   priced, once the questions have their safe answers and no bag is waiting to be reweighed.
 - A visit has all the flights and travelers of the bookings that were found for it, and no others.
-  Any `PARTY` ends the last visit, even a malformed one.
+  Any `PARTY` or `AMEND` ends the last visit, even a malformed one.
 - Any `ANSWER` to a question but the safe one withdraws the earlier answer, even a malformed one.
 - Reweighing replaces that bag, leaves the others alone and cancels the quote. A refused reading of a
   bag cancels the quote too, and there's no other until that bag is reweighed or removed.
@@ -111,10 +138,18 @@ Apart from what they say of malformed requests, they start from a request that h
   else. A stroller comes back after every flight. Where the route lands at an airport more than once,
   the arriving flight is given too.
 - A check-in has the quote's fee and one tag for each of its bags. Disk faults aside, it's refused
-  exactly when one of its bookings already has one. No save replaces a check-in or reuses an earlier
-  check-in's tag number, and each save is checked for that too.
+  exactly when one of its bookings already has one. Only an accepted amendment replaces or removes one.
+- `AMEND` starts from the booking's own check-in, with its bookings and bags, and no answers.
+- An amendment has the quote's fee and exactly one tag for each of its bags. It keeps just the tags that
+  it should, and changes nobody else's check-in. Disk faults aside, it's refused exactly when it's
+  superseded or a joined booking has checked in.
+- An accepted amendment's `due` less its `refund` is the new fee less the saved fee that it replaced, and
+  one of the two is 0.
+- A save changes a check-in for all of its bookings or none. Each tag that it saves has a number never
+  used before, or is one that the party had until then, so a voided tag never returns. Each save is
+  checked for both too.
 - `PARTY` only repeats the booking's own saved tags, and only while they're good for every booking that
-  was in that check-in. A booking that's checked in never begins another visit. Only `ACCEPT` and
+  was in that check-in. It never begins a visit for a booking that's checked in. Only `ACCEPT` and
   `PARTY` make `TAG` lines.
 
 **Checked at run time**
@@ -123,6 +158,7 @@ Apart from what they say of malformed requests, they start from a request that h
   That the solver's answer always passes is only tested.
 - Advice is only given after checking that every bag could then fly. It's proved that the bags which
   are checked are those that the shifts would leave.
+- `AMEND` checks that the saved check-in has at most 24 bags, each with its own label.
 
 **Only tested**
 - That advice is given whenever it would help, lowers the fee as far as it can and moves the least
@@ -130,13 +166,16 @@ Apart from what they say of malformed requests, they start from a request that h
   for up to 24 bags, with going back to a packing that was jumbled.
 - Loading and finding bookings, matching surnames, reading weights and sizes, and telling whether a
   refused reading has a label.
-- The rest of the replies' text, including the `SHIFT`, `REPACKED` and `TAG` lines. `TAG` lines are read
-  back for generated routes of up to 8 flights.
+- The rest of the replies' text, including the `SHIFT`, `REPACKED`, `CHECKED`, `VOID`, `KEEP` and `TAG`
+  lines. `TAG` lines are read back for generated routes of up to 8 flights.
 - That each connection's requests are carried out in turn, that `QUOTE` sends the quote and the advice
   for the visit's bags, and that `ACCEPT` saves a quote that stands and sends its tags.
 - That `PARTY` does repeat tags whenever they're good, and otherwise says `ERR flights_changed`. After
   generated changes to the bookings file, it's compared with a new check-in on the same flights.
-- Kiosks that accept at the same time, and that tags survive crashes and disk faults.
+- That `AMEND` begins a visit whenever it should, the order of its travelers, and which number each new
+  tag gets. Runs of check-ins and amendments at two kiosks are compared with a model, and their payments
+  and refunds are added up.
+- Kiosks that accept at the same time, and that tags and amendments survive crashes and disk faults.
 - Size: test/largest.py loads 50,000 bookings, runs 100 kiosks at once, and follows the advice for 24
-  bags. It also restarts and asks for the tags of 12 joined bookings. The largest party's quote takes
-  about a third of a second.
+  bags. It also restarts and asks for the tags of 12 joined bookings, and amends and cancels their
+  check-in. The largest party's quote takes about a third of a second.

@@ -2,11 +2,12 @@
 
 ## Open questions
 SPEC.md is a brief, so these were decided here. The owner may want other answers.
-- **Who settles up when the reply to an amendment is lost?** Only the fee is saved, and not what was due
-  or refunded. If the amendment was saved, a second `ACCEPT` gets `ERR superseded`, and a new `AMEND` counts
-  the new fee as paid. So the kiosk has to ask `PARTY`, and settle its quote if that's what was saved.
-- **What if a check-in's bookings now have more than 12 travelers between them?** The usual limit holds,
-  so `AMEND` gets `ERR party_too_large`, unless `ERR flights_changed` applies too.
+- **Should a tag be reprinted when only another bag in its check-in can no longer fly?** It isn't.
+  `REPRINT` gets `ERR flights_changed` whenever `PARTY` would, so the party has to amend or see an agent.
+- **Should a `REPRINT` that's over 512 bytes, or isn't UTF-8, keep the visit?** It doesn't. Such a line
+  isn't a request, so it closes the connection, whatever its first word.
+- **Is a tag's number secret enough?** Numbers count up and guesses aren't limited, so someone at a kiosk
+  who knows only a surname can try numbers until they get that party's tags, with their names and route.
 
 ## Rules that must always hold
 1. We pay the lowest fee that our allowances permit, and no allowance is used twice.
@@ -30,6 +31,8 @@ SPEC.md is a brief, so these were decided here. The owner may want other answers
     what one check-in of those bags would have cost when we last accepted.
 12. Each checked bag has exactly one live tag. A voided tag never returns, and its number is never reused.
 13. Even in a crash, an amendment is saved for all our bookings or none.
+14. A reprinted tag reads exactly as it did when it was issued.
+15. Asking for a reprint never changes our check-in, what we owe, or the visit in progress.
 
 ## Other rules
 - Bookings are read at startup, from a file of one day's departures. Their flights aren't checked for
@@ -43,6 +46,8 @@ SPEC.md is a brief, so these were decided here. The owner may want other answers
 - A booking has one check-in at a time. It can only leave a party's check-in if that's canceled.
 - An amendment uses the fares as now loaded, so a changed fare can make money due with the same bags.
 - A tag's name has to match a traveler's exactly, so even a corrected accent voids it in an amendment.
+- If a check-in's bookings now have more than 12 travelers between them, `AMEND` gets
+  `ERR party_too_large`, unless `ERR flights_changed` applies too. Its tags can still be reprinted.
 - Canceling a check-in needs the safe answers too.
 - In an amendment, `ACCEPT` of a quote that doesn't stand gets `ERR stale_quote`, even if the check-in has
   changed. The visit goes on after that, and after `ERR checked_in` or `ERR down`.
@@ -68,6 +73,7 @@ SPEC.md is a brief, so these were decided here. The owner may want other answers
 - Advice doesn't empty a bag, so a basic fare with two 5 kg bags pays $110, and isn't told that one
   bag would cost $40.
 - Any booking in a party shows all of that party's tags, or none if any of them is no longer good.
+- A voided tag, or one from another day's check-in, is an unknown number to `REPRINT`.
 - Tag numbers count up from 1, and check-ins never expire.
 - The server doesn't compare the bookings' date with the clock.
 - A booking has 1 to 8 flights, and at least one traveler who isn't an infant. One bad entry in the

@@ -113,6 +113,15 @@ These are some of the lines for a traveler who adds a forgotten bag:
   that `AMEND` found. Failing that, it gets `ERR checked_in` if a newly joined booking has since checked
   in. Neither saves anything.
 
+**After `ERR down` or a lost reply to an amendment's `ACCEPT`, ask `PARTY`, and settle your quote if that's
+what was saved.** Keep the quote's `due` and `refund` until then, since the server only saves the fee. If
+the amendment was saved, a second `ACCEPT` won't repeat them, and a new `AMEND` counts the new fee as paid.
+
+- If `PARTY` gives tags for the quote's bags and the quote's fee, take the `due` or give the `refund`. If
+  the quote had no bags, do so when it gives `OK party`.
+- If it gives the tags and the fee that `AMEND` found, settle nothing. `PARTY` has ended the visit, so
+  begin again with `AMEND`.
+
 ## How sure it is
 The proofs are about calls that return, and take the store's word for what it saves and reads back.
 Apart from what they say of malformed requests, they start from a request that has been parsed.

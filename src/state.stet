@@ -11,12 +11,12 @@ import ./tags { CheckIn, Tag }
 // Airlines use a reference again, so it only names a booking on one day.
 type BookingKey = (time.Date, Text)
 
-data CheckInIndexes { first_tag: store.Index<Int> }
+data CheckInIndexes { tag_number: store.Index<Int> }
 
 // A check-in doesn't list its bookings, but they're the only ones that have its tags' numbers.
 CheckInIndexes is store.Indexes<BookingKey, CheckIn> {
   fn add_keys(edit self, _booking: BookingKey, check_in: CheckIn) {
-    if check_in.tags.first() is some(tag) { @first_tag.add(tag.number) }
+    for tag in check_in.tags { @tag_number.add(tag.number) }
   }
 }
 
@@ -84,7 +84,12 @@ pub fn State.references_in(self, check_in: CheckIn) -> List<Text> {
   }
 
   tag = check_in.tags.first() else return []
-  @check_ins.all_with_key(it => it.first_tag, tag.number).keys().map(key => key.1)
+  @references_with_tag(tag.number)
+}
+
+// The references of the bookings whose check-in has this tag, in order, whatever its day.
+pub fn State.references_with_tag(self, number: Int) -> List<Text> {
+  @check_ins.all_with_key(it => it.tag_number, number).keys().map(key => key.1)
 }
 
 // Issues the quote's tags, and records them and the fee under each of the party's bookings.

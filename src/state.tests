@@ -39,6 +39,23 @@ fn State.amend_pair(edit self, labels: [Label]) {
   _ = @amend(Original { references: @references_in(check_in), check_in }, quote)
 }
 
+test "any live tag's number finds its bookings, and a voided one finds none" {
+  var state = State {}
+  _ = state.check_in(pair_quote(["red", "blue"]))
+  _ = state.check_in(quote_for("CCCCCC", 1))
+  state.amend_pair(["blue", "green"])
+
+  for number in [2, 4] {
+    expect state.references_with_tag(number) == ["AAAAAA", "ZZZZZZ"]
+  }
+
+  expect state.references_with_tag(3) == ["CCCCCC"]
+  for number in [0, 1, 5] { expect state.references_with_tag(number).is_empty() }
+
+  state.amend_pair([])
+  for number in [2, 4] { expect state.references_with_tag(number).is_empty() }
+}
+
 // Returns whether the rules allow this edit, starting from a State in which the pair's tag 1 has
 // been voided, and they have tag 2.
 fn is_allowed<E>(make_edit: fn(edit State) fails E) -> Bool {

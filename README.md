@@ -1,7 +1,8 @@
 # Baggage kiosk dialogue
 A TCP server that takes an airline kiosk through checking in a party's bags. It identifies the
 party, asks the required questions, shares the travelers' allowances out for the lowest fee, suggests
-weight to shift, and issues tags once the quote is accepted. A party can come back to amend its check-in.
+weight to shift, and issues tags once the quote is accepted. A party can come back to amend its check-in,
+or to reprint a spoiled tag.
 
     stet build
     tmp/main --listen 127.0.0.1:7400 --bookings sample/bookings.json --data data
@@ -64,6 +65,7 @@ then one that begins with `OK` or `ERR code`. src/refusals.stet explains each co
 | | or, if a bag's last reading was refused, says which | `REWEIGH` | `ERR misread …` |
 | `ACCEPT number` | Saves the check-in, and ends the visit | `TAG` | `OK accepted fee=…` |
 | | or, after `AMEND`, saves the amendment | `VOID`, `KEEP`, `TAG` | `OK amended fee=… due=… refund=…` |
+| `REPRINT number surname` | Repeats one tag, and leaves any visit as it was | `TAG` | `OK reprinted` |
 | `QUIT` | Closes the connection | | `OK goodbye` |
 
 - A surname is matched whole, ignoring case, spaces, hyphens, full stops, apostrophes (`'`, `’`, `‘`, `ʼ`)
@@ -121,6 +123,18 @@ the amendment was saved, a second `ACCEPT` won't repeat them, and a new `AMEND` 
   the quote had no bags, do so when it gives `OK party`.
 - If it gives the tags and the fee that `AMEND` found, settle nothing. `PARTY` has ended the visit, so
   begin again with `AMEND`.
+
+## Reprinting a tag
+`REPRINT` gives one saved tag's line as it was issued, at any kiosk and as often as asked. It saves and costs
+nothing. Even when it's refused or malformed, any visit keeps its answers and its quote.
+
+- The number is 1 to 10 digits, so leading zeros are optional. Any other, or a missing surname, gets
+  `ERR bad_arguments`.
+- Anyone's surname will do, on any booking in the tag's check-in, as now loaded.
+- An unknown number and a wrong surname get the same `ERR not_found` line as `PARTY` gives. So does a tag
+  that an accepted amendment has voided, or one from another day's check-in.
+- With the right number and surname, it gets `ERR flights_changed` while any tag in that check-in is no
+  longer good, just as `PARTY` does.
 
 ## How sure it is
 The proofs are about calls that return, and take the store's word for what it saves and reads back.

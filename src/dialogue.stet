@@ -124,6 +124,7 @@ pub fn Dialogue.respond(edit self, day: Bookings, request: Request) -> Text fail
     }
     :quote => @quote()
     :accept(number) => @accept(number)
+    :reprint(number, surname) => reprint(day, number, surname)
     :quit => replies.goodbye
   }
 }
@@ -157,16 +158,32 @@ fn Dialogue.begin(edit self, day: Bookings, lookup: Lookup) -> Text {
   // A kiosk that lost its connection or its power can get the tags this way.
   stored = database.state()
   if stored.find(party) is some(check_in) {
-    for reference in stored.references_in(check_in) {
-      route = day.route_of(reference) else fail Refusal.flights_changed
-      if not check_in.is_good_for(route) { fail Refusal.flights_changed }
-    }
-
+    check_still_good(stored, day, check_in)
     return replies.checked_in(check_in)
   }
 
   @visit = Visit(party)
   replies.identified(@current_visit())
+}
+
+fn reprint(day: Bookings, number: Int, surname: Str) -> Text {
+  stored = database.state()
+  named = stored.references_with_tag(number).filter_map(reference => day.find(reference, surname))
+  booking = named.first() else fail Refusal.not_found
+
+  // If the tag is from another day, this booking only has the same reference.
+  check_in = stored.find(booking) else fail Refusal.not_found
+  tag = check_in.tags.first_where(each => each.number == number) else fail Refusal.not_found
+
+  check_still_good(stored, day, check_in)
+  replies.reprinted(check_in, tag)
+}
+
+fn check_still_good(stored: State, day: Bookings, check_in: CheckIn) {
+  for reference in stored.references_in(check_in) {
+    route = day.route_of(reference) else fail Refusal.flights_changed
+    if not check_in.is_good_for(route) { fail Refusal.flights_changed }
+  }
 }
 
 // Each booking that was in the check-in is still in the file, on flights that its tags are good

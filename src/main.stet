@@ -30,11 +30,18 @@ claim never uses state.State.amend except [dialogue.save_amendment]
 claim never uses tags.CheckIn.new except [dialogue.save_check_in]
 claim never uses tags.CheckIn.amended except [dialogue.save_amendment]
 
-// A reply only has tags that were just saved, or that Dialogue.begin has found to be still good.
-claim never uses replies.tag_line except [replies.accepted, replies.amended, replies.checked_in]
+// A reply only has tags that were just saved, or that have been found to be still good.
+claim never uses replies.tag_line except [
+  replies.accepted,
+  replies.amended,
+  replies.checked_in,
+  replies.reprinted,
+]
+
 claim never uses replies.accepted except [dialogue.Dialogue.respond]
 claim never uses replies.amended except [dialogue.Dialogue.respond]
 claim never uses replies.checked_in except [dialogue.Dialogue.begin]
+claim never uses replies.reprinted except [dialogue.reprint]
 
 data Options is cli.Cli {
   listen: net.Address,  // where kiosks connect

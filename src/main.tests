@@ -1281,6 +1281,93 @@ test "whatever fails, an amendment is saved for every booking or none, and one t
   })
 }
 
+// ## Reprinting a tag
+
+const not_found = "ERR not_found No booking has that reference and surname."
+
+// What REPRINT should give for one of the tags in an earlier reply.
+fn reprint_of(reply: Str, number: Int) -> Text {
+  line = reply.lines().first_where(each => each.starts_with("TAG {number.zero_pad(10)} "))
+    else panic("no such tag")
+  "{line}\nOK reprinted"
+}
+
+test "one tag is reprinted at any kiosk, with no visit, fee or new number" {
+  reprinted = """
+    TAG 0000000002 bag=b kg=15.0 route=KA410:MAN-ORD,KA88:ORD-ASE collect=ORD:customs,ASE:destination name=Tom de Groot
+    OK reprinted
+    """
+  with_server(() => {
+    pay([tom], ["a 20", "b 15"], 40)
+    expect send("b", "REPRINT 0000000002 de Groot") == reprinted
+    expect send("b", "REPRINT 2 DEGROOT") == reprinted
+
+    restart_with(_ => {})
+    expect send("a", "REPRINT 2 DEGROOT") == reprinted
+    expect status("a", "QUOTE") == "ERR no_party"
+    expect live_tags("a", tom) == "TAG 1 a, TAG 2 b, OK checked_in fee=40"
+    pay([zoe], ["z 20"], 0)
+    expect live_tags("a", zoe) == "TAG 3 z, OK checked_in fee=0"
+  })
+}
+
+test "any surname in the party will do, and a wrong one looks the same as a wrong number" {
+  with_server(() => {
+    issued = check_in([riveras, tom], ["BAG a 20 70x45x28", "STROLLER pram 8.4 70x45x28"])
+      else panic("they can both fly")
+    pram = reprint_of(issued, 2)
+    expect pram.contains(" collect=ORD:aircraft_door,ASE:aircraft_door ")
+    for surname in ["Rivera", "de Groot"] { expect send("a", "REPRINT 2 {surname}") == pram }
+    for wrong in ["2 Muller", "3 Rivera", "0 Rivera", "9999999999 Rivera"] {
+      expect send("a", "REPRINT {wrong}") == not_found
+    }
+  })
+}
+
+test "a reprint leaves another party's quote standing, even if it's refused or malformed" {
+  with_server(() => {
+    issued = check_in([tom], ["BAG a 20 70x45x28"]) else panic("the bag can fly")
+    get_quote("b", zoe, "z 20")
+    expect send("b", "REPRINT 1 de Groot") == reprint_of(issued, 1)
+    expect send("b", "REPRINT 1 Smith") == not_found
+    for short in ["REPRINT", "REPRINT 1"] { expect status("b", short) == "ERR bad_arguments" }
+    for number in ["a", "-1", "00000000001", "+1", "1.0", "0_1", "١"] {
+      expect status("b", "REPRINT {number} de Groot") == "ERR bad_arguments"
+    }
+
+    expect outline(send("b", "ACCEPT 1")) == "TAG 2 z, OK accepted fee=0"
+  })
+}
+
+test "an amendment makes no difference to a reprint until it's accepted" {
+  with_server(() => {
+    issued = check_in([tom], ["BAG a 20 70x45x28"]) else panic("the bag can fly")
+    amend("a", tom, ["b 15"])
+    accept = quote_at("a", "fee=40 due=40 refund=0")
+    for kiosk in ["a", "b"] {
+      expect send(kiosk, "REPRINT 1 de Groot") == reprint_of(issued, 1)
+      expect send(kiosk, "REPRINT 2 de Groot") == not_found
+    }
+
+    amended = send("a", accept)
+    expect outline(amended) == "KEEP 1 a, TAG 2 b, OK amended fee=40 due=40 refund=0"
+    expect send("a", "REPRINT 1 de Groot") == reprint_of(issued, 1)
+    expect send("a", "REPRINT 2 de Groot") == reprint_of(amended, 2)
+  })
+}
+
+test "a booking that joins by an amendment can reprint the tags that were kept" {
+  with_server(() => {
+    issued = check_in([tom], ["BAG a 20 70x45x28"]) else panic("the bag can fly")
+    expect issued.contains(" name=Tom de Groot\n")
+    expect send("a", "REPRINT 1 Rivera") == not_found
+    amend_and_join("a")
+    expect send("a", "REPRINT 1 Rivera") == not_found
+    expect settle("a", "fee=0 due=0 refund=0") == "KEEP 1 a"
+    expect send("a", "REPRINT 1 Rivera") == reprint_of(issued, 1)
+  })
+}
+
 // ## A model of two kiosks that check in and amend
 
 table Load | kg: Str {

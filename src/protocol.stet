@@ -3,6 +3,7 @@ import ./bags { Bag, Kind, Label }
 import ./measures { Centimeters, Kg, Weight }
 import ./questions { Answer, Question }
 import ./refusals { Refusal }
+import ./tags
 
 pub type Request =
   | party(Lookup)
@@ -16,6 +17,7 @@ pub type Request =
   | remove(Label)
   | quote
   | accept(quote_number: Int)
+  | reprint(tag_number: Int, surname: Text)
   | quit
 
 pub data Lookup { reference: Text, surname: Text }
@@ -80,8 +82,10 @@ pub fn parse(line: [u8]) -> Request {
     ["REMOVE", label] => :remove(Label.of(label) else fail Refusal.bad_arguments)
     ["QUOTE"] => :quote
     ["ACCEPT", number] => :accept(number.parse_digits(10) else fail Refusal.bad_arguments)
+    ["REPRINT", number, _, ..] if number.size <= tags.number_digits =>
+      :reprint(number.parse_digits(10) else fail Refusal.bad_arguments, words[2..].join(" "))
     ["QUIT"] => :quit
-    ["JOIN" | "REMOVE" | "QUOTE" | "ACCEPT" | "QUIT", ..] => fail Refusal.bad_arguments
+    ["JOIN" | "REMOVE" | "QUOTE" | "ACCEPT" | "REPRINT" | "QUIT", ..] => fail Refusal.bad_arguments
     else => fail Refusal.unknown_command
   }
 }

@@ -145,6 +145,10 @@ pub fn checked_in(check_in: CheckIn) -> Text {
   tag_lines(check_in) + "OK checked_in fee={check_in.fee}\n"
 }
 
+pub fn reprinted(check_in: CheckIn, tag: Tag) -> Text {
+  tag_line(tag, check_in.route) + "OK reprinted\n"
+}
+
 pub fn amended(earlier: CheckIn, later: CheckIn) -> Text {
   // The kiosk is told to take or give back just the difference between the two fees.
   spec balance = Balance(earlier.fee, later.fee)
@@ -175,7 +179,7 @@ fn tag_line(tag: Tag, route: [Flight]) -> Text {
     + " collect={collect_field(stops)} name={tag.traveler_name}\n"
 }
 
-fn tag_number(tag: Tag) -> Text { tag.number.zero_pad(10) }
+fn tag_number(tag: Tag) -> Text { tag.number.zero_pad(tags.number_digits) }
 
 fn collect_field(stops: [Collection]) -> Text { stops.map(collection_point).join(",") }
 

@@ -4,6 +4,8 @@ import ./bags { Bag, Kind }
 import ./flights { Airport, Flight, FlightNumber, Route }
 import ./quotes { Quote }
 
+pub const number_digits = 10
+
 pub data Tag { number: Int, bag: Bag, traveler_name: Text }
 
 // What a party agreed to pay, in dollars, and the tags that it was given.

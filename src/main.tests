@@ -7,7 +7,7 @@ import server/scenarios {
 import ./bookings { Booking }
 import ./flights { Flight, FlightNumber }
 import ./measures { Centimeters, Weight }
-import ./samples { bookings_json }
+import ./samples { bookings_json, traveler }
 
 with scenarios
 
@@ -753,9 +753,15 @@ test "tags are repeated exactly when each booking in the party would be issued t
       for member in group {
         reply = send("a", "PARTY {member.reference} {member.surname}")
         if changes.has(:canceled(member)) {
-          expect reply == "ERR not_found No booking has that reference and surname."
+          expect reply == not_found
         } else {
           expect reply == if is_good { issued[i] } else { flights_changed }
+        }
+
+        // REPRINT gives each of those tags, or the same refusal.
+        for number in i * readings.size + 1..=(i + 1) * readings.size {
+          expect send("a", "REPRINT {number} {member.surname}")
+            == if is_good { reprint_of(issued[i], number) } else { reply }
         }
       }
     }
@@ -1368,7 +1374,95 @@ test "a booking that joins by an amendment can reprint the tags that were kept" 
   })
 }
 
-// ## A model of two kiosks that check in and amend
+test "a voided tag isn't reprinted, even once the same bag is checked in again" {
+  with_server(() => {
+    issued = check_in([tom], ["BAG a 20 70x45x28"]) else panic("the bag can fly")
+    amend("a", tom, ["a 21"])
+    expect send("a", "REPRINT 1 de Groot") == reprint_of(issued, 1)
+    expect settle("a", "fee=0 due=0 refund=0") == "VOID 1 a, TAG 2 a"
+    expect send("a", "REPRINT 1 de Groot") == not_found
+
+    amend("a", tom, [])
+    expect status("a", "REMOVE a") == "OK removed"
+    expect settle("a", "fee=0 due=0 refund=0") == "VOID 2 a"
+    pay([tom], ["a 20"], 0)
+    restart_with(_ => {})
+    for number in [1, 2] { expect send("a", "REPRINT {number} de Groot") == not_found }
+    expect status("a", "REPRINT 3 de Groot") == "OK reprinted"
+  })
+}
+
+test "another day's tag isn't reprinted for a booking with the same reference" {
+  with_server(() => {
+    pay([tom], ["a 20"], 0)
+    restart_with(file => { file.date.day = 2 })
+    expect send("a", "REPRINT 1 de Groot") == not_found
+    pay([tom], ["a 20"], 0)
+    expect send("a", "REPRINT 1 de Groot") == not_found
+    expect status("a", "REPRINT 2 de Groot") == "OK reprinted"
+  })
+}
+
+test "no tag is reprinted while one of its party's bags can't fly, and the visit goes on" {
+  with_server(() => {
+    pay([tom], ["a 29", "b 20"], 85)
+    restart_with(file => { file.flight("KA88").max_kg = 28.9 })
+    get_quote("a", zoe, "z 20")
+    for number in [1, 2] {
+      expect send("a", "REPRINT {number} de Groot") == flights_changed
+    }
+
+    expect send("a", "REPRINT 1 Smith") == not_found
+    expect status("a", "ACCEPT 1") == "OK accepted"
+  })
+}
+
+test "a reprint goes by the surnames as now loaded, however many, and has the name as issued" {
+  with_server(() => {
+    issued = check_in([tom, riveras], ["BAG a 20 70x45x28"]) else panic("the bag can fly")
+    restart_with(file => {
+      for edit booking in file.bookings { booking.travelers = List.filled(12, traveler(:basic)) }
+    })
+
+    expect status("a", "AMEND P3LD9W Lee") == "ERR party_too_large"
+    expect send("a", "REPRINT 1 Lee") == reprint_of(issued, 1)
+    for surname in ["Rivera", "de Groot"] { expect send("a", "REPRINT 1 {surname}") == not_found }
+  })
+}
+
+test "while the disk is full, the saved tag is reprinted and the unsaved one isn't" {
+  with_server(() => {
+    issued = check_in([tom], ["BAG a 20 70x45x28"]) else panic("the bag can fly")
+    amend("a", tom, ["a 21"])
+    accept = quote_at("a", "refund=0")
+    set_disk_fault(:full)
+    expect status("a", accept) == "ERR down"
+    expect send("a", "REPRINT 1 de Groot") == reprint_of(issued, 1)
+    expect send("a", "REPRINT 2 de Groot") == not_found
+    set_disk_fault(:ok)
+    expect status("a", accept) == "OK amended"
+  })
+}
+
+test "reprints that race an amendment always get its kept tag, and never a mixed-up one" {
+  with_server(() => {
+    issued =
+      check_in([tom], ["BAG a 20 70x45x28", "BAG b 15 70x45x28"]) else panic("they can both fly")
+    amend("kiosk-0", tom, ["a 21"])
+    accept = quote_at("kiosk-0", "refund=0")
+
+    replies = simulate(only: [], () => tasks.map_index(4, i => {
+      send("kiosk-{i}", if i == 0 { accept } else { "REPRINT {i} de Groot" })
+    }))
+
+    expect outline(replies[0]) == "VOID 1 a, KEEP 2 b, TAG 3 a, OK amended fee=40 due=0 refund=0"
+    expect replies[1] == reprint_of(issued, 1) or replies[1] == not_found
+    expect replies[2] == reprint_of(issued, 2)
+    expect replies[3] == reprint_of(replies[0], 3) or replies[3] == not_found
+  })
+}
+
+// ## A model of two kiosks that check in, amend and reprint
 
 table Load | kg: Str {
   absent   | ""
@@ -1390,7 +1484,8 @@ type Model {
   records: List<Record> = [],
   waiting: Map<Kiosk, Waiting> = Map(),
   last_number: Int = 0,
-  takings: Int = 0,  // Payments less refunds, going by the server's replies alone.
+  takings: Int = 0,    // Payments less refunds, going by the server's replies alone.
+  printed: Text = "",  // The reply to each ACCEPT that was saved.
 }
 
 fn Member.booking(self) -> Text { "{@reference} {@surname}" }
@@ -1474,6 +1569,7 @@ fn Model.accept(edit self, kiosk: Kiosk) {
       + listed("TAG", issued)
       + "OK {word} {amounts(found, fee)}"
 
+  @printed.add("{reply}\n")
   @records = others
   if not pieces.is_empty() { @records.push(Record { members, tags: kept + issued, fee }) }
   @takings += if found is none {
@@ -1516,5 +1612,16 @@ fn Model.compare(self) {
     } else {
       expect reply.ends_with("OK party")
     }
+
+    @compare_reprints(member)
+  }
+}
+
+// Asks for every number so far and the next, at kiosks that may have a quote waiting.
+fn Model.compare_reprints(self, member: Member) {
+  live = @record_of(member)?.tags else []
+  for number in 1..=@last_number + 1 {
+    expect send(Kiosk.all[number % 2].name, "REPRINT {number} {member.surname}")
+      == if live.any(tag => tag.0 == number) { reprint_of(@printed, number) } else { not_found }
   }
 }

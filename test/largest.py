@@ -119,6 +119,14 @@ def ask_for_tags(references, status, numbers):
         assert [int(tag.split()[1]) for tag in reply[:-1]] == numbers, reply
 
 
+def reprint_all(reference):
+    """Sends REPRINT for each of the booking's tags, on a line of nearly the greatest length."""
+    kiosk = Kiosk()
+    for tag in kiosk.send(f"PARTY {reference} Lee", "OK checked_in")[:-1]:
+        reply = kiosk.send(f"REPRINT {tag.split()[1]} Lee" + "\u0301\u0323" * 122)
+        assert reply == [tag, "OK reprinted"], reply
+
+
 def timed(what, work):
     began = time.monotonic()
     result = work()
@@ -159,10 +167,14 @@ with running_server():
 
 with running_server():
     timed("repeating their tags", lambda: ask_for_tags(JOINED, "OK checked_in", shared))
+    timed("reprinting their tags", lambda: reprint_all(JOINED[0]))
+    with ThreadPoolExecutor(KIOSKS) as pool:
+        timed("3,000 reprints", lambda: list(pool.map(reprint_all, [f"{i:06}" for i in range(1000)])))
 
 with running_server(canceled=JOINED[-1]):
     timed("withholding their tags", lambda: ask_for_tags(JOINED[:-1], "ERR flights_changed", []))
     Kiosk().send(f"AMEND {JOINED[0]} Lee", "ERR flights_changed")
+    Kiosk().send(f"REPRINT {shared[-1]} Lee", "ERR flights_changed")
 
 with running_server():
     readings = [f"BAG b{index} 21 70x45x28" for index in range(12)]
@@ -178,6 +190,9 @@ with running_server():
 
 with running_server():
     ask_for_tags(JOINED, "OK checked_in", kept + issued)
+    reprint_all(JOINED[0])
+    for number in voided:
+        Kiosk().send(f"REPRINT {number} Lee", "ERR not_found")
     removals = [f"REMOVE b{index}" for index in range(24)]
     assert timed("canceling it", lambda: amend(JOINED[-1], removals)) == [kept + issued, [], []]
     for reference in JOINED:

@@ -91,6 +91,11 @@ pub fn Dialogue.respond(edit self, day: Bookings, request: Request) -> Text fail
       or (request is :quote and succeeds and old @quotes_made < offer.number <= @quotes_made)
   }
 
+  // Asking for a reprint changes nothing, whether or not it's refused.
+  claim if request is :reprint(_, _) {
+    identical(self, old self) and saved_state.Database.change never called
+  }
+
   match request {
     :party(lookup) => @begin(day, lookup)
     :amend(lookup) => @begin_amending(day, lookup)
@@ -167,6 +172,19 @@ fn Dialogue.begin(edit self, day: Bookings, lookup: Lookup) -> Text {
 }
 
 fn reprint(day: Bookings, number: Int, surname: Str) -> Text {
+  // It's the tag that was asked for, from the check-in that a booking with that surname has now. So
+  // it isn't void, another day's or a stranger's. And it's good for the flights as now booked.
+  claim before replies.reprinted(check_in, tag) {
+    tag.number == number
+      and check_in.tags.has(tag)
+      and last saved_state.Database<State>.state(_) returned saved
+      and any reference in saved.references_with_tag(number) {
+        day.find(reference, surname) is some(found)
+          and saved.find(found) == check_in
+          and are_all_good(saved, day, found.date, check_in)
+      }
+  }
+
   stored = database.state()
   named = stored.references_with_tag(number).filter_map(reference => day.find(reference, surname))
   booking = named.first() else fail Refusal.not_found
@@ -180,6 +198,10 @@ fn reprint(day: Bookings, number: Int, surname: Str) -> Text {
 }
 
 fn check_still_good(stored: State, day: Bookings, check_in: CheckIn) {
+  claim if succeeds {
+    every date: time.Date { are_all_good(stored, day, date, check_in) }
+  }
+
   for reference in stored.references_in(check_in) {
     route = day.route_of(reference) else fail Refusal.flights_changed
     if not check_in.is_good_for(route) { fail Refusal.flights_changed }

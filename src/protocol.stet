@@ -69,6 +69,11 @@ pub fn parse(line: [u8]) -> Request {
     }
   }
 
+  // A REPRINT is never taken for another request, or for a line that closes the connection.
+  claim if is_utf8(line) and line.word_list() is ["REPRINT", ..] {
+    if succeeds { result is :reprint(_, _) } else { fails :bad_arguments }
+  }
+
   text = line.utf8() else fail Refusal.unknown_command
   words = text.words().list()
   match words {

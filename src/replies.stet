@@ -179,6 +179,12 @@ fn tag_line(tag: Tag, route: [Flight]) -> Text {
     + " collect={collect_field(stops)} name={tag.traveler_name}\n"
 }
 
+// An amendment saves the flights as they are now, but a tag that it keeps is reprinted as issued.
+pub proof fn kept_tag_reads_the_same(tag: Tag, earlier: CheckIn, quote: quotes.Quote) {
+  require tags.still_fits(tag, earlier.route, quote)
+  claim tag_line(tag, quote.party.route) == tag_line(tag, earlier.route)
+}
+
 fn tag_number(tag: Tag) -> Text { tag.number.zero_pad(tags.number_digits) }
 
 fn collect_field(stops: [Collection]) -> Text { stops.map(collection_point).join(",") }

@@ -16,6 +16,11 @@ data CheckInIndexes { tag_number: store.Index<Int> }
 // A check-in doesn't list its bookings, but they're the only ones that have its tags' numbers.
 CheckInIndexes is store.Indexes<BookingKey, CheckIn> {
   fn add_keys(edit self, _booking: BookingKey, check_in: CheckIn) {
+    claim every number: Int {
+      @tag_number.has(number)
+        == ((old @tag_number).has(number) or check_in.tags.any(tag => tag.number == number))
+    }
+
     for tag in check_in.tags { @tag_number.add(tag.number) }
   }
 }

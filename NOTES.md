@@ -6,6 +6,9 @@ SPEC.md is a brief, so these were decided here. The owner may want other answers
   `REPRINT` gets `ERR flights_changed` whenever `PARTY` would, so the party has to amend or see an agent.
 - **Should a `REPRINT` that's over 512 bytes, or isn't UTF-8, keep the visit?** It doesn't. Such a line
   isn't a request, so it closes the connection, whatever its first word.
+- **Are any tags still in use from before `collect` named flights?** On a route that lands twice at one
+  airport, they read `ORD:customs`, but `PARTY` and `REPRINT` give `ORD:customs:KA410`, despite rule 14.
+  Nothing saved says which version issued a tag.
 - **Is a tag's number secret enough?** Numbers count up and guesses aren't limited, so someone at a kiosk
   who knows only a surname can try numbers until they get that party's tags, with their names and route.
 

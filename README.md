@@ -88,7 +88,7 @@ then one that begins with `OK` or `ERR code`. src/refusals.stet explains each co
   `PARTY` gets `ERR flights_changed`, for any of those bookings that's in the file. They stay checked
   in, and the same tags return if the file is put back, unless an amendment has voided them.
 - After `ERR down` or a lost reply, a check-in or an amendment may or may not have been saved. `PARTY`
-  shows which.
+  shows which. An amendment's quote then has to be settled, as below.
 - The server closes the connection after a line that isn't a command, or 15 minutes of silence.
 
 ## Amending a check-in
@@ -172,8 +172,12 @@ Apart from what they say of malformed requests, they start from a request that h
   used before, or is one that the party had until then, so a voided tag never returns. Each save is
   checked for both too.
 - `PARTY` only repeats the booking's own saved tags, and only while they're good for every booking that
-  was in that check-in. It never begins a visit for a booking that's checked in. Only `ACCEPT` and
-  `PARTY` make `TAG` lines.
+  was in that check-in. It never begins a visit for a booking that's checked in.
+- `REPRINT` only chooses the tag with that number, from the present check-in of a booking that the surname
+  finds, and only while its tags are good. Only `ACCEPT`, `PARTY` and `REPRINT` make `TAG` lines.
+- A tag that an amendment keeps has the same line on the new flights as on the old.
+- `REPRINT` saves nothing and leaves the visit as it was, even if it's refused. A malformed one is
+  refused as `bad_arguments`, and is never taken for another request.
 
 **Checked at run time**
 - Every quote is checked to be the cheapest sharing of the allowances. It's proved that none costs
@@ -198,7 +202,9 @@ Apart from what they say of malformed requests, they start from a request that h
 - That `AMEND` begins a visit whenever it should, the order of its travelers, and which number each new
   tag gets. Runs of check-ins and amendments at two kiosks are compared with a model, and their payments
   and refunds are added up.
-- Kiosks that accept at the same time, and that tags and amendments survive crashes and disk faults.
+- That `REPRINT` gives a tag whenever it should, in just the line that `ACCEPT` gave, and otherwise which
+  refusal it gives. It's part of the two comparisons above.
+- Kiosks that accept or reprint at the same time, and that tags and amendments survive crashes and disk faults.
 - Size: test/largest.py loads 50,000 bookings, runs 100 kiosks at once, and follows the advice for 24
-  bags. It also restarts and asks for the tags of 12 joined bookings, and amends and cancels their
-  check-in. The largest party's quote takes about a third of a second.
+  bags. It also restarts and asks for the tags of 12 joined bookings, reprints each, and amends and cancels
+  their check-in. The largest party's quote takes about a third of a second.

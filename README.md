@@ -137,73 +137,83 @@ nothing. Even when it's refused or malformed, any visit keeps its answers and it
   longer good, just as `PARTY` does.
 
 ## How sure it is
-The proofs are about calls that return, and take the store's word for what it saves and reads back.
-Apart from what they say of malformed requests, they start from a request that has been parsed.
+The proofs don't promise that every request gets an answer, and they trust the store to read back what it
+saved. The proved rules also rely on these steps, which are only tested:
+- Reading a request's numbers, weights, sizes and names, and telling whether they're malformed.
+- Loading the bookings, matching surnames, and looking up a booking and its saved check-in.
+- Writing the answer out as lines of text, apart from the amounts named below.
 
-**Proved**
-- No check-in holds a tag for a bag above any of its flights' limits. Bags within them can always be
-  priced, once the questions have their safe answers and no bag is waiting to be reweighed.
-- A visit has all the flights and travelers of the bookings that were found for it, and no others.
-  Any `PARTY` or `AMEND` ends the last visit, even a malformed one.
-- Any `ANSWER` to a question but the safe one withdraws the earlier answer, even a malformed one.
+**Proved of a visit**
+- A visit has all the flights and travelers of its bookings, and no others.
+- Any `PARTY` or `AMEND` ends the last visit, even a malformed one.
+- An unsafe or malformed `ANSWER` withdraws the earlier answer to its question.
 - Reweighing replaces that bag, leaves the others alone and cancels the quote. A refused reading of a
   bag cancels the quote too, and there's no other until that bag is reweighed or removed.
-- Only a `QUOTE` that's answered makes a quote, and its number is new on that connection.
-- All that's ever saved is the quote that the kiosk accepted by its number, while it was for the
-  current party and bags, with every question safely answered. Tags are only made as part of a save.
-- A quote chooses among exactly the allowances that the tariff above gives the party, and uses none
-  twice. Each bag is charged at the tariff's prices, and the charges on the `ASSIGN` lines add up to
-  the fee on the last line.
-- Repacking advice only shifts weight between the party's own bags, in any order, and never empties
-  one or involves a stroller. Once it's followed, the quote is the advice's fee, in whatever order the
-  bags are reweighed. This doesn't say that advice is ever given, or that it's good.
+
+**Proved of a quote**
+- Bags within the flights' limits can always be priced, once the questions have their safe answers and no
+  bag is waiting to be reweighed.
+- Only a successful `QUOTE` makes a quote, and its number is new on that connection.
+- A quote chooses among exactly the allowances that the tariff gives the party, and uses none twice. Each
+  bag is charged at the tariff's prices, and the `ASSIGN` lines' charges add up to the quoted fee.
+- Repacking advice only shifts weight between the party's own bags, and never empties one or involves a
+  stroller. Following it gives the promised fee, in whatever order the bags are repacked and reweighed.
+
+**Proved of a check-in**
+- Only a quote that the kiosk accepted by its number is saved. It's for the party and bags as they are
+  then, with every question safely answered. Tags are only made as part of a save.
+- A check-in has the quote's fee and one tag for each bag. No bag in it is above any of its flights' limits.
+- Disk faults aside, a check-in is refused exactly when one of its bookings already has one. Only an
+  accepted amendment replaces or removes one.
+- A save changes a check-in for all of its bookings or none. A new tag's number has never been used, and a
+  voided tag never returns. Each save is checked for these too.
 - A bag is collected at its destination, at customs and at a change of airport, in order, and nowhere
   else. A stroller comes back after every flight. Where the route lands at an airport more than once,
   the arriving flight is given too.
-- A check-in has the quote's fee and one tag for each of its bags. Disk faults aside, it's refused
-  exactly when one of its bookings already has one. Only an accepted amendment replaces or removes one.
-- `AMEND` starts from the booking's own check-in, with its bookings and bags, and no answers.
-- An amendment has the quote's fee and exactly one tag for each of its bags. It keeps just the tags that
-  it should, and changes nobody else's check-in. Disk faults aside, it's refused exactly when it's
-  superseded or a joined booking has checked in.
-- An accepted amendment's `due` less its `refund` is the new fee less the saved fee that it replaced, and
-  one of the two is 0.
-- A save changes a check-in for all of its bookings or none. Each tag that it saves has a number never
-  used before, or is one that the party had until then, so a voided tag never returns. Each save is
-  checked for both too.
-- `PARTY` only repeats the booking's own saved tags, and only while they're good for every booking that
-  was in that check-in. It never begins a visit for a booking that's checked in.
-- `REPRINT` only chooses the tag with that number, from the present check-in of a booking that the surname
-  finds, and only while its tags are good. Only `ACCEPT`, `PARTY` and `REPRINT` make `TAG` lines.
-- A tag that an amendment keeps has the same line on the new flights as on the old.
-- `REPRINT` saves nothing and leaves the visit as it was, even if it's refused. A malformed one is
-  refused as `bad_arguments`, and is never taken for another request.
+
+**Proved of an amendment**
+- `AMEND` starts with the check-in's bags, all of its bookings, and no answers.
+- An amendment has the quote's fee and exactly one tag for each bag, and changes nobody else's check-in.
+- A tag is kept exactly when its bag, route and collection points are unchanged, and someone in the party
+  has its name. A kept tag reads the same after the amendment as before.
+- Disk faults aside, an amendment is refused exactly when the check-in has changed since `AMEND`, or a
+  newly joined booking has checked in.
+- `OK amended` gives the difference from the fee that was replaced, as `due` or `refund` and never both.
+  A quote's `due` and `refund` are only tested. Settling by `PARTY` after a lost reply isn't proved, and
+  can go wrong: see REVIEWS.md.
+
+**Proved of repeating tags**
+- `PARTY` and `REPRINT` only repeat tags from a booking's present check-in, and only while they're all good
+  for every booking in it. Only they and `ACCEPT` give tags.
+- `PARTY` never begins a visit for a booking that's checked in.
+- `REPRINT` only gives the tag with that number, and only for a surname on a booking in its check-in.
+- `REPRINT` saves nothing and leaves the visit as it was, even if it's refused, and is never taken for
+  another request. That a malformed one keeps the connection open is only tested. A line that's over 512
+  bytes or isn't UTF-8 closes it, which ends the visit.
 
 **Checked at run time**
-- Every quote is checked to be the cheapest sharing of the allowances. It's proved that none costs
-  less than one which passes, and that its fee is the same in whatever order the bags were weighed.
-  That the solver's answer always passes is only tested.
-- Advice is only given after checking that every bag could then fly. It's proved that the bags which
-  are checked are those that the shifts would leave.
+- Every quote is checked to have the lowest fee. It's proved that a quote which passes is the cheapest, and
+  has the same fee in whatever order the bags were weighed. That every quote passes is only tested.
+- Advice is only given after checking that every bag could fly once it's followed.
 - `AMEND` checks that the saved check-in has at most 24 bags, each with its own label.
 
 **Only tested**
 - That advice is given whenever it would help, lowers the fee as far as it can and moves the least
   weight. It's compared with every way to pack two bags in tenths and three in whole kilograms, and
   for up to 24 bags, with going back to a packing that was jumbled.
-- Loading and finding bookings, matching surnames, reading weights and sizes, and telling whether a
-  refused reading has a label.
-- The rest of the replies' text, including the `SHIFT`, `REPACKED`, `CHECKED`, `VOID`, `KEEP` and `TAG`
-  lines. `TAG` lines are read back for generated routes of up to 8 flights.
+- Telling whether a refused reading has a label.
+- The text of the `SHIFT`, `REPACKED`, `CHECKED`, `VOID`, `KEEP` and `TAG` lines. `TAG` lines are read back
+  for generated routes of up to 8 flights.
 - That each connection's requests are carried out in turn, that `QUOTE` sends the quote and the advice
   for the visit's bags, and that `ACCEPT` saves a quote that stands and sends its tags.
 - That `PARTY` does repeat tags whenever they're good, and otherwise says `ERR flights_changed`. After
   generated changes to the bookings file, it's compared with a new check-in on the same flights.
-- That `AMEND` begins a visit whenever it should, the order of its travelers, and which number each new
-  tag gets. Runs of check-ins and amendments at two kiosks are compared with a model, and their payments
-  and refunds are added up.
+- That `AMEND` begins a visit whenever it should, brings in no other booking and keeps its travelers in
+  order, and which number each new tag gets. Runs of check-ins and amendments at two kiosks are compared
+  with a model, and their payments and refunds are added up.
 - That `REPRINT` gives a tag whenever it should, in just the line that `ACCEPT` gave, and otherwise which
-  refusal it gives. It's part of the two comparisons above.
+  refusal it gives. It's part of the two comparisons above. A few tags from an early version read
+  differently: see NOTES.md.
 - Kiosks that accept or reprint at the same time, and that tags and amendments survive crashes and disk faults.
 - Size: test/largest.py loads 50,000 bookings, runs 100 kiosks at once, and follows the advice for 24
   bags. It also restarts and asks for the tags of 12 joined bookings, reprints each, and amends and cancels

@@ -2,7 +2,8 @@
 import json
 import tasks
 import server/scenarios {
-  checkpoint, close, power_loss, send_sigterm, set_disk_fault, start, wait, write_bytes, write_file,
+  checkpoint, close, kill, power_loss, send_sigterm, set_disk_fault, start, wait, write_bytes,
+  write_file,
 }
 import ./bookings { Booking }
 import ./flights { Flight, FlightNumber }
@@ -1459,6 +1460,90 @@ test "reprints that race an amendment always get its kept tag, and never a mixed
     expect replies[1] == reprint_of(issued, 1) or replies[1] == not_found
     expect replies[2] == reprint_of(issued, 2)
     expect replies[3] == reprint_of(replies[0], 3) or replies[3] == not_found
+  })
+}
+
+// ## Settling by a receipt
+
+const not_saved = "OK not_saved"
+
+// Sends a request, and drops the connection without waiting for the reply.
+fn send_and_hang_up(kiosk: Str, request: Str) {
+  _ = write_bytes(kiosk, "{request}\n", 0s)
+  close(kiosk)
+}
+
+// Returns what OUTCOME and PARTY say of Tom's ACCEPT with the receipt r1, which a kiosk asks as
+// soon as it has hung up. They have to say the same later, and after a restart.
+fn ask_after_hanging_up(accept: Str) -> (Text, Text) {
+  ask = "OUTCOME r1"
+  set_disk_fault(each(:ok, :slow(2s)), optional: true)
+  (_, told) = simulate(only: [], () => {
+    tasks.all(() => send_and_hang_up("a", "{accept} r1"), () => send("b", ask))
+  })
+
+  shown = live_tags("b", tom)
+  wait(10s)
+  expect send("b", ask) == told and live_tags("b", tom) == shown
+
+  kill()
+  start([])
+  expect send("c", ask) == told and live_tags("c", tom) == shown
+  (told, shown)
+}
+
+test "an amendment whose reply is lost is charged for exactly if it's saved" {
+  with_server(() => {
+    pay([tom], ["a 20"], 0)
+    amend("a", tom, ["b 15"])
+    answers = ask_after_hanging_up(quote_at("a", "fee=40 due=40 refund=0"))
+    expect answers == ("OK saved fee=40 due=40 refund=0", "TAG 1 a, TAG 2 b, OK checked_in fee=40")
+      or answers == (not_saved, "TAG 1 a, OK checked_in fee=0")
+  })
+}
+
+test "a first check-in whose reply is lost is charged for exactly if it's saved" {
+  with_server(() => {
+    get_quote("a", tom, "a 25")
+    (told, shown) = ask_after_hanging_up("ACCEPT 1")
+    expect (told == "OK saved fee=45 due=45 refund=0" and shown == "TAG 1 a, OK checked_in fee=45")
+      or (told == not_saved and shown.ends_with("OK party"))
+  })
+}
+
+test "of two kiosks that remove the same bag, only the one that saved it gives the refund" {
+  with_server(() => {
+    pay([tom], ["a 20", "b 15"], 40)
+    for kiosk in ["left", "right"] {
+      amend(kiosk, tom, [])
+      expect status(kiosk, "REMOVE b") == "OK removed"
+      expect quote_at(kiosk, "fee=0 due=0 refund=40") == "ACCEPT 1"
+    }
+
+    expect send("left", "ACCEPT 1 r1").ends_with("\nOK amended fee=0 due=0 refund=40")
+    expect status("right", "ACCEPT 1 r2") == "ERR superseded"
+    expect send("right", "OUTCOME r1") == "OK saved fee=0 due=0 refund=40"
+    expect send("right", "OUTCOME r2") == not_saved
+  })
+}
+
+test "a cancellation that meets a failing disk is refunded exactly if it's saved" {
+  with_server(() => {
+    pay([tom], ["a 25"], 45)
+    amend("a", tom, [])
+    expect status("a", "REMOVE a") == "OK removed"
+    accept = quote_at("a", "refund=45")
+    set_disk_fault(:error)
+    expect status("a", "{accept} r1") == "ERR down"
+    expect status("a", "OUTCOME r1") == "ERR down"
+
+    if each(true, false) { kill() } else { power_loss() }
+    set_disk_fault(:ok)
+    start([])
+    told = send("b", "OUTCOME r1")
+    shown = live_tags("b", tom)
+    expect (told == "OK saved fee=0 due=0 refund=45" and shown.ends_with("OK party"))
+      or (told == not_saved and shown == "TAG 1 a, OK checked_in fee=45")
   })
 }
 

@@ -1547,6 +1547,44 @@ test "a cancellation that meets a failing disk is refunded exactly if it's saved
   })
 }
 
+// What a kiosk takes from the party, less what it gives back, when OUTCOME says this.
+fn net_payment(told: Str) -> Int {
+  if told == not_saved { 0 } else { dollars(told, "due") - dollars(told, "refund") }
+}
+
+// Two kiosks accept for Tom while two others ask about their receipts. This runs many times, with
+// those in each order, and a crash, a power loss or a disk fault at each step of the saves.
+test "whatever fails, an outcome never changes, and settling by it pays just the saved fee" {
+  (paid, requests) =
+    each((0, ["BAG a 25 70x45x28", "BAG a 25 70x45x28"]), (45, ["BAG b 15 70x45x28", "REMOVE a"]))
+  with_server(() => {
+    if paid > 0 { pay([tom], ["a 25"], paid) }
+    for i, request in requests {
+      if paid > 0 { amend("kiosk-{i}", tom, []) } else { begin("kiosk-{i}", tom) }
+      expect send("kiosk-{i}", request).starts_with("OK ")
+      expect status("kiosk-{i}", "QUOTE") == "OK quote"
+    }
+
+    replies = simulate(() => tasks.map_index(4, i => {
+      send("kiosk-{i}", if i < 2 { "ACCEPT 1 r{i}" } else { "OUTCOME r{i - 2}" })
+    }))
+
+    told = [0, 1].map(i => send("b", "OUTCOME r{i}"))
+    power_loss()
+    start([])
+    for i, outcome in told {
+      expect outcome == not_saved or outcome.starts_with("OK saved ")
+      expect send("c", "OUTCOME r{i}") == outcome
+      if replies[i + 2].starts_with("OK ") { expect replies[i + 2] == outcome }
+      if replies[i].contains("OK ") { expect outcome != not_saved }
+    }
+
+    shown = send("c", "PARTY {tom}")
+    fee = if shown.ends_with("OK party") { 0 } else { dollars(shown, "fee") }
+    expect paid + told.sum(outcome => net_payment(outcome)) == fee
+  })
+}
+
 // ## A model of two kiosks that check in, amend and reprint
 
 table Load | kg: Str {
@@ -1557,20 +1595,33 @@ table Load | kg: Str {
 
 type Kiosk = left | right
 
+// What becomes of an ACCEPT. One that's `overtaken` arrives after the OUTCOME that asks about it.
+type Delivery = no_receipt | heard | reply_lost | overtaken
+
 // The kiosk accepts the quote that it has waiting, if any, and then gets one for this visit.
-data Turn { kiosk: Kiosk, member: Member, joins: Bool, red: Load, blue: Load }
+data Turn { kiosk: Kiosk, member: Member, joins: Bool, red: Load, blue: Load, delivery: Delivery }
 type Turns = List<Turn> where it.size <= 8
 
 data Piece { color: Color, load: Load }
 data Record { members: Set<Member>, tags: List<(Int, Piece)>, fee: Int }
-data Waiting { request: Text, found: Record?, members: Set<Member>, pieces: List<Piece>, fee: Int }
+
+data Waiting {
+  request: Text,
+  delivery: Delivery,
+  found: Record?,
+  members: Set<Member>,
+  pieces: List<Piece>,
+  fee: Int,
+}
 
 type Model {
   records: List<Record> = [],
   waiting: Map<Kiosk, Waiting> = Map(),
   last_number: Int = 0,
-  takings: Int = 0,    // Payments less refunds, going by the server's replies alone.
+  takings: Int = 0,  // Payments less refunds, going by the replies to ACCEPT that were heard.
   printed: Text = "",  // The reply to each ACCEPT that was saved.
+  outcomes: Map<Text, Text> = Map(),  // What OUTCOME should say of each receipt.
+  unheard: Set<Text> = Set(),  // The receipts that have to be settled by OUTCOME.
 }
 
 fn Member.booking(self) -> Text { "{@reference} {@surname}" }
@@ -1621,12 +1672,22 @@ fn Model.visit(edit self, turn: Turn) {
   fee = extra + 45 * pieces.count(piece => piece.load is :heavy)
   answer_safely(kiosk)
   request = quote_at(kiosk, amounts(found, fee))
-  @waiting[turn.kiosk] = Waiting { request, found, members, pieces, fee }
+  @waiting[turn.kiosk] = Waiting { request, delivery: turn.delivery, found, members, pieces, fee }
 }
 
 fn Model.accept(edit self, kiosk: Kiosk) {
-  Waiting { request, found, members, pieces, fee } = @waiting.swap_remove(kiosk) else return
-  reply = send(kiosk.name, request)
+  Waiting { request, delivery, found, members, pieces, fee } =
+    @waiting.swap_remove(kiosk) else return
+  receipt = if delivery is :no_receipt { "" } else { "r{@outcomes.size}" }
+  if delivery is not :no_receipt { @outcomes[receipt] = not_saved }
+  if delivery is :reply_lost | :overtaken { @unheard.add(receipt) }
+  if delivery is :overtaken {
+    expect send("a", "OUTCOME {receipt}") == not_saved
+    expect status(kiosk.name, "{request} {receipt}") == "ERR receipt_used"
+    return
+  }
+
+  reply = send(kiosk.name, "{request} {receipt}".trim_end())
   others = @records.filter(record => record != found)
   if found is some(record) and not @records.has(record) {
     expect reply.starts_with("ERR superseded ")
@@ -1657,6 +1718,12 @@ fn Model.accept(edit self, kiosk: Kiosk) {
   @printed.add("{reply}\n")
   @records = others
   if not pieces.is_empty() { @records.push(Record { members, tags: kept + issued, fee }) }
+  if delivery is not :no_receipt {
+    @outcomes[receipt] = "OK saved {amounts(found, fee)}"
+      + if found is none { " due={fee} refund=0" } else { "" }
+  }
+
+  if delivery is :reply_lost { return }
   @takings += if found is none {
     dollars(reply, "fee")
   } else {
@@ -1674,7 +1741,15 @@ test "check-ins and amendments at two kiosks agree with the model, and the money
 ) {
   with_server(() => {
     var model = Model {}
-    model.visit(Turn { kiosk: :left, member: :tom, joins: false, red: :heavy, blue: :light })
+    model.visit(Turn {
+      kiosk: :left,
+      member: :tom,
+      joins: false,
+      red: :heavy,
+      blue: :light,
+      delivery: :no_receipt,
+    })
+
     model.accept(:left)
 
     for turn in turns {
@@ -1689,7 +1764,7 @@ test "check-ins and amendments at two kiosks agree with the model, and the money
 }
 
 fn Model.compare(self) {
-  expect @takings == @records.sum(record => record.fee)
+  expect @takings + @settled_by_outcome() == @records.sum(record => record.fee)
   for member in Member.all {
     reply = live_tags("a", member.booking())
     if @record_of(member) is some(record) {
@@ -1700,6 +1775,19 @@ fn Model.compare(self) {
 
     @compare_reprints(member)
   }
+}
+
+// Asks about every receipt so far, at kiosks that may have a quote waiting. Returns the payments
+// less the refunds for those whose reply wasn't heard.
+fn Model.settled_by_outcome(self) -> Int {
+  var total = 0
+  for i, receipt in @outcomes.keys() {
+    told = send(Kiosk.all[i % 2].name, "OUTCOME {receipt}")
+    expect told == @outcomes.get(receipt)
+    if @unheard.has(receipt) { total += net_payment(told) }
+  }
+
+  total
 }
 
 // Asks for every number so far and the next, at kiosks that may have a quote waiting.

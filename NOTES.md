@@ -31,16 +31,21 @@ SPEC.md is a brief, so these were decided here. The owner may want other answers
 10. Any surname that has found our booking still finds it. So it always matches as it was booked, in any
     case or spacing, even if it's only punctuation.
 11. However often we amend, at however many kiosks, our payments less our refunds equal the saved fee:
-    what one check-in of those bags would have cost when we last accepted.
+    what one check-in of those bags would have cost when we last accepted. If kiosks use receipts and
+    settle each saved one once, that holds whichever replies are lost.
 12. Each checked bag has exactly one live tag. A voided tag never returns, and its number is never reused.
 13. Even in a crash, an amendment is saved for all our bookings or none.
 14. A reprinted tag reads exactly as it did when it was issued.
 15. Asking for a reprint never changes our check-in, what we owe, or the visit in progress.
+16. Once `OUTCOME` says saved or not saved, that answer never changes, even after a crash or a disk fault.
 
 ## Other rules
 - Bookings are read at startup, from a file of one day's departures. Their flights aren't checked for
   order or repeats, so one that's out of order or listed twice shows on the tag as an `airport_change`.
-- The kiosk takes the money and gives the refunds. The server only records the fee that was accepted.
+- The kiosk takes the money and gives the refunds. The server only records the amounts that were accepted.
+- An `ACCEPT` that's refused doesn't use its receipt up, though one that gets `ERR down` may have.
+- While the disk is full or failing, a receipt that's used up keeps its `OUTCOME` and its `ERR receipt_used`.
+  `OUTCOME` of any other gets `ERR down`, since `OK not_saved` has to be saved too.
 - Kiosks don't sign in. A reference and a surname open a booking, and guesses aren't limited, so the
   server belongs on the airport's own network.
 - A worrying answer can be changed, and blocks the quote until it is. No agent is alerted.
@@ -77,7 +82,7 @@ SPEC.md is a brief, so these were decided here. The owner may want other answers
   bag would cost $40.
 - Any booking in a party shows all of that party's tags, or none if any of them is no longer good.
 - A voided tag, or one from another day's check-in, is an unknown number to `REPRINT`.
-- Tag numbers count up from 1, and check-ins never expire.
+- Tag numbers count up from 1, and neither check-ins nor receipts ever expire.
 - The server doesn't compare the bookings' date with the clock.
 - A booking has 1 to 8 flights, and at least one traveler who isn't an infant. One bad entry in the
   bookings file stops the server from starting.

@@ -63,8 +63,10 @@ then one that begins with `OK` or `ERR code`. src/refusals.stet explains each co
 | `QUOTE` | Prices the bags | `ASSIGN`, `SHIFT`, `REPACKED` | `OK quote number=… fee=…` |
 | | or, if a bag can't fly, says why | `LIMIT`, `SHIFT`, `REPACKED` | `ERR over_limit …` |
 | | or, if a bag's last reading was refused, says which | `REWEIGH` | `ERR misread …` |
-| `ACCEPT number` | Saves the check-in, and ends the visit | `TAG` | `OK accepted fee=…` |
+| `ACCEPT number receipt` | Saves the check-in, and ends the visit. The receipt is optional | `TAG` | `OK accepted fee=…` |
 | | or, after `AMEND`, saves the amendment | `VOID`, `KEEP`, `TAG` | `OK amended fee=… due=… refund=…` |
+| `OUTCOME receipt` | Gives the amounts of the `ACCEPT` that was saved with that receipt | | `OK saved fee=… due=… refund=…` |
+| | or, if none was, makes sure that none will be | | `OK not_saved` |
 | `REPRINT number surname` | Repeats one tag, and leaves any visit as it was | `TAG` | `OK reprinted` |
 | `QUIT` | Closes the connection | | `OK goodbye` |
 
@@ -87,8 +89,8 @@ then one that begins with `OK` or `ERR code`. src/refusals.stet explains each co
   where each tag's `route` and `collect` would read the same and its bag is within the limits. Otherwise
   `PARTY` gets `ERR flights_changed`, for any of those bookings that's in the file. They stay checked
   in, and the same tags return if the file is put back, unless an amendment has voided them.
-- After `ERR down` or a lost reply, a check-in or an amendment may or may not have been saved. `PARTY`
-  shows which. An amendment's quote then has to be settled, as below.
+- After `ERR down` or a lost reply, a check-in or an amendment may or may not have been saved. `OUTCOME`
+  says which, as below.
 - The server closes the connection after a line that isn't a command, or 15 minutes of silence.
 
 ## Amending a check-in
@@ -115,14 +117,26 @@ These are some of the lines for a traveler who adds a forgotten bag:
   that `AMEND` found. Failing that, it gets `ERR checked_in` if a newly joined booking has since checked
   in. Neither saves anything.
 
-**After `ERR down` or a lost reply to an amendment's `ACCEPT`, ask `PARTY`, and settle your quote if that's
-what was saved.** Keep the quote's `due` and `refund` until then, since the server only saves the fee. If
-the amendment was saved, a second `ACCEPT` won't repeat them, and a new `AMEND` counts the new fee as paid.
+## Settling after a lost reply
+Make up a receipt for each quote that you accept, and keep it until you've settled. It's 1 to 40 of `a-z`, `0-9`
+and `-`. All kiosks and days share the same receipts, so use one that nobody else could, such as a random UUID.
 
-- If `PARTY` gives tags for the quote's bags and the quote's fee, take the `due` or give the `refund`. If
-  the quote had no bags, do so when it gives `OK party`.
-- If it gives the tags and the fee that `AMEND` found, settle nothing. `PARTY` has ended the visit, so
-  begin again with `AMEND`.
+**After `ERR down` or a lost reply to `ACCEPT`, send `OUTCOME` with its receipt, and settle by the answer.**
+
+- `OK saved fee=… due=… refund=…` has that `ACCEPT`'s amounts, whatever has happened since. A first check-in's
+  whole fee is due. Take the `due` or give the `refund`, once for each receipt. `PARTY` gives the party's tags.
+- `OK not_saved` means that nothing was or ever will be saved with that receipt. Settle nothing, and use a new
+  receipt to try again.
+- `ERR down` means that the server can't be sure yet. Settle nothing, and ask again later.
+
+**Without a receipt, a lost reply can't be settled safely.** Don't go by `PARTY`. It may show the check-in from
+before a save that's still on its way, or another kiosk's amendment.
+
+- `OUTCOME` works at any kiosk, gives no tags, and leaves any visit as it was.
+- A save or `OK not_saved` uses a receipt up for good. `ACCEPT` with it then gets `ERR receipt_used`, saves
+  nothing and leaves the quote standing. That comes after `ERR stale_quote`, and before `ERR superseded` and
+  `ERR checked_in`.
+- A malformed receipt, or `OUTCOME` without one, gets `ERR bad_arguments` and changes nothing.
 
 ## Reprinting a tag
 `REPRINT` gives one saved tag's line as it was issued, at any kiosk and as often as asked. It saves and costs
@@ -179,8 +193,7 @@ saved. The proved rules also rely on these steps, which are only tested:
 - Disk faults aside, an amendment is refused exactly when the check-in has changed since `AMEND`, or a
   newly joined booking has checked in.
 - `OK amended` gives the difference from the fee that was replaced, as `due` or `refund` and never both.
-  A quote's `due` and `refund` are only tested. Settling by `PARTY` after a lost reply isn't proved, and
-  can go wrong: see REVIEWS.md.
+  A quote's `due` and `refund` are only tested.
 
 **Proved of repeating tags**
 - `PARTY` and `REPRINT` only repeat tags from a booking's present check-in, and only while they're all good

@@ -11,6 +11,7 @@ import ./parties { Party }
 import ./protocol { Lookup, Request }
 import ./questions { Question }
 import ./quotes { Quote }
+import ./receipts { Outcome, Receipt }
 import ./refusals { Refusal }
 import ./repacking { Plan }
 import ./replies
@@ -28,20 +29,22 @@ pub fn Dialogue.new() -> Dialogue { Dialogue {} }
 pub fn Dialogue.respond(edit self, day: Bookings, request: Request) -> Text fails Refusal {
   // All that's ever saved is the quote that stood when the kiosk accepted it by its number, and
   // new tags are only sent once they're saved.
-  claim before save_check_in(quote) {
-    request is :accept(number)
+  claim before save_check_in(quote, receipt) {
+    request is :accept(number, sent)
+      and receipt == sent
       and (old @visit)?.offer is some(offer)
       and offer.number == number
       and offer.quote == quote
   }
 
   claim before replies.accepted(check_in) {
-    any save_check_in(_) returned saved { saved == check_in }
+    any save_check_in(_, _) returned saved { saved == check_in }
   }
 
   // The same goes for an amendment, which is settled against the check-in that AMEND found.
-  claim before save_amendment(original, quote) {
-    request is :accept(number)
+  claim before save_amendment(original, quote, receipt) {
+    request is :accept(number, sent)
+      and receipt == sent
       and (old @visit)?.original == original
       and (old @visit)?.offer is some(offer)
       and offer.number == number
@@ -51,7 +54,7 @@ pub fn Dialogue.respond(edit self, day: Bookings, request: Request) -> Text fail
   claim before replies.amended(earlier, later) {
     (old @visit)?.original is some(original)
       and earlier == original.check_in
-      and any save_amendment(_, _) returned saved { saved == later }
+      and any save_amendment(_, _, _) returned saved { saved == later }
   }
 
   claim if @visit is some(now) {
@@ -128,7 +131,8 @@ pub fn Dialogue.respond(edit self, day: Bookings, request: Request) -> Text fail
       replies.removed(visit)
     }
     :quote => @quote()
-    :accept(number) => @accept(number)
+    :accept(number, receipt) => @accept(number, receipt)
+    :outcome(receipt) => tell_outcome(receipt)
     :reprint(number, surname) => reprint(day, number, surname)
     :quit => replies.goodbye
   }
@@ -279,19 +283,27 @@ fn suggest_repacking(party: Party, bags: [Bag]) -> Plan? {
   cores.compute(() => repacking.suggest(party, bags)) else fail Refusal.busy
 }
 
-fn Dialogue.accept(edit self, number: Int) -> Text {
+fn Dialogue.accept(edit self, number: Int, receipt: Receipt?) -> Text {
   quote = @current_visit().quote_to_accept(number)
-  if @visit?.original is some(original) { return @accept_amendment(original, quote) }
 
-  check_in = save_check_in(quote)
+  // The save checks this too, but doesn't get that far while the disk is failing.
+  database.state().check_unused(receipt)
+  if @visit?.original is some(original) { return @accept_amendment(original, quote, receipt) }
+
+  check_in = save_check_in(quote, receipt)
   @visit = none
   replies.accepted(check_in)
 }
 
-fn Dialogue.accept_amendment(edit self, original: Original, quote: Quote) -> Text {
+fn Dialogue.accept_amendment(
+  edit self,
+  original: Original,
+  quote: Quote,
+  receipt: Receipt?,
+) -> Text {
   proved require original.is_within(quote.party)
 
-  amended = save_amendment(original, quote) catch reason {
+  amended = save_amendment(original, quote, receipt) catch reason {
     if reason is :superseded { @visit = none }
     fail reason
   }
@@ -301,29 +313,47 @@ fn Dialogue.accept_amendment(edit self, original: Original, quote: Quote) -> Tex
 }
 
 // Returns once the check-in is on disk.
-fn save_check_in(quote: Quote) -> CheckIn fails Refusal {
-  claim before State.check_in(_, checked_in) { checked_in == quote }
-  claim if succeeds { saved_state.Database.change returned _ }
-
-  saved = database.change(rules.no_caller(), (state, _) => state.check_in(quote)) catch e {
-    Log.line("can't save a check-in: {e}")
-    fail Refusal.down
-  }
-
-  saved else fail Refusal.checked_in
-}
-
-// Returns once the amendment is on disk.
-fn save_amendment(original: Original, quote: Quote) -> CheckIn fails Refusal {
-  proved require original.is_within(quote.party)
-  claim before State.amend(_, replaced, accepted) { replaced == original and accepted == quote }
+fn save_check_in(quote: Quote, receipt: Receipt?) -> CheckIn fails Refusal {
+  claim before State.check_in(_, checked_in, named) { checked_in == quote and named == receipt }
   claim if succeeds { saved_state.Database.change returned _ }
 
   database.change(
     rules.no_caller(),
-    (state, _) => state.amend(original, quote),
+    (state, _) => state.check_in(quote, receipt),
+  ) catch error.Error(e) {
+    Log.line("can't save a check-in: {e}")
+    fail Refusal.down
+  }
+}
+
+// Returns once the amendment is on disk.
+fn save_amendment(original: Original, quote: Quote, receipt: Receipt?) -> CheckIn fails Refusal {
+  proved require original.is_within(quote.party)
+  claim before State.amend(_, replaced, accepted, named) {
+    replaced == original and accepted == quote and named == receipt
+  }
+
+  claim if succeeds { saved_state.Database.change returned _ }
+
+  database.change(
+    rules.no_caller(),
+    (state, _) => state.amend(original, quote, receipt),
   ) catch error.Error(e) {
     Log.line("can't save an amendment: {e}")
+    fail Refusal.down
+  }
+}
+
+fn tell_outcome(receipt: Receipt) -> Text {
+  // An outcome that's on disk is final, so it can be given even while nothing can be saved.
+  replies.resolved(database.state().outcome_of(receipt) else save_outcome(receipt))
+}
+
+// Returns once the outcome is on disk. As a change, it waits its turn behind any ACCEPT that's
+// being saved.
+fn save_outcome(receipt: Receipt) -> Outcome fails Refusal {
+  database.change(rules.no_caller(), (state, _) => state.close_receipt(receipt)) catch e {
+    Log.line("can't save a receipt's outcome: {e}")
     fail Refusal.down
   }
 }

@@ -16,14 +16,16 @@ import ./state { database }
 import ./tags
 import ./talk
 
-// So the claims on these three cover every way to be checked in, or to have that changed.
+// So the claims on these cover every way to be checked in, or to have that changed.
 claim never uses saved_state.Database.change except [
   dialogue.save_check_in,
   dialogue.save_amendment,
+  dialogue.save_outcome,
 ]
 
 claim never uses dialogue.save_check_in except [dialogue.Dialogue.respond]
 claim never uses dialogue.save_amendment except [dialogue.Dialogue.respond]
+claim never uses dialogue.save_outcome except [dialogue.tell_outcome]
 claim never uses state.State.amend except [dialogue.save_amendment]
 
 // Tags are only made as part of a save.

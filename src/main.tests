@@ -1487,6 +1487,7 @@ fn ask_after_hanging_up(accept: Str) -> (Text, Text) {
   expect send("b", ask) == told and live_tags("b", tom) == shown
 
   kill()
+  set_disk_fault(:ok)  // Starting takes several syncs, and a scene only waits 10 seconds for it.
   start([])
   expect send("c", ask) == told and live_tags("c", tom) == shown
   (told, shown)
@@ -1544,6 +1545,28 @@ test "a cancellation that meets a failing disk is refunded exactly if it's saved
     shown = live_tags("b", tom)
     expect (told == "OK saved fee=0 due=0 refund=45" and shown.ends_with("OK party"))
       or (told == not_saved and shown == "TAG 1 a, OK checked_in fee=45")
+  })
+}
+
+test "while the disk fails, a receipt that's used up keeps its outcome and is still refused" {
+  with_server(() => {
+    get_quote("a", tom, "a 25")
+    expect status("a", "ACCEPT 1 r1") == "OK accepted"
+    expect send("a", "OUTCOME r2") == not_saved
+    get_quote("b", zoe, "z 20")
+
+    set_disk_fault(each(:error, :full))
+    expect status("b", "ACCEPT 1 r3") == "ERR down"
+    expect status("b", "OUTCOME r3") == "ERR down"
+    expect send("b", "OUTCOME r1") == "OK saved fee=45 due=45 refund=0"
+    expect send("b", "OUTCOME r2") == not_saved
+    for used in ["r1", "r2"] { expect status("b", "ACCEPT 1 {used}") == "ERR receipt_used" }
+
+    // ERR down hasn't used the receipt up.
+    set_disk_fault(:ok)
+    wait(5s)
+    expect status("b", "ACCEPT 1 r3") == "OK accepted"
+    expect send("b", "OUTCOME r3") == "OK saved fee=0 due=0 refund=0"
   })
 }
 

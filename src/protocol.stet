@@ -2,6 +2,7 @@
 import ./bags { Bag, Kind, Label }
 import ./measures { Centimeters, Kg, Weight }
 import ./questions { Answer, Question }
+import ./receipts { Receipt }
 import ./refusals { Refusal }
 import ./tags
 
@@ -16,7 +17,8 @@ pub type Request =
   | misread(Label?)  // A BAG or STROLLER that's malformed, and the label if it clearly has one.
   | remove(Label)
   | quote
-  | accept(quote_number: Int)
+  | accept(quote_number: Int, receipt: Receipt?)
+  | outcome(Receipt)
   | reprint(tag_number: Int, surname: Text)
   | quit
 
@@ -86,14 +88,20 @@ pub fn parse(line: [u8]) -> Request {
     ["STROLLER", ..] => parse_reading(:stroller, words[1..])
     ["REMOVE", label] => :remove(Label.of(label) else fail Refusal.bad_arguments)
     ["QUOTE"] => :quote
-    ["ACCEPT", number] => :accept(number.parse_digits(10) else fail Refusal.bad_arguments)
+    ["ACCEPT", number] => :accept(parse_number(number), none)
+    ["ACCEPT", number, receipt] => :accept(parse_number(number), parse_receipt(receipt))
+    ["OUTCOME", receipt] => :outcome(parse_receipt(receipt))
     ["REPRINT", number, _, ..] if number.size <= tags.number_digits =>
-      :reprint(number.parse_digits(10) else fail Refusal.bad_arguments, words[2..].join(" "))
+      :reprint(parse_number(number), words[2..].join(" "))
     ["QUIT"] => :quit
-    ["JOIN" | "REMOVE" | "QUOTE" | "ACCEPT" | "REPRINT" | "QUIT", ..] => fail Refusal.bad_arguments
+    ["JOIN" | "REMOVE" | "QUOTE" | "ACCEPT" | "OUTCOME" | "REPRINT" | "QUIT", ..] =>
+      fail Refusal.bad_arguments
     else => fail Refusal.unknown_command
   }
 }
+
+fn parse_number(word: Str) -> Int { word.parse_digits(10) else fail Refusal.bad_arguments }
+fn parse_receipt(word: Str) -> Receipt { Receipt.of(word) else fail Refusal.bad_arguments }
 
 fn parse_answer(arguments: [Str]) -> Request {
   [name, ..] = arguments else return :unclear_answer(none)

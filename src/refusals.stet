@@ -11,11 +11,12 @@ pub table Refusal | explanation: Str {
   misread         | "A bag's last reading was refused. Weigh it again or remove it."
   over_limit      | "A bag is over a flight's limit. Repack it or remove it."
   stale_quote     | "That quote doesn't stand. Ask for a new one."
+  receipt_used    | "That receipt is used up. Send OUTCOME to see if it was saved."
   checked_in      | "A booking is already checked in."
   not_checked_in  | "That booking has no check-in to amend."
   superseded      | "The check-in has changed since this visit began. Please start again."
   flights_changed | "The flights have changed since check-in. Please see an agent."
-  down            | "The check-in may not have been saved. Send ACCEPT again."
+  down            | "It may or may not have been saved. Ask OUTCOME with the receipt later, and settle by that."
   already_joined  | "That booking is in the party already."
   other_flights   | "That booking isn't on the same flights."
   party_too_large | "A kiosk takes no more travelers in one party."

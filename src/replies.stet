@@ -6,6 +6,7 @@ import ./flights { Flight }
 import ./parties { Party }
 import ./questions { Question }
 import ./quotes { Assignment }
+import ./receipts { Outcome }
 import ./refusals { Refusal }
 import ./repacking { Plan }
 import ./tags { CheckIn, Collection, Tag }
@@ -161,6 +162,13 @@ pub fn amended(earlier: CheckIn, later: CheckIn) -> Text {
     + kept.map(tag => "KEEP {tag_number(tag)} bag={tag.bag.label}\n").join("")
     + issued.map(tag => tag_line(tag, later.route)).join("")
     + "OK amended fee={later.fee}{balance_fields(earlier.fee, later.fee)}\n"
+}
+
+pub fn resolved(outcome: Outcome) -> Text {
+  match outcome {
+    :saved(fee, balance) => "OK saved fee={fee} due={balance.due} refund={balance.refund}\n"
+    :not_saved => "OK not_saved\n"
+  }
 }
 
 fn tag_lines(check_in: CheckIn) -> Text {

@@ -1,10 +1,11 @@
-// The saved check-ins, and the rules that every change to them has to follow.
+// The saved check-ins and receipts, and the rules that every change to them has to follow.
 import time
 import server/saved_state
 import server/store
-import ./amendments { Original }
+import ./amendments { Balance, Original }
 import ./parties { Party }
 import ./quotes { Quote }
+import ./receipts { Outcome, Receipt }
 import ./refusals { Refusal }
 import ./tags { CheckIn, Tag }
 
@@ -29,6 +30,7 @@ pub type State {
   // Each booking in a party has the whole party's check-in.
   check_ins: store.Table<BookingKey, CheckIn, store.InMemory, CheckInIndexes> = store.Table(),
   tags_issued: Int = 0,
+  outcomes: store.Table<Text, Outcome> = store.Table(),  // By receipt, for every day and kiosk.
 }
 
 pub State is store.Tables
@@ -61,6 +63,10 @@ pub State is saved_state.Stored {
       are_fresh and before.tags_issued <= after.tags_issued,
     )
     proved require kept_are_fresh
+
+    are_final = after.outcomes.all_old_rows(before.outcomes, _ => false)
+    kept_are_final = tx.keeps_rule("a receipt's outcome never changes", are_final)
+    proved require kept_are_final
   }
 }
 
@@ -97,42 +103,75 @@ pub fn State.references_with_tag(self, number: Int) -> List<Text> {
   @check_ins.all_with_key(it => it.tag_number, number).keys().map(key => key.1)
 }
 
+// Returns none if the receipt isn't used up, so that an ACCEPT could still be saved under it.
+pub fn State.outcome_of(self, receipt: Receipt) -> Outcome? { @outcomes.get(receipt) }
+
+// Returns the receipt's outcome. If it has none yet, its ACCEPT may still be on the way, so this
+// uses the receipt up, and that ACCEPT is refused.
+pub fn State.close_receipt(edit self, receipt: Receipt) -> Outcome {
+  if @outcomes.get(receipt) is some(outcome) { return outcome }
+  @outcomes.insert(receipt, :not_saved)
+  :not_saved
+}
+
+spec fn State.is_used(self, receipt: Receipt?) -> Bool {
+  receipt is some(key) and @outcomes.row(key) is not none
+}
+
+pub fn State.check_unused(self, receipt: Receipt?) fails Refusal {
+  if receipt is some(key) and @outcomes.has(key) { fail Refusal.receipt_used }
+}
+
+fn State.record_save(edit self, receipt: Receipt?, paid: Int, fee: Int) {
+  if receipt is some(key) { @outcomes.insert(key, :saved(fee, Balance(paid, fee))) }
+}
+
 // Issues the quote's tags, and records them and the fee under each of the party's bookings.
-pub fn State.check_in(edit self, quote: Quote) -> CheckIn? {
-  // It's refused exactly when a booking has been checked in already.
-  claim (result is none) == any reference in quote.party.references {
-    (old @check_ins).has((quote.party.date, reference))
+pub fn State.check_in(edit self, quote: Quote, receipt: Receipt?) -> CheckIn fails Refusal {
+  spec are_free = every reference in quote.party.references {
+    not (old @check_ins).has((quote.party.date, reference))
   }
 
-  claim if result is some(issued) {
-    issued.fee == quote.fee and every reference in quote.party.references {
-      @check_ins.get((quote.party.date, reference)) == issued
+  claim if (old self).is_used(receipt) {
+    fails :receipt_used
+  } else if not are_free {
+    fails :checked_in
+  } else {
+    succeeds
+  }
+
+  claim if fails { identical(self, old self) }
+
+  claim if succeeds {
+    result.fee == quote.fee and every reference in quote.party.references {
+      @check_ins.get((quote.party.date, reference)) == result
     }
   }
 
-  claim if result is some(issued) {
-    issued.route == quote.party.route
-      and issued.tags.size == quote.bags.size
-      and every i, tag in issued.tags { tag.bag == quote.bags[i] }
+  claim if succeeds {
+    result.route == quote.party.route
+      and result.tags.size == quote.bags.size
+      and every i, tag in result.tags { tag.bag == quote.bags[i] }
   }
 
   // The tags take the next numbers, and nobody else's check-in changes.
-  claim @tags_issued == old @tags_issued + (result?.tags.size else 0)
-  claim if result is some(issued) {
-    every i, tag in issued.tags { tag.number == old @tags_issued + 1 + i }
+  claim if succeeds {
+    @tags_issued == old @tags_issued + result.tags.size
+      and every i, tag in result.tags { tag.number == old @tags_issued + 1 + i }
   }
 
-  claim every key: BookingKey {
-    if result is some(issued)
-        and key.0 == quote.party.date
-        and quote.party.references.any(reference => reference == key.1) {
-      (old @check_ins).row(key) is none and identical(@check_ins.row(key), some(issued))
-    } else {
-      identical(@check_ins.row(key), (old @check_ins).row(key))
+  claim if succeeds {
+    every key: BookingKey {
+      if key.0 == quote.party.date and quote.party.references.any(reference => reference == key.1) {
+        (old @check_ins).row(key) is none and identical(@check_ins.row(key), some(result))
+      } else {
+        identical(@check_ins.row(key), (old @check_ins).row(key))
+      }
     }
   }
 
-  if @find(quote.party) is not none { return none }
+  @check_unused(receipt)
+  if @find(quote.party) is not none { fail Refusal.checked_in }
 
   check_in = CheckIn(quote, @tags_issued + 1)
   @tags_issued += check_in.tags.size
@@ -140,12 +179,14 @@ pub fn State.check_in(edit self, quote: Quote) -> CheckIn? {
     @check_ins.put((quote.party.date, reference), check_in)
   }
 
+  @record_save(receipt, paid: 0, fee: check_in.fee)
   check_in
 }
 
 // Replaces the original with a check-in for the quote, under each of the party's bookings. If that
 // has no tags, they're left with no check-in.
-pub fn State.amend(edit self, original: Original, quote: Quote) -> CheckIn fails Refusal {
+pub fn State.amend(edit self, original: Original, quote: Quote, receipt: Receipt?) -> CheckIn
+    fails Refusal {
   proved require original.is_within(quote.party)
 
   // So the fee that the party is credited with is the one that's saved, and no joined booking's
@@ -159,7 +200,9 @@ pub fn State.amend(edit self, original: Original, quote: Quote) -> CheckIn fails
       or (old @check_ins).row((quote.party.date, reference)) is none
   }
 
-  claim if not is_current {
+  claim if (old self).is_used(receipt) {
+    fails :receipt_used
+  } else if not is_current {
     fails :superseded
   } else if not are_free {
     fails :checked_in
@@ -200,6 +243,7 @@ pub fn State.amend(edit self, original: Original, quote: Quote) -> CheckIn fails
     }
   }
 
+  @check_unused(receipt)
   Party { date, references, .. } = quote.party
   if not original.references.all(reference => @still_has((date, reference), original)) {
     fail Refusal.superseded
@@ -221,6 +265,7 @@ pub fn State.amend(edit self, original: Original, quote: Quote) -> CheckIn fails
     }
   }
 
+  @record_save(receipt, paid: original.check_in.fee, fee: amended.fee)
   amended
 }
 

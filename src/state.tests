@@ -10,18 +10,18 @@ fn quote_for(reference: Str, day: Int) -> Quote {
 
 test "a reference can be checked in once on each day" {
   var state = State {}
-  expect state.check_in(quote_for("AAAAAA", 1)) is not none
-  expect state.check_in(quote_for("AAAAAA", 1)) is none
-  expect state.check_in(quote_for("AAAAAA", 2)) is not none
+  _ = state.check_in(quote_for("AAAAAA", 1), none)
+  expect state.check_in(quote_for("AAAAAA", 1), none) fails :checked_in
+  _ = state.check_in(quote_for("AAAAAA", 2), none)
 }
 
 test "a check-in's bookings don't include others with the same bags, or from another day" {
   var state = State {}, party = party_of([:standard], 32)
   party.references = ["AAAAAA", "BBBBBB"]
   quote = Quote(party, [bag("red", 20)]) else panic("the bag can fly")
-  together = state.check_in(quote) else panic("it's the first")
-  expect state.check_in(quote_for("CCCCCC", 1)) is not none
-  alone = state.check_in(quote_for("AAAAAA", 2)) else panic("it's another day")
+  together = state.check_in(quote, none)
+  _ = state.check_in(quote_for("CCCCCC", 1), none)
+  alone = state.check_in(quote_for("AAAAAA", 2), none)
 
   expect state.references_in(together) == ["AAAAAA", "BBBBBB"]
   expect state.references_in(alone) == ["AAAAAA"]
@@ -36,13 +36,13 @@ fn pair_quote(labels: [Label]) -> Quote {
 fn State.amend_pair(edit self, labels: [Label]) {
   quote = pair_quote(labels)
   check_in = @find(quote.party) else panic("they're checked in")
-  _ = @amend(Original { references: @references_in(check_in), check_in }, quote)
+  _ = @amend(Original { references: @references_in(check_in), check_in }, quote, none)
 }
 
 test "any live tag's number finds its bookings, and a voided one finds none" {
   var state = State {}
-  _ = state.check_in(pair_quote(["red", "blue"]))
-  _ = state.check_in(quote_for("CCCCCC", 1))
+  _ = state.check_in(pair_quote(["red", "blue"]), none)
+  _ = state.check_in(quote_for("CCCCCC", 1), none)
   state.amend_pair(["blue", "green"])
 
   for number in [2, 4] {
@@ -57,10 +57,10 @@ test "any live tag's number finds its bookings, and a voided one finds none" {
 }
 
 // Returns whether the rules allow this edit, starting from a State in which the pair's tag 1 has
-// been voided, and they have tag 2.
+// been voided, and they have tag 2. They checked in with the receipt "first".
 fn is_allowed<E>(make_edit: fn(edit State) fails E) -> Bool {
   var before = State {}
-  _ = before.check_in(pair_quote(["red"]))
+  _ = before.check_in(pair_quote(["red"]), "first")
   before.amend_pair(["blue"])
 
   var after = copy before, tx = saved_state.fake_tx("", Moment.epoch())
@@ -72,7 +72,7 @@ fn is_allowed<E>(make_edit: fn(edit State) fails E) -> Bool {
 test "the rules refuse to lose a check-in or to use a number again" {
   next = quote_for("BBBBBB", 1)
   day = next.party.date
-  expect is_allowed(state => { _ = state.check_in(next) })
+  expect is_allowed(state => { _ = state.check_in(next, none) })
   expect not is_allowed(state => state.check_ins.remove((day, "AAAAAA")))
   expect not is_allowed(state => state.check_ins.put((day, "BBBBBB"), CheckIn(next, 1)))
   expect not is_allowed(state => state.check_ins.put((day, "BBBBBB"), CheckIn(next, 2)))
@@ -98,4 +98,11 @@ test "the rules allow an amendment, but not half of one, nor a voided tag's retu
       state.check_ins.put((day, reference), CheckIn(quote, number))
     }
   })
+}
+
+test "the rules allow a new outcome, but not a change to one" {
+  expect is_allowed(state => { _ = state.close_receipt(each("first", "second")) })
+  expect not is_allowed(state => state.outcomes.put("first", :not_saved))
+  expect not is_allowed(state => state.outcomes.put("first", :saved(40, Balance(0, 40))))
+  expect not is_allowed(state => state.outcomes.remove("first"))
 }

@@ -1548,6 +1548,106 @@ test "a cancellation that meets a failing disk is refunded exactly if it's saved
   })
 }
 
+test "each receipt keeps its own amounts through later amendments, and on another day" {
+  outcomes = [
+    "OK saved fee=45 due=45 refund=0",
+    "OK saved fee=85 due=40 refund=0",
+    "OK saved fee=45 due=0 refund=40",
+    "OK saved fee=0 due=0 refund=45",
+  ]
+  with_server(() => {
+    get_quote("a", tom, "a 25")
+    expect status("a", "ACCEPT 1 r1") == "OK accepted"
+    for i, request in ["BAG b 15 70x45x28", "REMOVE b", "REMOVE a"] {
+      amend("a", tom, [])
+      expect send("a", request).starts_with("OK ")
+      expect status("a", "QUOTE") == "OK quote"
+      expect status("a", "ACCEPT {i + 2} r{i + 2}") == "OK amended"
+    }
+
+    for i, outcome in outcomes { expect send("a", "OUTCOME r{i + 1}") == outcome }
+    restart_with(file => { file.date.day = 2 })
+    for i, outcome in outcomes { expect send("a", "OUTCOME r{i + 1}") == outcome }
+  })
+}
+
+test "a used or malformed receipt leaves the quote standing, and a used one stays used" {
+  with_server(() => {
+    get_quote("a", tom, "a 25")
+    expect send("a", "OUTCOME r1") == not_saved
+    expect status("a", "ACCEPT 1 r1") == "ERR receipt_used"
+    expect status("a", "OUTCOME") == "ERR bad_arguments"
+    for malformed in ["R2", "r".repeat(41), "r_2", "é", "r2 r3"] {
+      for command in ["OUTCOME", "ACCEPT 1"] {
+        expect status("a", "{command} {malformed}") == "ERR bad_arguments"
+      }
+    }
+
+    for receipt in ["r1", "r2"] {
+      expect status("a", "ACCEPT 99 {receipt}") == "ERR stale_quote"
+    }
+
+    expect outline(send("a", "ACCEPT 1 r2")) == "TAG 1 a, OK accepted fee=45"
+
+    restart_with(_ => {})
+    get_quote("a", zoe, "z 20")
+    for used in ["r1", "r2"] { expect status("a", "ACCEPT 1 {used}") == "ERR receipt_used" }
+    expect outline(send("a", "ACCEPT 1")) == "TAG 2 z, OK accepted fee=0"
+  })
+}
+
+test "a receipt is 1 to 40 letters, digits and hyphens" {
+  receipt = each("-", "0", "az09-".repeat(8))
+  with_server(() => {
+    get_quote("a", tom, "a 25")
+    expect status("a", "ACCEPT 1 {receipt}") == "OK accepted"
+    expect send("a", "OUTCOME {receipt}") == "OK saved fee=45 due=45 refund=0"
+  })
+}
+
+test "receipt_used comes before checked_in and superseded, which don't use a receipt up" {
+  with_server(() => {
+    for kiosk in ["a", "b"] { get_quote(kiosk, tom, "a 25") }
+    expect status("a", "ACCEPT 1 r1") == "OK accepted"
+    expect status("b", "ACCEPT 1 r1") == "ERR receipt_used"
+    expect status("b", "ACCEPT 1 r2") == "ERR checked_in"
+
+    for kiosk in ["a", "b"] {
+      amend(kiosk, tom, ["a 20"])
+      expect quote_at(kiosk, "refund=45") == "ACCEPT 2"
+    }
+
+    expect status("a", "ACCEPT 2 r2") == "OK amended"
+    expect status("b", "ACCEPT 2 r2") == "ERR receipt_used"
+    expect status("b", "ACCEPT 2 r3") == "ERR superseded"
+
+    // An amendment that changes nothing is still a save.
+    amend("b", tom, [])
+    expect status("b", "{quote_at("b", "refund=0")} r3") == "OK amended"
+    expect send("b", "OUTCOME r3") == "OK saved fee=0 due=0 refund=0"
+  })
+}
+
+test "when kiosks accept with the same receipt at once, only one is saved" {
+  with_server(() => {
+    pay([tom], ["a 25"], 45)
+    amend("kiosk-0", tom, ["a 20"])
+    expect quote_at("kiosk-0", "refund=45") == "ACCEPT 1"
+    get_quote("kiosk-1", riveras, "a 25")
+
+    replies = simulate(only: [], () => tasks.map_index(2, i => status("kiosk-{i}", "ACCEPT 1 r1")))
+    told = send("a", "OUTCOME r1")
+    if replies == ["OK amended", "ERR receipt_used"] {
+      expect told == "OK saved fee=0 due=0 refund=45"
+      expect status("a", "PARTY {riveras}") == "OK party"
+    } else {
+      expect replies == ["ERR receipt_used", "OK accepted"]
+      expect told == "OK saved fee=45 due=45 refund=0"
+      expect live_tags("a", tom) == "TAG 1 a, OK checked_in fee=45"
+    }
+  })
+}
+
 test "while the disk fails, a receipt that's used up keeps its outcome and is still refused" {
   with_server(() => {
     get_quote("a", tom, "a 25")

@@ -53,6 +53,11 @@ class Kiosk:
         return reply
 
 
+def receipt(name, reference):
+    """Returns a receipt of the greatest length."""
+    return f"{name}-{reference.lower()}".rjust(40, "0")
+
+
 def begin(reference, joined=(), command="PARTY"):
     kiosk = Kiosk()
     kiosk.send(f"{command} {reference} Lee")
@@ -69,7 +74,7 @@ def check_in(reference, weights, joined=()):
     for index, weight in enumerate(weights):
         kiosk.send(f"BAG b{index} {weight} 70x45x28")
     kiosk.send("QUOTE")
-    tags = kiosk.send("ACCEPT 1")[:-1]
+    tags = kiosk.send(f"ACCEPT 1 {receipt('first', reference)}")[:-1]
     assert len(tags) == len(weights), tags
     return [int(tag.split()[1]) for tag in tags]
 
@@ -79,7 +84,7 @@ def amend(reference, requests):
     kiosk = begin(reference, command="AMEND")
     for request in requests + ["QUOTE"]:
         kiosk.send(request)
-    lines = [line.split() for line in kiosk.send("ACCEPT 1", "OK amended")]
+    lines = [line.split() for line in kiosk.send(f"ACCEPT 1 {receipt('amend', reference)}", "OK amended")]
     return [[int(line[1]) for line in lines if line[0] == word] for word in ["VOID", "KEEP", "TAG"]]
 
 
@@ -125,6 +130,14 @@ def reprint_all(reference):
     for tag in kiosk.send(f"PARTY {reference} Lee", "OK checked_in")[:-1]:
         reply = kiosk.send(f"REPRINT {tag.split()[1]} Lee" + "\u0301\u0323" * 122)
         assert reply == [tag, "OK reprinted"], reply
+
+
+def settle_all(reference):
+    """Asks about a party's check-in, its amendment, and an ACCEPT that never came."""
+    kiosk = Kiosk()
+    kiosk.send(f"OUTCOME {receipt('first', reference)}", "OK saved fee=155 due=155 refund=0")
+    kiosk.send(f"OUTCOME {receipt('amend', reference)}", "OK saved fee=265 due=110 refund=0")
+    kiosk.send(f"OUTCOME {receipt('lost', reference)}", "OK not_saved")
 
 
 def timed(what, work):
@@ -197,3 +210,6 @@ with running_server():
     assert timed("canceling it", lambda: amend(JOINED[-1], removals)) == [kept + issued, [], []]
     for reference in JOINED:
         Kiosk().send(f"AMEND {reference} Lee", "ERR not_checked_in")
+
+    with ThreadPoolExecutor(KIOSKS) as pool:
+        timed("3,000 outcomes", lambda: list(pool.map(settle_all, [f"{i:06}" for i in range(1000)])))

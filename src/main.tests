@@ -1463,6 +1463,38 @@ test "reprints that race an amendment always get its kept tag, and never a mixed
   })
 }
 
+// ## Travelers who leave after check-in
+
+fn restart_without(given_name: Str) {
+  restart_with(file => {
+    file.booking("K7QX2M").travelers.retain(traveler => traveler.given_name != given_name)
+  })
+}
+
+test "tags aren't repeated while their traveler is off the booking, and an amendment replaces them" {
+  with_server(() => {
+    issued = check_in([riveras], ["BAG a 20 70x45x28", "BAG b 20 70x45x28"])
+      else panic("they can both fly")
+    expect issued.count(" name=Ana Rivera\n") == 2 and issued.ends_with(" fee=0")
+
+    restart_without("Leo")
+    expect send("a", "PARTY {riveras}") == issued
+
+    restart_without("Ana")
+    expect send("a", "PARTY {riveras}") == flights_changed
+    expect send("a", "REPRINT 1 Rivera") == flights_changed
+    expect send("a", "REPRINT 1 Smith") == not_found
+
+    restart_with(_ => {})
+    expect send("a", "PARTY {riveras}") == issued
+
+    restart_without("Ana")
+    amend("a", riveras, [])
+    expect settle("a", "fee=85 due=85 refund=0") == "VOID 1 a, VOID 2 b, TAG 3 a, TAG 4 b"
+    expect live_tags("a", riveras) == "TAG 3 a, TAG 4 b, OK checked_in fee=85"
+  })
+}
+
 // ## Settling by a receipt
 
 const not_saved = "OK not_saved"

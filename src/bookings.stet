@@ -83,7 +83,7 @@ pub spec fn Bookings.makes_up(self, references: [Text], party: Party) -> Bool {
     }
 }
 
-spec fn Bookings.travelers_of(self, reference: Text) -> [Traveler] {
+pub spec fn Bookings.travelers_of(self, reference: Text) -> [Traveler] {
   member = @parties.get(reference) else return []
   member.travelers
 }

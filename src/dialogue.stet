@@ -213,11 +213,17 @@ fn check_still_good(stored: State, day: Bookings, check_in: CheckIn) {
 }
 
 // Each booking that was in the check-in is still in the file, on flights that its tags are good
-// for.
+// for. And each tag is in the name of someone who's now on one of them.
 spec fn are_all_good(saved: State, day: Bookings, date: time.Date, check_in: CheckIn) -> Bool {
-  check_in.tags.is_empty() or every reference: Text {
+  suit_flights = check_in.tags.is_empty() or every reference: Text {
     if saved.was_in(check_in, date, reference) {
       day.route_of(reference) is some(route) and tags.are_good(check_in, route)
+    }
+  }
+
+  suit_flights and every tag in check_in.tags {
+    any reference in saved.references_in(check_in) {
+      tag.is_for_one_of(day.travelers_of(reference))
     }
   }
 }

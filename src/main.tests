@@ -670,6 +670,8 @@ table Item | reading: Str            | kg: Weight | cm: Centimeters {
 type Items = List<Item> where 1 <= it.size <= 2
 type Legs = List<Leg> where 1 <= it.size <= 3
 
+type Seat = Int where 0 <= it <= 2
+
 type Change =
   | weight_limit(Leg, Item, fits: Bool)
   | size_limit(Leg, Item, fits: Bool)
@@ -679,6 +681,7 @@ type Change =
   | later_flight(Member, Leg)
   | rebooked(Member, Legs)
   | canceled(Member)
+  | replaced(Member, Seat, moves_to: Member?)
 
 type Changes = List<Change> where it.size <= 3
 
@@ -713,6 +716,16 @@ fn BookingsFile.apply(edit self, change: Change) {
       booking.flights = legs.map(leg => FlightNumber(leg.number))
     }
     :canceled(member) => @bookings.retain(booking => booking.reference != member.reference)
+
+    // Whoever takes the seat has the same name in capitals, so the same surname finds the booking.
+    :replaced(member, seat, moves_to) => {
+      edit booking = @bookings.first_where(each => each.reference == member.reference) else return
+      at = seat % booking.travelers.size
+      leaver = booking.travelers[at]
+      booking.travelers[at].given_name = leaver.given_name.upper_ascii()
+      edit other = @bookings.first_where(each => each.reference == moves_to?.reference) else return
+      other.travelers.push(leaver)
+    }
   }
 }
 
@@ -721,9 +734,14 @@ fn routing(reply: Str) -> Text {
   reply.words().filter(word => word.starts_with("route=") or word.starts_with("collect=")).join(" ")
 }
 
-// A booking's twin is on the same flights and hasn't checked in, so it shows what tags the same
-// bags should have now.
-test "tags are repeated exactly when each booking in the party would be issued the like now" (
+// The names on a reply's tags or travelers.
+fn names(reply: Str) -> Set<Text> {
+  Set.of(reply.lines().filter_map(line => Text(try line.cut_text(" name=").1)))
+}
+
+// A booking's twin has the same flights and travelers and hasn't checked in, so it shows who is in
+// the party, and what tags the same bags should have now.
+test "tags are repeated exactly when they name the party's travelers, and each booking would get the like" (
   items: Items,
   is_joined: Bool,
   changes: Changes,
@@ -745,7 +763,8 @@ test "tags are repeated exactly when each booking in the party would be issued t
     })
 
     for i, group in groups {
-      is_good = group.all(member => {
+      twins = group.map(member => send("a", "PARTY {twin(member.reference)} {member.surname}"))
+      is_good = names(twins.join("\n")).has_all(names(issued[i])) and group.all(member => {
         not changes.has(:canceled(member))
           and check_in(["{twin(member.reference)} {member.surname}"], readings) is some(fresh)
           and routing(fresh) == routing(issued[i])

@@ -2,11 +2,16 @@
 import server/store
 import ./bags { Bag, Kind }
 import ./flights { Airport, Flight, FlightNumber, Route }
+import ./parties { Traveler }
 import ./quotes { Quote }
 
 pub const number_digits = 10
 
 pub data Tag { number: Int, bag: Bag, traveler_name: Text }
+
+pub spec fn Tag.is_for_one_of(self, travelers: [Traveler]) -> Bool {
+  any traveler in travelers { traveler.full_name() == @traveler_name }
+}
 
 // What a party agreed to pay, in dollars, and the tags that it was given.
 pub type CheckIn { pub readonly route: Route, pub readonly fee: Int, pub readonly tags: List<Tag> }
@@ -41,6 +46,9 @@ fn new_tag(quote: Quote, index: Size, number: Int) -> Tag {
 // The check-in that takes this one's place: the tags that can be kept, and then the new ones.
 pub fn CheckIn.amended(self, quote: Quote, first_number: Int) -> CheckIn {
   claim result.fee == quote.fee and result.route == quote.party.route
+
+  // Whether it's kept or new, no tag is for someone who isn't in the party.
+  claim every tag in result.tags { tag.is_for_one_of(quote.party.travelers) }
 
   // A tag is kept exactly when it still fits. Any other has a new number, and the last is highest.
   claim every tag in @tags {
@@ -102,7 +110,7 @@ spec fn are_in_order(tags: [Tag]) -> Bool {
 pub spec fn still_fits(tag: Tag, route: Route, quote: Quote) -> Bool {
   (any bag in quote.bags { bag == tag.bag })
     and reads_alike(quote.party.route, route, tag.bag.kind)
-    and any traveler in quote.party.travelers { traveler.full_name() == tag.traveler_name }
+    and tag.is_for_one_of(quote.party.travelers)
 }
 
 spec fn reads_alike(route: Route, other: Route, kind: Kind) -> Bool {

@@ -38,6 +38,7 @@ SPEC.md is a brief, so these were decided here. The owner may want other answers
 14. A reprinted tag reads exactly as it did when it was issued.
 15. Asking for a reprint never changes our check-in, what we owe, or the visit in progress.
 16. Once `OUTCOME` says saved or not saved, that answer never changes, even after a crash or a disk fault.
+17. No kiosk is sent a tag in the name of someone who isn't now in our party.
 
 ## Other rules
 - Bookings are read at startup, from a file of one day's departures. Their flights aren't checked for
@@ -53,9 +54,10 @@ SPEC.md is a brief, so these were decided here. The owner may want other answers
   earlier reading in force.
 - A booking has one check-in at a time. It can only leave a party's check-in if that's canceled.
 - An amendment uses the fares as now loaded, so a changed fare can make money due with the same bags.
-- A tag's name has to match a traveler's exactly, so even a corrected accent voids it in an amendment.
+- A tag's name has to match a traveler's exactly, so even a corrected accent stops it being repeated,
+  and voids it in an amendment.
 - If a check-in's bookings now have more than 12 travelers between them, `AMEND` gets
-  `ERR party_too_large`, unless `ERR flights_changed` applies too. Its tags can still be reprinted.
+  `ERR party_too_large`, unless `ERR flights_changed` applies too. Tags that are good can still be reprinted.
 - Canceling a check-in needs the safe answers too.
 - In an amendment, `ACCEPT` of a quote that doesn't stand gets `ERR stale_quote`, even if the check-in has
   changed. The visit goes on after that, and after `ERR checked_in` or `ERR down`.

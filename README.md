@@ -86,9 +86,10 @@ then one that begins with `OK` or `ERR code`. src/refusals.stet explains each co
   `airport_change` or its `destination`. A stroller comes back at each `aircraft_door`. If the route
   lands at that airport more than once, the arriving flight is named too, as in `ORD:customs:KA410`.
 - Tags are good while every booking that was in their check-in is still in the bookings file, on flights
-  where each tag's `route` and `collect` would read the same and its bag is within the limits. Otherwise
-  `PARTY` gets `ERR flights_changed`, for any of those bookings that's in the file. They stay checked
-  in, and the same tags return if the file is put back, unless an amendment has voided them.
+  where each tag's `route` and `collect` would read the same and its bag is within the limits. Each tag's
+  `name` must also be exactly that of a traveler on one of those bookings. Otherwise `PARTY` gets
+  `ERR flights_changed`, for any of those bookings that's in the file. They stay checked in, and the same
+  tags return if the file is put back, unless an amendment has voided them.
 - After `ERR down` or a lost reply, a check-in or an amendment may or may not have been saved. `OUTCOME`
   says which, as below.
 - The server closes the connection after a line that isn't a command, or 15 minutes of silence.
@@ -105,7 +106,7 @@ These are some of the lines for a traveler who adds a forgotten bag:
     TAG 0000000002 bag=b kg=15.0 route=KA410:MAN-ORD,KA88:ORD-ASE collect=ORD:customs,ASE:destination name=Tom de Groot
     OK amended fee=40 due=40 refund=0
 
-- It works after a change of flights too. But it gets `ERR flights_changed` if one of the bookings has left
+- It works after a change of flights or travelers too. But it gets `ERR flights_changed` if one of the bookings has left
   the file or they're no longer on the same flights, and `ERR not_checked_in` if there's no check-in.
 - The allowances are shared out afresh, and `fee` is for all the bags. `due` is how far that's above what
   was paid, and `refund` how far below. `JOIN` can add a booking that has no check-in.

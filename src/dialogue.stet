@@ -177,7 +177,7 @@ fn Dialogue.begin(edit self, day: Bookings, lookup: Lookup) -> Text {
 
 fn reprint(day: Bookings, number: Int, surname: Str) -> Text {
   // It's the tag that was asked for, from the check-in that a booking with that surname has now. So
-  // it isn't void, another day's or a stranger's. And it's good for the flights as now booked.
+  // it isn't void, another day's or a stranger's. And it's good for the bookings as now loaded.
   claim before replies.reprinted(check_in, tag) {
     tag.number == number
       and check_in.tags.has(tag)
@@ -206,9 +206,15 @@ fn check_still_good(stored: State, day: Bookings, check_in: CheckIn) {
     every date: time.Date { are_all_good(stored, day, date, check_in) }
   }
 
-  for reference in stored.references_in(check_in) {
+  references = stored.references_in(check_in)
+  for reference in references {
     route = day.route_of(reference) else fail Refusal.flights_changed
     if not check_in.is_good_for(route) { fail Refusal.flights_changed }
+  }
+
+  for tag in check_in.tags {
+    is_flying = references.any(reference => day.has_traveler(reference, tag.traveler_name))
+    if not is_flying { fail Refusal.flights_changed }
   }
 }
 

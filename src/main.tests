@@ -1439,9 +1439,15 @@ test "no tag is reprinted while one of its party's bags can't fly, and the visit
 
 test "a reprint goes by the surnames as now loaded, however many, and has the name as issued" {
   with_server(() => {
-    issued = check_in([tom, riveras], ["BAG a 20 70x45x28"]) else panic("the bag can fly")
+    issued = check_in([riveras, tom], ["BAG a 20 70x45x28"]) else panic("the bag can fly")
+    expect issued.contains(" name=Tom de Groot\n")
     restart_with(file => {
       for edit booking in file.bookings { booking.travelers = List.filled(12, traveler(:basic)) }
+
+      // The tag's name is still there, but with another surname.
+      edit booking = file.booking("P3LD9W")
+      booking.travelers[11].given_name = "Tom de"
+      booking.travelers[11].surname = "Groot"
     })
 
     expect status("a", "AMEND P3LD9W Lee") == "ERR party_too_large"
@@ -1511,6 +1517,22 @@ test "tags aren't repeated while their traveler is off the booking, and an amend
     amend("a", riveras, [])
     expect settle("a", "fee=85 due=85 refund=0") == "VOID 1 a, VOID 2 b, TAG 3 a, TAG 4 b"
     expect live_tags("a", riveras) == "TAG 3 a, TAG 4 b, OK checked_in fee=85"
+  })
+}
+
+test "a tag is good while its traveler is on any of the party's bookings, but not a stranger's" {
+  (moves_to, is_good) = each(("P3LD9W", true), ("B5ZN4T", false))
+  with_server(() => {
+    issued = check_in([tom, riveras], ["BAG a 20 70x45x28"]) else panic("the bag can fly")
+    expect issued.contains(" name=Ana Rivera\n")
+    restart_with(file => {
+      ana = file.booking("K7QX2M").travelers.remove(0)
+      file.booking(moves_to).travelers.push(ana)
+    })
+
+    for booking in [riveras, tom] {
+      expect send("a", "PARTY {booking}") == if is_good { issued } else { flights_changed }
+    }
   })
 }
 

@@ -1180,6 +1180,37 @@ test "accepting no bags cancels the check-in, and its number isn't used again" {
   })
 }
 
+// Begins amending Tom's check-in of one bag, for $45, with this answer or with none.
+fn amend_unsafely(answer: Str?) {
+  pay([tom], ["a 25"], 45)
+  expect status("a", "AMEND {tom}") == "OK amending"
+  if answer is some(request) { expect status("a", request) == "OK answered" }
+  expect status("a", "QUOTE") == "ERR unanswered"
+}
+
+test "a party can cancel with a worrying answer, or with none" {
+  with_server(() => {
+    amend_unsafely(each(some("ANSWER dangerous yes"), none))
+    expect status("a", "REMOVE a") == "OK removed"
+    expect send("a", quote_at("a", "fee=0 due=0 refund=45"))
+      == "VOID 0000000001 bag=a\nOK amended fee=0 due=0 refund=45"
+
+    expect status("a", "PARTY {tom}") == "OK party"
+    expect status("a", "QUOTE") == "ERR unanswered"
+  })
+}
+
+test "a bag or stroller that's weighed after a quote for none needs the safe answers" {
+  with_server(() => {
+    amend_unsafely(each(some("ANSWER dangerous yes"), none))
+    expect status("a", "REMOVE a") == "OK removed"
+    accept = quote_at("a", "refund=45")
+    expect status("a", "{each("BAG", "STROLLER")} a 25 70x45x28") == "OK weighed"
+    expect status("a", accept) == "ERR stale_quote"
+    expect status("a", "QUOTE") == "ERR unanswered"
+  })
+}
+
 test "the second of two kiosks is superseded, so there's only one refund" {
   with_server(() => {
     pay([tom], ["a 29"], 45)

@@ -183,11 +183,15 @@ pub fn Visit.remove(edit self, label: Str) {
 
 // Prices the bags. The new quote replaces any earlier one.
 pub fn Visit.make_offer(edit self, number: Int) -> Offer {
-  claim succeeds
-    == ((every question: Question { @cleared.has(question) })
-      and (not @bags.is_empty() or @original is not none)
-      and @misread.is_empty()
-      and every bag in @bags { quotes.can_fly(bag, @party.route) })
+  // Nothing stands in the way of a party that takes back all its bags.
+  claim if @bags.is_empty() { succeeds == (@original is not none) }
+  claim if not @bags.is_empty() {
+    succeeds
+      == ((every question: Question { @cleared.has(question) })
+        and @misread.is_empty()
+        and every bag in @bags { quotes.can_fly(bag, @party.route) })
+  }
+
   claim identical(self, Visit { ..old self, offer: @offer })
   claim if succeeds { result.number == number and @offer == result }
 

@@ -49,7 +49,7 @@ SPEC.md is a brief, so these were decided here. The owner may want other answers
   `OUTCOME` of any other gets `ERR down`, since `OK not_saved` has to be saved too.
 - Kiosks don't sign in. A reference and a surname open a booking, and guesses aren't limited, so the
   server belongs on the airport's own network.
-- A worrying answer can be changed, and blocks the quote until it is. No agent is alerted.
+- A worrying answer can be changed, and blocks any quote for bags until it is. No agent is alerted.
 - A well-formed new label always means a new bag, so a kiosk that sends `rde` for `red` leaves red's
   earlier reading in force.
 - A booking has one check-in at a time. It can only leave a party's check-in if that's canceled.
@@ -58,7 +58,6 @@ SPEC.md is a brief, so these were decided here. The owner may want other answers
   and voids it in an amendment.
 - If a check-in's bookings now have more than 12 travelers between them, `AMEND` gets
   `ERR party_too_large`, unless `ERR flights_changed` applies too. Tags that are good can still be reprinted.
-- Canceling a check-in needs the safe answers too.
 - In an amendment, `ACCEPT` of a quote that doesn't stand gets `ERR stale_quote`, even if the check-in has
   changed. The visit goes on after that, and after `ERR checked_in` or `ERR down`.
 - An amendment that changes nothing, or one that's been undone, doesn't supersede another kiosk's.

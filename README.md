@@ -113,7 +113,8 @@ These are some of the lines for a traveler who adds a forgotten bag:
 - A tag is kept if a bag with its label has the same kind, weight and sides, its `route` and `collect`
   would read the same, and someone in the party has its name. Every other tag is void, and each bag that's
   left without one gets the next number. `PARTY` then gives the kept and the new tags.
-- Accepting no bags cancels the check-in, so each booking can check in afresh.
+- Accepting no bags cancels the check-in, so each booking can check in afresh. That's quoted and accepted
+  whatever the answers, or with none. Any bag or stroller needs the safe answers.
 - `ACCEPT` gets `ERR superseded`, and the visit ends, if the check-in's bookings, tags or fee aren't those
   that `AMEND` found. Failing that, it gets `ERR checked_in` if a newly joined booking has since checked
   in. Neither saves anything.
@@ -176,7 +177,7 @@ saved. The proved rules also rely on these steps, which are only tested:
 
 **Proved of a check-in**
 - Only a quote that the kiosk accepted by its number is saved. It's for the party and bags as they are
-  then, with every question safely answered. Tags are only made as part of a save.
+  then, with every question safely answered unless it cancels a check-in. Tags are only made as part of a save.
 - A check-in has the quote's fee and one tag for each bag. No bag in it is above any of its flights' limits.
 - Disk faults aside, a check-in is refused exactly when one of its bookings already has one. Only an
   accepted amendment replaces or removes one.

@@ -1018,9 +1018,9 @@ test "an amendment with no bags is quoted a full refund, even on a fare with no 
     restart_with(file => { file.booking("P3LD9W").travelers[0].fare = :basic })
     expect status("a", "AMEND {tom}") == "OK amending"
     expect send("a", "REMOVE a") == "OK removed bags=0"
-    expect status("a", "QUOTE") == "ERR unanswered"
-    answer_safely("a")
     expect send("a", "QUOTE") == "OK quote number=1 fee=0 due=0 refund=45"
+    answer_safely("a")
+    expect send("a", "QUOTE") == "OK quote number=2 fee=0 due=0 refund=45"
   })
 }
 

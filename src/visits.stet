@@ -19,13 +19,14 @@ pub type Visit {
   pub readonly offer: Offer? = none,
   pub readonly original: Original? = none,  // The check-in that's being amended, if any.
 }
-  // A quote that still stands is for this party's bags as they are now, and every question has had
-  // its safe answer.
+  // A quote that still stands is for this party's bags as they are now. Unless it cancels a
+  // check-in, every question has had its safe answer.
   claim if @offer is some(offer) {
     offer.quote.party == @party
       and offer.quote.bags == @bags
       and @misread.is_empty()
-      and every question: Question { @cleared.has(question) }
+      and ((@original is not none and @bags.is_empty())
+        or every question: Question { @cleared.has(question) })
   }
 
   claim @bags.size <= max_bags
@@ -195,8 +196,12 @@ pub fn Visit.make_offer(edit self, number: Int) -> Offer {
   claim identical(self, Visit { ..old self, offer: @offer })
   claim if succeeds { result.number == number and @offer == result }
 
-  if @next_question() is not none { fail Refusal.unanswered }
-  if @bags.is_empty() and @original is none { fail Refusal.no_bags }
+  is_canceling = @original is not none and @bags.is_empty()
+  if not is_canceling {
+    if @next_question() is not none { fail Refusal.unanswered }
+    if @bags.is_empty() { fail Refusal.no_bags }
+  }
+
   if not @misread.is_empty() { fail Refusal.misread }
   offer = Offer { number, quote: Quote(@party, @bags) else fail Refusal.over_limit }
   @offer = offer
@@ -210,7 +215,8 @@ pub fn Visit.quote_to_accept(self, number: Int) -> Quote {
     result.party == @party
       and result.bags == @bags
       and @misread.is_empty()
-      and every question: Question { @cleared.has(question) }
+      and ((@original is not none and @bags.is_empty())
+        or every question: Question { @cleared.has(question) })
   }
 
   offer = @offer else fail Refusal.stale_quote

@@ -99,6 +99,11 @@ pub fn Dialogue.respond(edit self, day: Bookings, request: Request) -> Text fail
     identical(self, old self) and saved_state.Database.change never called
   }
 
+  // OUTCOME is about the receipt that was sent. Neither it nor a used receipt disturbs the visit.
+  claim before tell_outcome(receipt) { request is :outcome(sent) and receipt == sent }
+  claim if request is :outcome(_) { identical(self, old self) }
+  claim if request is :accept(_, _) and fails :receipt_used { identical(self, old self) }
+
   match request {
     :party(lookup) => @begin(day, lookup)
     :amend(lookup) => @begin_amending(day, lookup)
@@ -357,6 +362,13 @@ fn save_amendment(original: Original, quote: Quote, receipt: Receipt?) -> CheckI
 }
 
 fn tell_outcome(receipt: Receipt) -> Text {
+  // A kiosk is only told what's on disk under its receipt.
+  claim before replies.resolved(outcome) {
+    (last saved_state.Database<State>.state(_) returned saved
+        and saved.outcome_of(receipt) == outcome)
+      or any save_outcome(asked) returned closed { asked == receipt and closed == outcome }
+  }
+
   // An outcome that's on disk is final, so it can be given even while nothing can be saved.
   replies.resolved(database.state().outcome_of(receipt) else save_outcome(receipt))
 }
@@ -364,6 +376,13 @@ fn tell_outcome(receipt: Receipt) -> Text {
 // Returns once the outcome is on disk. As a change, it waits its turn behind any ACCEPT that's
 // being saved.
 fn save_outcome(receipt: Receipt) -> Outcome fails Refusal {
+  claim if succeeds {
+    saved_state.Database.change returned _
+      and any State.close_receipt(_, asked) returned closed {
+        asked == receipt and closed == result
+      }
+  }
+
   database.change(rules.no_caller(), (state, _) => state.close_receipt(receipt)) catch e {
     Log.line("can't save a receipt's outcome: {e}")
     fail Refusal.down

@@ -25,8 +25,13 @@ claim never uses saved_state.Database.change except [
 
 claim never uses dialogue.save_check_in except [dialogue.Dialogue.respond]
 claim never uses dialogue.save_amendment except [dialogue.Dialogue.respond]
-claim never uses dialogue.save_outcome except [dialogue.tell_outcome]
+claim never uses state.State.check_in except [dialogue.save_check_in]
 claim never uses state.State.amend except [dialogue.save_amendment]
+
+// Only OUTCOME uses a receipt up without a save, or gives an outcome.
+claim never uses state.State.close_receipt except [dialogue.save_outcome]
+claim never uses dialogue.save_outcome except [dialogue.tell_outcome]
+claim never uses replies.resolved except [dialogue.tell_outcome]
 
 // Tags are only made as part of a save.
 claim never uses tags.CheckIn.new except [dialogue.save_check_in]

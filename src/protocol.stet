@@ -76,6 +76,23 @@ pub fn parse(line: [u8]) -> Request {
     if succeeds { result is :reprint(_, _) } else { fails :bad_arguments }
   }
 
+  // Nor is an OUTCOME. And a receipt is never dropped or altered, or its save couldn't be found.
+  claim if is_utf8(line) and line.word_list() is ["OUTCOME", ..] {
+    if succeeds {
+      result is :outcome(receipt) and line.word_list() is [_, sent] and receipt == sent
+    } else {
+      fails :bad_arguments
+    }
+  }
+
+  claim if is_utf8(line) and line.word_list() is ["ACCEPT", _, sent, ..] {
+    if succeeds {
+      result is :accept(_, some(receipt)) and receipt == sent
+    } else {
+      fails :bad_arguments
+    }
+  }
+
   text = line.utf8() else fail Refusal.unknown_command
   words = text.words().list()
   match words {

@@ -104,11 +104,22 @@ pub fn State.references_with_tag(self, number: Int) -> List<Text> {
 }
 
 // Returns none if the receipt isn't used up, so that an ACCEPT could still be saved under it.
-pub fn State.outcome_of(self, receipt: Receipt) -> Outcome? { @outcomes.get(receipt) }
+pub fn State.outcome_of(self, receipt: Receipt) -> Outcome? {
+  claim (result is not none) == @is_used(receipt) and result == @outcomes.row(receipt)
+
+  @outcomes.get(receipt)
+}
 
 // Returns the receipt's outcome. If it has none yet, its ACCEPT may still be on the way, so this
 // uses the receipt up, and that ACCEPT is refused.
 pub fn State.close_receipt(edit self, receipt: Receipt) -> Outcome {
+  claim result == ((old @outcomes).row(receipt) else :not_saved)
+    and @outcomes.row(receipt) == result
+  claim identical(self, State { ..old self, outcomes: @outcomes })
+  claim every other: Text {
+    other == receipt or @outcomes.row(other) == (old @outcomes).row(other)
+  }
+
   if @outcomes.get(receipt) is some(outcome) { return outcome }
   @outcomes.insert(receipt, :not_saved)
   :not_saved
@@ -116,6 +127,21 @@ pub fn State.close_receipt(edit self, receipt: Receipt) -> Outcome {
 
 spec fn State.is_used(self, receipt: Receipt?) -> Bool {
   receipt is some(key) and @outcomes.row(key) is not none
+}
+
+// The only new outcome is this receipt's, if there is one. Settling by it takes a party from having
+// paid `paid` to having paid just `fee`, and money only goes one way.
+spec fn State.has_recorded(self, earlier: State, receipt: Receipt?, paid: Int, fee: Int) -> Bool {
+  every key: Text {
+    if receipt is some(named) and named == key {
+      @outcomes.row(key) is some(:saved(saved_fee, balance))
+        and saved_fee == fee
+        and paid + balance.due - balance.refund == fee
+        and min(balance.due, balance.refund) == 0
+    } else {
+      @outcomes.row(key) == earlier.outcomes.row(key)
+    }
+  }
 }
 
 pub fn State.check_unused(self, receipt: Receipt?) fails Refusal {
@@ -141,6 +167,7 @@ pub fn State.check_in(edit self, quote: Quote, receipt: Receipt?) -> CheckIn fai
   }
 
   claim if fails { identical(self, old self) }
+  claim if succeeds { @has_recorded(old self, receipt, 0, quote.fee) }
 
   claim if succeeds {
     result.fee == quote.fee and every reference in quote.party.references {
@@ -211,6 +238,9 @@ pub fn State.amend(edit self, original: Original, quote: Quote, receipt: Receipt
   }
 
   claim if fails { identical(self, old self) }
+  claim if succeeds {
+    @has_recorded(old self, receipt, original.check_in.fee, quote.fee)
+  }
 
   claim if succeeds {
     result == original.check_in.amended(quote, old @tags_issued + 1)

@@ -2,15 +2,8 @@
 
 ## Open questions
 SPEC.md is a brief, so these were decided here. The owner may want other answers.
-- **Should a tag be reprinted when only another bag in its check-in can no longer fly?** It isn't.
-  `REPRINT` gets `ERR flights_changed` whenever `PARTY` would, so the party has to amend or see an agent.
-- **Should a `REPRINT` that's over 512 bytes, or isn't UTF-8, keep the visit?** It doesn't. Such a line
-  isn't a request, so it closes the connection, whatever its first word.
-- **Are any tags still in use from before `collect` named flights?** On a route that lands twice at one
-  airport, they read `ORD:customs`, but `PARTY` and `REPRINT` give `ORD:customs:KA410`, despite rule 14.
-  Nothing saved says which version issued a tag.
-- **Is a tag's number secret enough?** Numbers count up and guesses aren't limited, so someone at a kiosk
-  who knows only a surname can try numbers until they get that party's tags, with their names and route.
+- **Should receipts ever be dropped?** They aren't, since one is used up for good. Each stays in memory and on
+  disk, as does any that `OUTCOME` was asked about, and nothing limits how many a kiosk can make up.
 
 ## Rules that must always hold
 1. We pay the lowest fee that our allowances permit, and no allowance is used twice.
@@ -47,8 +40,9 @@ SPEC.md is a brief, so these were decided here. The owner may want other answers
 - An `ACCEPT` that's refused doesn't use its receipt up, though one that gets `ERR down` may have.
 - While the disk is full or failing, a receipt that's used up keeps its `OUTCOME` and its `ERR receipt_used`.
   `OUTCOME` of any other gets `ERR down`, since `OK not_saved` has to be saved too.
-- Kiosks don't sign in. A reference and a surname open a booking, and guesses aren't limited, so the
-  server belongs on the airport's own network.
+- Kiosks don't sign in. A reference and a surname open a booking, a tag's number and a surname get that
+  tag, and a receipt gets its amounts. Guesses aren't limited, so the server belongs on the airport's own
+  network.
 - A worrying answer can be changed, and blocks any quote for bags until it is. No agent is alerted.
 - A well-formed new label always means a new bag, so a kiosk that sends `rde` for `red` leaves red's
   earlier reading in force.
@@ -81,6 +75,9 @@ SPEC.md is a brief, so these were decided here. The owner may want other answers
   none while some bag couldn't fly anyway.
 - Advice doesn't empty a bag, so a basic fare with two 5 kg bags pays $110, and isn't told that one
   bag would cost $40.
+- A line that's over 512 bytes or isn't UTF-8 isn't a request, so it ends the visit even if it begins with
+  `REPRINT` or `OUTCOME`.
+- Tags from before `collect` named flights would be repeated with the flights named, but none is in use.
 - Any booking in a party shows all of that party's tags, or none if any of them is no longer good.
 - A voided tag, or one from another day's check-in, is an unknown number to `REPRINT`.
 - Tag numbers count up from 1, and neither check-ins nor receipts ever expire.

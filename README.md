@@ -137,7 +137,8 @@ before a save that's still on its way, or another kiosk's amendment.
 - `OUTCOME` works at any kiosk, gives no tags, and leaves any visit as it was.
 - A save or `OK not_saved` uses a receipt up for good. `ACCEPT` with it then gets `ERR receipt_used`, saves
   nothing and leaves the quote standing. That comes after `ERR stale_quote`, and before `ERR superseded` and
-  `ERR checked_in`.
+  `ERR checked_in`. If you had sent that receipt before, settle it by `OUTCOME`. If not, it's someone
+  else's, so make up another.
 - A malformed receipt, or `OUTCOME` without one, gets `ERR bad_arguments` and changes nothing.
 
 ## Reprinting a tag
@@ -155,7 +156,7 @@ nothing. Even when it's refused or malformed, any visit keeps its answers and it
 ## How sure it is
 The proofs don't promise that every request gets an answer, and they trust the store to read back what it
 saved. The proved rules also rely on these steps, which are only tested:
-- Reading a request's numbers, weights, sizes and names, and telling whether they're malformed.
+- Reading a request's numbers, weights, sizes, names and receipts, and telling whether they're malformed.
 - Loading the bookings, matching surnames, and looking up a booking and its saved check-in.
 - Writing the answer out as lines of text, apart from the amounts named below.
 
@@ -168,7 +169,7 @@ saved. The proved rules also rely on these steps, which are only tested:
 
 **Proved of a quote**
 - Bags within the flights' limits can always be priced, once the questions have their safe answers and no
-  bag is waiting to be reweighed.
+  bag is waiting to be reweighed. An amendment with no bags can be priced whatever the answers.
 - Only a successful `QUOTE` makes a quote, and its number is new on that connection.
 - A quote chooses among exactly the allowances that the tariff gives the party, and uses none twice. Each
   bag is charged at the tariff's prices, and the `ASSIGN` lines' charges add up to the quoted fee.
@@ -176,11 +177,11 @@ saved. The proved rules also rely on these steps, which are only tested:
   stroller. Following it gives the promised fee, in whatever order the bags are repacked and reweighed.
 
 **Proved of a check-in**
-- Only a quote that the kiosk accepted by its number is saved. It's for the party and bags as they are
+- Only a quote that the kiosk accepted by its number is checked in. It's for the party and bags as they are
   then, with every question safely answered unless it cancels a check-in. Tags are only made as part of a save.
 - A check-in has the quote's fee and one tag for each bag. No bag in it is above any of its flights' limits.
-- Disk faults aside, a check-in is refused exactly when one of its bookings already has one. Only an
-  accepted amendment replaces or removes one.
+- Disk faults aside, a check-in is refused exactly when its receipt is used up, or one of its bookings
+  already has one. Only an accepted amendment replaces or removes one.
 - A save changes a check-in for all of its bookings or none. A new tag's number has never been used, and a
   voided tag never returns. Each save is checked for these too.
 - A bag is collected at its destination, at customs and at a change of airport, in order, and nowhere
@@ -191,15 +192,24 @@ saved. The proved rules also rely on these steps, which are only tested:
 - `AMEND` starts with the check-in's bags, all of its bookings, and no answers.
 - An amendment has the quote's fee and exactly one tag for each bag, and changes nobody else's check-in.
 - A tag is kept exactly when its bag, route and collection points are unchanged, and someone in the party
-  has its name. A kept tag reads the same after the amendment as before.
-- Disk faults aside, an amendment is refused exactly when the check-in has changed since `AMEND`, or a
-  newly joined booking has checked in.
+  has its name. A kept tag reads the same after the amendment as before. Every tag that's kept or new, as in
+  a first check-in, names someone in the party.
+- Disk faults aside, an amendment is refused exactly when its receipt is used up, the check-in has changed
+  since `AMEND`, or a newly joined booking has checked in.
 - `OK amended` gives the difference from the fee that was replaced, as `due` or `refund` and never both.
   A quote's `due` and `refund` are only tested.
 
+**Proved of receipts**
+- An `ACCEPT`'s receipt is saved in the same change as its check-in or amendment. It has the quote's fee,
+  and the difference from the fee that was replaced, as `due` or `refund` and never both.
+- A receipt's saved outcome is never changed or removed, and each save is checked for that too. No
+  `ACCEPT` is saved under a receipt that has one, and `ERR receipt_used` leaves the visit as it was.
+- `OUTCOME` only gives the outcome that the store has saved for that receipt, even if it's `not_saved`. It
+  changes no check-in and leaves the visit as it was.
+
 **Proved of repeating tags**
 - `PARTY` and `REPRINT` only repeat tags from a booking's present check-in, and only while they're all good
-  for every booking in it. Only they and `ACCEPT` give tags.
+  for every booking in it, and each names a traveler on one of those. Only they and `ACCEPT` give tags.
 - `PARTY` never begins a visit for a booking that's checked in.
 - `REPRINT` only gives the tag with that number, and only for a surname on a booking in its check-in.
 - `REPRINT` saves nothing and leaves the visit as it was, even if it's refused, and is never taken for
@@ -217,19 +227,22 @@ saved. The proved rules also rely on these steps, which are only tested:
   weight. It's compared with every way to pack two bags in tenths and three in whole kilograms, and
   for up to 24 bags, with going back to a packing that was jumbled.
 - Telling whether a refused reading has a label.
-- The text of the `SHIFT`, `REPACKED`, `CHECKED`, `VOID`, `KEEP` and `TAG` lines. `TAG` lines are read back
-  for generated routes of up to 8 flights.
+- The text of the `SHIFT`, `REPACKED`, `CHECKED`, `VOID`, `KEEP`, `TAG` and `OK saved` lines. `TAG` lines
+  are read back for generated routes of up to 8 flights.
 - That each connection's requests are carried out in turn, that `QUOTE` sends the quote and the advice
   for the visit's bags, and that `ACCEPT` saves a quote that stands and sends its tags.
 - That `PARTY` does repeat tags whenever they're good, and otherwise says `ERR flights_changed`. After
-  generated changes to the bookings file, it's compared with a new check-in on the same flights.
+  generated changes to the bookings file, it's compared with a new check-in on the same flights, and
+  with the travelers that it lists.
 - That `AMEND` begins a visit whenever it should, brings in no other booking and keeps its travelers in
   order, and which number each new tag gets. Runs of check-ins and amendments at two kiosks are compared
-  with a model, and their payments and refunds are added up.
+  with a model, and their payments and refunds are added up, with some replies lost and settled by `OUTCOME`.
 - That `REPRINT` gives a tag whenever it should, in just the line that `ACCEPT` gave, and otherwise which
-  refusal it gives. It's part of the two comparisons above. A few tags from an early version read
-  differently: see NOTES.md.
+  refusal it gives. It's part of the two comparisons above.
 - Kiosks that accept or reprint at the same time, and that tags and amendments survive crashes and disk faults.
+- That `OUTCOME` answers whenever it can be sure, and that its answer survives races, crashes and disk faults.
+  test/lost_replies.py also tries the built server, with a slow disk and one that turns read-only. It needs
+  strace for those two, and is skipped without it.
 - Size: test/largest.py loads 50,000 bookings, runs 100 kiosks at once, and follows the advice for 24
   bags. It also restarts and asks for the tags of 12 joined bookings, reprints each, and amends and cancels
   their check-in. The largest party's quote takes about a third of a second.

@@ -11,7 +11,7 @@ pub table Refusal | explanation: Str {
   misread         | "A bag's last reading was refused. Weigh it again or remove it."
   over_limit      | "A bag is over a flight's limit. Repack it or remove it."
   stale_quote     | "That quote doesn't stand. Ask for a new one."
-  receipt_used    | "That receipt is used up. Send OUTCOME to see if it was saved."
+  receipt_used    | "That receipt is used up."
   checked_in      | "A booking is already checked in."
   not_checked_in  | "That booking has no check-in to amend."
   superseded      | "The check-in has changed since this visit began. Please start again."

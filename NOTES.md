@@ -1,37 +1,27 @@
 # Notes
 
-## Open questions
-SPEC.md is a brief, so these were decided here. The owner may want other answers.
-- **Should receipts ever be dropped?** They aren't, since one is used up for good. Each stays in memory and on
-  disk, as does any that `OUTCOME` was asked about, and nothing limits how many a kiosk can make up.
-
 ## Rules that must always hold
-1. We pay the lowest fee that our allowances permit, and no allowance is used twice.
-2. The fee is the same in whatever order we weigh our bags.
-3. Reweighing a bag replaces its weight and cancels the old quote, so we only ever accept a fee for
-   the bags as they are now. If the new reading is refused, the old one no longer counts either.
-4. No kiosk is ever sent a tag, new or repeated, for a bag above a limit of the flights that we're
-   now booked on, or for other flights than those. Nor is it told to keep one. `CHECKED` and `VOID`
-   lines only give a tag's number, so they may name such a bag.
-5. Nobody gets a tag before the required questions are answered. If a new answer is refused, the old
-   one no longer counts.
-6. We're never checked in or charged twice, and tags that we were given survive a crash. Only an
-   accepted amendment replaces or removes our check-in.
-7. If we shift weight as suggested, we pay what the suggestion said, and every bag can fly.
-8. A tag lists every place where we must collect the bag, and no other.
-9. A change of flights never loses our check-in or lets us be charged again. If we amend it, we pay
-   only the difference.
-10. Any surname that has found our booking still finds it. So it always matches as it was booked, in any
-    case or spacing, even if it's only punctuation.
-11. However often we amend, at however many kiosks, our payments less our refunds equal the saved fee:
-    what one check-in of those bags would have cost when we last accepted. If kiosks use receipts and
-    settle each saved one once, that holds whichever replies are lost.
-12. Each checked bag has exactly one live tag. A voided tag never returns, and its number is never reused.
-13. Even in a crash, an amendment is saved for all our bookings or none.
-14. A reprinted tag reads exactly as it did when it was issued.
-15. Asking for a reprint never changes our check-in, what we owe, or the visit in progress.
-16. Once `OUTCOME` says saved or not saved, that answer never changes, even after a crash or a disk fault.
-17. No kiosk is sent a tag in the name of someone who isn't now in our party.
+1. We pay the lowest fee that our allowances permit, in whatever order we weigh our bags, and no allowance is
+   used twice.
+2. Reweighing a bag replaces its weight and cancels the old quote, so we only ever accept a fee for the bags as
+   they are now. If the new reading is refused, the old one no longer counts either.
+3. Nobody gets a tag before the required questions are answered. If a new answer is refused, the old one no
+   longer counts.
+4. If we shift weight as suggested, we pay what the suggestion said, and every bag can fly.
+5. No kiosk is ever sent a tag, or told to keep one, for other flights than we're now booked on, for a bag above
+   one of their limits, or in the name of someone who isn't now in our party. `CHECKED` and `VOID` lines only
+   give a tag's number, so they may be about such a tag.
+6. A tag lists every place where we must collect the bag, and no other.
+7. Each checked bag has exactly one live tag. A voided tag never returns, and its number is never reused.
+8. A reprinted tag reads exactly as it did when it was issued. Asking for one never changes our check-in, what
+   we owe, or the visit in progress.
+9. A booking has one check-in at a time. It survives a crash or a change of flights, and so do its tags. Only an
+   accepted amendment replaces or removes it, and even in a crash, that's saved for all our bookings or none.
+10. We're never charged twice. However often our flights change or we amend, at however many kiosks, our payments
+    less our refunds equal the saved fee: what one check-in of those bags would have cost when we last accepted.
+    If kiosks use receipts and settle each saved one once, that holds whichever replies are lost.
+11. Once `OUTCOME` says saved or not saved, that answer never changes, even after a crash or a disk fault.
+12. Our surname finds our booking if it's typed as booked, in any case or spacing, even if it's only punctuation.
 
 ## Other rules
 - Bookings are read at startup, from a file of one day's departures. Their flights aren't checked for
@@ -80,7 +70,8 @@ SPEC.md is a brief, so these were decided here. The owner may want other answers
 - Tags from before `collect` named flights would be repeated with the flights named, but none is in use.
 - Any booking in a party shows all of that party's tags, or none if any of them is no longer good.
 - A voided tag, or one from another day's check-in, is an unknown number to `REPRINT`.
-- Tag numbers count up from 1, and neither check-ins nor receipts ever expire.
+- Tag numbers count up from 1, and check-ins never expire.
+- Receipts are never dropped, and their number isn't limited.
 - The server doesn't compare the bookings' date with the clock.
 - A booking has 1 to 8 flights, and at least one traveler who isn't an infant. One bad entry in the
   bookings file stops the server from starting.

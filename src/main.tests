@@ -6,6 +6,7 @@ import server/scenarios {
   write_file,
 }
 import ./bookings { Booking }
+import ./fields { int_field }
 import ./flights { Flight, FlightNumber }
 import ./measures { Centimeters, Weight }
 import ./samples { bookings_json, traveler }
@@ -1776,7 +1777,7 @@ test "while the disk fails, a receipt that's used up keeps its outcome and is st
 
 // What a kiosk takes from the party, less what it gives back, when OUTCOME says this.
 fn net_payment(told: Str) -> Int {
-  if told == not_saved { 0 } else { dollars(told, "due") - dollars(told, "refund") }
+  if told == not_saved { 0 } else { int_field(told, "due") - int_field(told, "refund") }
 }
 
 // Two kiosks accept for Tom while two others ask about their receipts. This runs many times, with
@@ -1807,7 +1808,7 @@ test "whatever fails, an outcome never changes, and settling by it pays just the
     }
 
     shown = send("c", "PARTY {tom}")
-    fee = if shown.ends_with("OK party") { 0 } else { dollars(shown, "fee") }
+    fee = if shown.ends_with("OK party") { 0 } else { int_field(shown, "fee") }
     expect paid + told.sum(outcome => net_payment(outcome)) == fee
   })
 }
@@ -1952,15 +1953,10 @@ fn Model.accept(edit self, kiosk: Kiosk) {
 
   if delivery is :reply_lost { return }
   @takings += if found is none {
-    dollars(reply, "fee")
+    int_field(reply, "fee")
   } else {
-    dollars(reply, "due") - dollars(reply, "refund")
+    int_field(reply, "due") - int_field(reply, "refund")
   }
-}
-
-fn dollars(reply: Str, name: Str) -> Int {
-  reply.words().filter_map(word => (try word.strip_prefix("{name}=")).to_int()).first()
-    else panic("no such field")
 }
 
 test "check-ins and amendments at two kiosks agree with the model, and the money adds up" (

@@ -1,15 +1,9 @@
 // These read a reply's text as a kiosk would.
 import random
+import ./fields { field, int_field }
 import ./flights { Airport }
 import ./quotes { Quote }
 import ./samples { any_bags, any_party, bag, lowest_limit, party_of, stroller }
-
-fn field(line: Str, name: Str) -> Text {
-  line.words().list().filter_map(word => word.strip_prefix("{name}=")).first()
-    else panic("no such field")
-}
-
-fn number(line: Str, name: Str) -> Int { field(line, name).to_int() else panic("not a number") }
 
 test "a quote's lines add up to its fee, and give each traveler only what their fare does" (
   seed: u64,
@@ -28,13 +22,13 @@ test "a quote's lines add up to its fee, and give each traveler only what their 
     expect assigned[i].starts_with("ASSIGN {item.label} kg={item.weight} ")
   }
 
-  expect number(lines[count], "fee") == assigned.sum(
-    line => number(line, "extra") + number(line, "overweight") + number(line, "oversize")
+  expect int_field(lines[count], "fee") == assigned.sum(
+    line => int_field(line, "extra") + int_field(line, "overweight") + int_field(line, "oversize")
   )
-  expect assigned.all(line => 1 <= number(line, "traveler") <= party.travelers.size)
+  expect assigned.all(line => 1 <= int_field(line, "traveler") <= party.travelers.size)
 
   for index, traveler in party.travelers {
-    own = assigned.filter(line => number(line, "traveler") == index + 1)
+    own = assigned.filter(line => int_field(line, "traveler") == index + 1)
     is_infant = traveler.fare is :infant
     included = match traveler.fare {
       :basic => 0
@@ -48,7 +42,7 @@ test "a quote's lines add up to its fee, and give each traveler only what their 
 
     // Nobody pays for a second extra bag without having a first.
     extras =
-      own.filter(line => field(line, "allowance") == "extra").map(line => number(line, "extra"))
+      own.filter(line => field(line, "allowance") == "extra").map(line => int_field(line, "extra"))
     expect extras.sorted() == List.filled_by(extras.size, i => [40, 70, 110][min(i, 2)])
     if is_infant { expect extras.is_empty() }
   }

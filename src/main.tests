@@ -1,5 +1,4 @@
 // These tests run the real main on a simulated network, disk and clock.
-import json
 import tasks
 import server/scenarios {
   checkpoint, close, kill, power_loss, send_sigterm, set_disk_fault, start, wait, write_bytes,
@@ -10,10 +9,16 @@ import ./fields { int_field }
 import ./flights { Flight, FlightNumber }
 import ./measures { Centimeters, Weight }
 import ./samples { bookings_json, traveler }
+import ./scenes/kiosks {
+  accept_amendment, amend, amend_and_join, answer_safely, begin, check_in, flights_changed,
+  get_quote, live_tags, net_payment, not_found, not_saved, outline, pay, quote_at, reprint_of, send,
+  status, toms_tag, weigh,
+}
+import ./scenes/sample_day { booking_in, flight_in, restart_with, riveras, tom, zoe }
 
 with scenarios
 
-fn with_server(scenario: fn()) {
+pub fn with_server(scenario: fn()) {
   scenarios.run(
     main,
     settings: ["--listen", "127.0.0.1:8090", "--bookings", "bookings.json"],
@@ -21,34 +26,6 @@ fn with_server(scenario: fn()) {
     scenario,
   )
 }
-
-// Sends a request from the named kiosk, whose connection stays open. Returns the reply, which is
-// empty if there wasn't one.
-fn send(kiosk: Str, request: Str) -> Text {
-  write_bytes(kiosk, "{request}\n", 10s).bytes().utf8_lossy().trim_end()
-}
-
-// Returns the first two words of the reply's last line, such as "ERR not_found".
-fn status(kiosk: Str, request: Str) -> Text {
-  reply = send(kiosk, request)
-  words = (reply.lines().last() else "").words().list()
-  words.first_items(2).join(" ")
-}
-
-// Identifies a party, and gives the safe answer to each question.
-fn begin(kiosk: Str, booking: Str) {
-  expect status(kiosk, "PARTY {booking}") == "OK party"
-  answer_safely(kiosk)
-}
-
-fn answer_safely(kiosk: Str) {
-  for answer in ["packed yes", "others no", "dangerous no"] {
-    expect status(kiosk, "ANSWER {answer}") == "OK answered"
-  }
-}
-
-// Weighs a bag of an ordinary size, given as its label and weight.
-fn weigh(kiosk: Str, bag: Str) { expect status(kiosk, "BAG {bag} 70x45x28") == "OK weighed" }
 
 // ## Connections
 
@@ -279,16 +256,6 @@ test "a party with a bag over the limit is told how to repack it" {
 }
 
 // ## Accepting
-
-// Gets as far as quote 1, for one bag.
-fn get_quote(kiosk: Str, booking: Str, bag: Str) {
-  begin(kiosk, booking)
-  weigh(kiosk, bag)
-  expect status(kiosk, "QUOTE") == "OK quote"
-}
-
-const toms_tag = "TAG 0000000001 bag=red kg=25.0 route=KA410:MAN-ORD,KA88:ORD-ASE"
-  + " collect=ORD:customs,ASE:destination name=Tom de Groot"
 
 test "accepting issues the tags and ends the visit, and they survive a power failure" {
   with_server(() => {
@@ -540,56 +507,18 @@ test "a booking's allowance isn't used both alone and in a party" {
 
 // ## Flights that change after check-in
 
-const flights_changed =
-  "ERR flights_changed The flights have changed since check-in. Please see an agent."
-
-fn BookingsFile.flight(edit self, number: Str) -> edit Flight {
-  @flights.first_where(flight => flight.number == number) else panic("no such flight")
-}
-
-fn BookingsFile.booking(edit self, reference: Str) -> edit Booking {
-  @bookings.first_where(booking => booking.reference == reference) else panic("no such booking")
-}
-
-// Restarts on the same data, with only this change to the sample. Kiosk "a" connects again.
-fn restart_with(change: fn(edit BookingsFile)) {
-  var file = json.decode<BookingsFile>(bookings_json)
-  change(edit file)
-  write_file("bookings.json", json.encode(file))
-  close("a")
-  start([])
-}
-
-// Checks the bookings in together at kiosk "a". Returns the reply that PARTY should then get, or
-// none if they get no quote.
-fn check_in(party: [Text], readings: [Str]) -> Text? {
-  expect status("a", "PARTY {party[0]}") == "OK party"
-  for booking in party[1..] { expect status("a", "JOIN {booking}") == "OK party" }
-  answer_safely("a")
-  for reading in readings { expect status("a", reading) == "OK weighed" }
-
-  quote = send("a", "QUOTE")
-  number = (try quote.cut_text("OK quote number=").1).cut(' ').0
-  accepted = send("a", "ACCEPT {number}")
-  expect accepted.count("TAG ") == readings.size
-  accepted.replace("OK accepted", "OK checked_in")
-}
-
-const tom = "P3LD9W de Groot"
-const riveras = "K7QX2M Rivera"
-
 test "a tag isn't repeated while its bag is too heavy for a flight, and the last visit ends" {
   with_server(() => {
     issued = check_in([tom], ["BAG a 29 70x45x28"]) else panic("the bag can fly")
     expect issued.ends_with("\nOK checked_in fee=45")
 
-    restart_with(file => { file.flight("KA88").max_kg = 28.9 })
+    restart_with(file => { flight_in(edit file, "KA88").max_kg = 28.9 })
     get_quote("a", riveras, "red 20")
     expect send("a", "PARTY {tom}") == flights_changed
     expect status("a", "QUOTE") == "ERR no_party"
     expect status("a", "ACCEPT 1") == "ERR no_party"
 
-    restart_with(file => { file.flight("KA88").max_kg = 29 })
+    restart_with(file => { flight_in(edit file, "KA88").max_kg = 29 })
     expect send("a", "PARTY {tom}") == issued
   })
 }
@@ -597,9 +526,9 @@ test "a tag isn't repeated while its bag is too heavy for a flight, and the last
 test "a tag isn't repeated while its bag is too large for a flight" {
   with_server(() => {
     issued = check_in([tom], ["BAG a 29 70x45x28"])
-    restart_with(file => { file.flight("KA88").max_cm = 142 })
+    restart_with(file => { flight_in(edit file, "KA88").max_cm = 142 })
     expect send("a", "PARTY {tom}") == flights_changed
-    restart_with(file => { file.flight("KA88").max_cm = 143 })
+    restart_with(file => { flight_in(edit file, "KA88").max_cm = 143 })
     expect send("a", "PARTY {tom}") == issued
   })
 }
@@ -607,16 +536,16 @@ test "a tag isn't repeated while its bag is too large for a flight" {
 test "a tag isn't repeated while it would read differently, but the booking stays checked in" {
   with_server(() => {
     issued = check_in([tom], ["BAG a 29 70x45x28"])
-    restart_with(file => { file.booking("P3LD9W").flights = ["KA12"] })
+    restart_with(file => { booking_in(edit file, "P3LD9W").flights = ["KA12"] })
     expect send("a", "PARTY {tom}") == flights_changed
     expect status("a", "PARTY P3LD9W Smith") == "ERR not_found"
 
-    restart_with(file => { file.flight("KA410").customs = false })
+    restart_with(file => { flight_in(edit file, "KA410").customs = false })
     expect send("a", "PARTY {tom}") == flights_changed
     expect status("a", "PARTY {riveras}") == "OK party"
     expect status("a", "JOIN {tom}") == "ERR checked_in"
 
-    restart_with(file => { file.flight("KA700").max_kg = 10 })
+    restart_with(file => { flight_in(edit file, "KA700").max_kg = 10 })
     expect send("a", "PARTY {tom}") == issued
   })
 }
@@ -626,7 +555,7 @@ test "nobody in a party gets its tags while one of its bookings has changed or g
     issued = check_in([riveras, tom], ["BAG a 20 70x45x28"]) else panic("the bag can fly")
     expect issued.ends_with("\nOK checked_in fee=0")
 
-    restart_with(file => { file.booking("P3LD9W").flights = ["KA12"] })
+    restart_with(file => { booking_in(edit file, "P3LD9W").flights = ["KA12"] })
     for booking in [riveras, tom] { expect send("a", "PARTY {booking}") == flights_changed }
 
     restart_with(file => file.bookings.retain(booking => booking.reference != "P3LD9W"))
@@ -643,7 +572,7 @@ test "a change to customs that wouldn't show on a tag leaves it good" {
   with_server(() => {
     issued = check_in([tom], [reading])
     restart_with(file => {
-      edit flight = file.flight(number)
+      edit flight = flight_in(edit file, number)
       flight.customs = not flight.customs
     })
 
@@ -688,24 +617,24 @@ type Changes = List<Change> where it.size <= 3
 
 fn BookingsFile.apply(edit self, change: Change) {
   match change {
-    :weight_limit(leg, item, fits) => @flight(leg.number).max_kg = if fits {
+    :weight_limit(leg, item, fits) => flight_in(edit self, leg.number).max_kg = if fits {
       item.kg
     } else {
       item.kg - 0.1
     }
-    :size_limit(leg, item, fits) => @flight(leg.number).max_cm = if fits {
+    :size_limit(leg, item, fits) => flight_in(edit self, leg.number).max_cm = if fits {
       item.cm
     } else {
       item.cm - 1
     }
     :customs(leg) => {
-      edit flight = @flight(leg.number)
+      edit flight = flight_in(edit self, leg.number)
       flight.customs = not flight.customs
     }
-    :origin(leg) => @flight(leg.number).from = "MDW"
-    :destination(leg) => @flight(leg.number).to = "MDW"
+    :origin(leg) => flight_in(edit self, leg.number).from = "MDW"
+    :destination(leg) => flight_in(edit self, leg.number).to = "MDW"
     :later_flight(member, leg) => {
-      later = Flight { ..@flight(leg.number), number: "KB{@flights.size}" }
+      later = Flight { ..flight_in(self, leg.number), number: "KB{@flights.size}" }
       @flights.push(later)
       edit booking = @bookings.first_where(each => each.reference == member.reference) else return
       for edit number in booking.flights {
@@ -884,15 +813,6 @@ test "a visit agrees with a plain list of the latest readings" (steps: Steps) {
 
 // ## Beginning an amendment
 
-const zoe = "B5ZN4T Müller"
-
-// Checks in bags of an ordinary size, each given as its label and weight, for this fee.
-fn pay(party: [Text], bags: [Str], fee: Int) {
-  readings = bags.map(bag => "BAG {bag} 70x45x28")
-  issued = check_in(party, readings.map(reading => reading[..])) else panic("they can all fly")
-  expect issued.ends_with(" fee={fee}")
-}
-
 test "AMEND lists the whole party by reference, and its bags in tag order" {
   with_server(() => {
     _ = check_in([tom, riveras], ["STROLLER s 8 95x50x30", "BAG a 29 70x45x28"])
@@ -932,7 +852,7 @@ test "an AMEND that's refused still ends the last visit" {
 test "AMEND gives the limits that each bag is now over" {
   with_server(() => {
     pay([tom], ["a 29", "b 20"], 85)
-    restart_with(file => { file.flight("KA88").max_kg = 23 })
+    restart_with(file => { flight_in(edit file, "KA88").max_kg = 23 })
     expect send("a", "AMEND {tom}").contains("""
       CHECKED a tag=0000000001 kind=bag kg=29.0 size=70x45x28
       LIMIT a flight=KA88 max_kg=23.0
@@ -945,7 +865,7 @@ test "AMEND gives the limits that each bag is now over" {
 test "a party can't amend once it's split up, or a booking has gone" {
   with_server(() => {
     pay([tom, riveras], ["a 20"], 0)
-    restart_with(file => { file.booking("P3LD9W").flights = ["KA12"] })
+    restart_with(file => { booking_in(edit file, "P3LD9W").flights = ["KA12"] })
     for booking in [riveras, tom] { expect send("a", "AMEND {booking}") == flights_changed }
     expect status("a", "QUOTE") == "ERR no_party"
 
@@ -970,7 +890,7 @@ test "a party that has grown can amend with up to twelve travelers" {
   with_server(() => {
     pay([tom, riveras], ["a 20"], 0)
     restart_with(file => {
-      edit booking = file.booking("P3LD9W")
+      edit booking = booking_in(edit file, "P3LD9W")
       booking.travelers = List.filled(size, booking.travelers[0])
       if is_split { booking.flights = ["KA12"] }
     })
@@ -988,13 +908,6 @@ test "another day's check-in can't be amended" {
 }
 
 // ## Quotes for amendments
-
-// Begins an amendment, gives the safe answers and weighs these bags.
-fn amend(kiosk: Str, booking: Str, bags: [Str]) {
-  expect status(kiosk, "AMEND {booking}") == "OK amending"
-  answer_safely(kiosk)
-  for bag in bags { weigh(kiosk, bag) }
-}
 
 test "an amendment's quote and advice give the fee for all the bags" {
   with_server(() => {
@@ -1016,7 +929,7 @@ test "an amendment's quote and advice give the fee for all the bags" {
 test "an amendment with no bags is quoted a full refund, even on a fare with no allowance" {
   with_server(() => {
     pay([tom], ["a 29"], 45)
-    restart_with(file => { file.booking("P3LD9W").travelers[0].fare = :basic })
+    restart_with(file => { booking_in(edit file, "P3LD9W").travelers[0].fare = :basic })
     expect status("a", "AMEND {tom}") == "OK amending"
     expect send("a", "REMOVE a") == "OK removed bags=0"
     expect send("a", "QUOTE") == "OK quote number=1 fee=0 due=0 refund=45"
@@ -1035,36 +948,6 @@ test "a refused reading puts a bag that's already checked in doubt" {
 }
 
 // ## Accepting an amendment
-
-// Gets a quote that ends with these amounts, and returns the request that would accept it.
-fn quote_at(kiosk: Str, amounts: Str) -> Text {
-  reply = send(kiosk, "QUOTE")
-  expect reply.ends_with(" {amounts}")
-  "ACCEPT {(reply.cut_text("OK quote number=").1 else panic("it's a quote")).cut(' ').0}"
-}
-
-// Shortens each line about a tag, as in "KEEP 1 a", and joins the lines with commas.
-fn outline(reply: Str) -> Text {
-  lines = reply.lines().map(line => {
-    if line.words().list() is [word, number, label, ..] and number.to_int() is some(short) {
-      "{word} {short} {label.trim_prefix("bag=")}"
-    } else {
-      Text(line)
-    }
-  })
-
-  lines.join(", ")
-}
-
-// Accepts an amendment for these amounts, and outlines what became of the tags.
-fn settle(kiosk: Str, amounts: Str) -> Text {
-  reply = send(kiosk, quote_at(kiosk, amounts))
-  last_line = "\nOK amended {amounts}"
-  expect reply.ends_with(last_line)
-  outline(reply.trim_suffix(last_line))
-}
-
-fn live_tags(kiosk: Str, booking: Str) -> Text { outline(send(kiosk, "PARTY {booking}")) }
 
 test "a forgotten bag is added once it's accepted, and survives a power failure" {
   with_server(() => {
@@ -1099,29 +982,29 @@ test "allowances are shared afresh, and a tag is kept until its bag changes" {
   with_server(() => {
     pay([zoe], ["a 20", "b 20"], 0)
     amend("a", zoe, ["a 20", "c 30"])
-    expect settle("a", "fee=40 due=40 refund=0") == "KEEP 1 a, KEEP 2 b, TAG 3 c"
+    expect accept_amendment("a", "fee=40 due=40 refund=0") == "KEEP 1 a, KEEP 2 b, TAG 3 c"
 
     amend("a", zoe, ["a 20.1"])
-    expect settle("a", "fee=40 due=0 refund=0") == "VOID 1 a, KEEP 2 b, KEEP 3 c, TAG 4 a"
+    expect accept_amendment("a", "fee=40 due=0 refund=0") == "VOID 1 a, KEEP 2 b, KEEP 3 c, TAG 4 a"
     expect live_tags("a", zoe) == "TAG 2 b, TAG 3 c, TAG 4 a, OK checked_in fee=40"
 
     amend("a", zoe, ["a 20"])
     expect status("a", "REMOVE b") == "OK removed"
     weigh("a", "b 20")
-    expect settle("a", "fee=40 due=0 refund=0") == "VOID 4 a, KEEP 2 b, KEEP 3 c, TAG 5 a"
+    expect accept_amendment("a", "fee=40 due=0 refund=0") == "VOID 4 a, KEEP 2 b, KEEP 3 c, TAG 5 a"
   })
 }
 
 test "a bag over a new limit is repacked, and its tag doesn't return with the old limit" {
   with_server(() => {
     pay([tom], ["a 29"], 45)
-    restart_with(file => { file.flight("KA88").max_kg = 23 })
+    restart_with(file => { flight_in(edit file, "KA88").max_kg = 23 })
     reply = send("a", "AMEND {tom}")
     expect reply.contains("x28\nLIMIT a flight=KA88 max_kg=23.0\n") and reply.ends_with(" paid=45")
     answer_safely("a")
     expect status("a", "QUOTE") == "ERR over_limit"
     for bag in ["a 23", "b 6"] { weigh("a", bag) }
-    expect settle("a", "fee=40 due=0 refund=5") == "VOID 1 a, TAG 2 a, TAG 3 b"
+    expect accept_amendment("a", "fee=40 due=0 refund=5") == "VOID 1 a, TAG 2 a, TAG 3 b"
 
     restart_with(_ => {})
     expect live_tags("a", tom) == "TAG 2 a, TAG 3 b, OK checked_in fee=40"
@@ -1131,7 +1014,7 @@ test "a bag over a new limit is repacked, and its tag doesn't return with the ol
 test "a rebooked party gets new tags for nothing" {
   with_server(() => {
     pay([tom], ["a 29"], 45)
-    restart_with(file => { file.booking("P3LD9W").flights = ["KA12"] })
+    restart_with(file => { booking_in(edit file, "P3LD9W").flights = ["KA12"] })
     amend("a", tom, [])
     expect send("a", quote_at("a", "fee=45 due=0 refund=0")) == """
       VOID 0000000001 bag=a
@@ -1145,7 +1028,7 @@ test "a booking that joins an amendment shares its allowances and the check-in" 
   with_server(() => {
     pay([tom], ["a 20", "b 20"], 40)
     amend_and_join("a")
-    expect settle("a", "fee=0 due=0 refund=40") == "KEEP 1 a, KEEP 2 b"
+    expect accept_amendment("a", "fee=0 due=0 refund=40") == "KEEP 1 a, KEEP 2 b"
     expect live_tags("a", riveras) == "TAG 1 a, TAG 2 b, OK checked_in fee=0"
     expect send("a", "PARTY {riveras}").count(" name=Tom de Groot\n") == 2
 
@@ -1153,16 +1036,9 @@ test "a booking that joins an amendment shares its allowances and the check-in" 
     expect reply.contains("TRAVELER 1 fare=plus name=Ana Rivera")
     expect reply.contains("TRAVELER 4 fare=standard name=Tom de Groot")
 
-    restart_with(file => { file.booking("P3LD9W").flights = ["KA12"] })
+    restart_with(file => { booking_in(edit file, "P3LD9W").flights = ["KA12"] })
     for booking in [riveras, tom] { expect send("a", "AMEND {booking}") == flights_changed }
   })
-}
-
-// Begins amending Tom's check-in, with the Riveras joining it.
-fn amend_and_join(kiosk: Str) {
-  expect status(kiosk, "AMEND {tom}") == "OK amending"
-  expect status(kiosk, "JOIN {riveras}") == "OK party"
-  answer_safely(kiosk)
 }
 
 test "accepting no bags cancels the check-in, and its number isn't used again" {
@@ -1218,7 +1094,7 @@ test "the second of two kiosks is superseded, so there's only one refund" {
     amend("a", tom, ["a 23"])
     amend("b", tom, ["a 22"])
     accept = quote_at("b", "refund=45")
-    expect settle("a", "fee=0 due=0 refund=45") == "VOID 1 a, TAG 2 a"
+    expect accept_amendment("a", "fee=0 due=0 refund=45") == "VOID 1 a, TAG 2 a"
     expect status("b", "ACCEPT 0") == "ERR stale_quote"
     expect status("b", accept) == "ERR superseded"
     expect status("b", "QUOTE") == "ERR no_party"
@@ -1233,7 +1109,7 @@ test "a booking that joins supersedes an amendment, though the tags and the fee 
   with_server(() => {
     pay([tom], ["a 20"], 0)
     for kiosk in ["a", "b"] { amend_and_join(kiosk) }
-    expect settle("a", "fee=0 due=0 refund=0") == "KEEP 1 a"
+    expect accept_amendment("a", "fee=0 due=0 refund=0") == "KEEP 1 a"
     expect status("b", quote_at("b", "refund=0")) == "ERR superseded"
   })
 }
@@ -1241,9 +1117,12 @@ test "a booking that joins supersedes an amendment, though the tags and the fee 
 test "a new fee supersedes an amendment, though the tags are the same" {
   with_server(() => {
     pay([tom], ["a 29"], 45)
-    restart_with(file => { file.booking("P3LD9W").travelers[0].fare = :business })
+    restart_with(file => {
+      booking_in(edit file, "P3LD9W").travelers[0].fare = :business
+    })
+
     for kiosk in ["a", "b"] { amend(kiosk, tom, []) }
-    expect settle("a", "fee=0 due=0 refund=45") == "KEEP 1 a"
+    expect accept_amendment("a", "fee=0 due=0 refund=45") == "KEEP 1 a"
     expect status("b", quote_at("b", "refund=45")) == "ERR superseded"
   })
 }
@@ -1251,14 +1130,14 @@ test "a new fee supersedes an amendment, though the tags are the same" {
 test "amendments that leave the bookings, tags and fee as they were supersede nothing" {
   with_server(() => {
     pay([tom], ["a 20"], 0)
-    restart_with(file => { file.flight("KA88").max_kg = 32 })
+    restart_with(file => { flight_in(edit file, "KA88").max_kg = 32 })
     amend("b", tom, ["c 31"])
     amend("a", tom, ["b 5"])
-    expect settle("a", "fee=40 due=40 refund=0") == "KEEP 1 a, TAG 2 b"
+    expect accept_amendment("a", "fee=40 due=40 refund=0") == "KEEP 1 a, TAG 2 b"
     amend("a", tom, [])
     expect status("a", "REMOVE b") == "OK removed"
-    expect settle("a", "fee=0 due=0 refund=40") == "VOID 2 b, KEEP 1 a"
-    expect settle("b", "fee=85 due=85 refund=0") == "KEEP 1 a, TAG 3 c"
+    expect accept_amendment("a", "fee=0 due=0 refund=40") == "VOID 2 b, KEEP 1 a"
+    expect accept_amendment("b", "fee=85 due=85 refund=0") == "KEEP 1 a, TAG 3 c"
   })
 }
 
@@ -1341,15 +1220,6 @@ test "whatever fails, an amendment is saved for every booking or none, and one t
 
 // ## Reprinting a tag
 
-const not_found = "ERR not_found No booking has that reference and surname."
-
-// What REPRINT should give for one of the tags in an earlier reply.
-fn reprint_of(reply: Str, number: Int) -> Text {
-  line = reply.lines().first_where(each => each.starts_with("TAG {number.zero_pad(10)} "))
-    else panic("no such tag")
-  "{line}\nOK reprinted"
-}
-
 test "one tag is reprinted at any kiosk, with no visit, fee or new number" {
   reprinted = """
     TAG 0000000002 bag=b kg=15.0 route=KA410:MAN-ORD,KA88:ORD-ASE collect=ORD:customs,ASE:destination name=Tom de Groot
@@ -1421,7 +1291,7 @@ test "a booking that joins by an amendment can reprint the tags that were kept" 
     expect send("a", "REPRINT 1 Rivera") == not_found
     amend_and_join("a")
     expect send("a", "REPRINT 1 Rivera") == not_found
-    expect settle("a", "fee=0 due=0 refund=0") == "KEEP 1 a"
+    expect accept_amendment("a", "fee=0 due=0 refund=0") == "KEEP 1 a"
     expect send("a", "REPRINT 1 Rivera") == reprint_of(issued, 1)
   })
 }
@@ -1431,12 +1301,12 @@ test "a voided tag isn't reprinted, even once the same bag is checked in again" 
     issued = check_in([tom], ["BAG a 20 70x45x28"]) else panic("the bag can fly")
     amend("a", tom, ["a 21"])
     expect send("a", "REPRINT 1 de Groot") == reprint_of(issued, 1)
-    expect settle("a", "fee=0 due=0 refund=0") == "VOID 1 a, TAG 2 a"
+    expect accept_amendment("a", "fee=0 due=0 refund=0") == "VOID 1 a, TAG 2 a"
     expect send("a", "REPRINT 1 de Groot") == not_found
 
     amend("a", tom, [])
     expect status("a", "REMOVE a") == "OK removed"
-    expect settle("a", "fee=0 due=0 refund=0") == "VOID 2 a"
+    expect accept_amendment("a", "fee=0 due=0 refund=0") == "VOID 2 a"
     pay([tom], ["a 20"], 0)
     restart_with(_ => {})
     for number in [1, 2] { expect send("a", "REPRINT {number} de Groot") == not_found }
@@ -1458,7 +1328,7 @@ test "another day's tag isn't reprinted for a booking with the same reference" {
 test "no tag is reprinted while one of its party's bags can't fly, and the visit goes on" {
   with_server(() => {
     pay([tom], ["a 29", "b 20"], 85)
-    restart_with(file => { file.flight("KA88").max_kg = 28.9 })
+    restart_with(file => { flight_in(edit file, "KA88").max_kg = 28.9 })
     get_quote("a", zoe, "z 20")
     for number in [1, 2] {
       expect send("a", "REPRINT {number} de Groot") == flights_changed
@@ -1477,7 +1347,7 @@ test "a reprint goes by the surnames as now loaded, however many, and has the na
       for edit booking in file.bookings { booking.travelers = List.filled(12, traveler(:basic)) }
 
       // The tag's name is still there, but with another surname.
-      edit booking = file.booking("P3LD9W")
+      edit booking = booking_in(edit file, "P3LD9W")
       booking.travelers[11].given_name = "Tom de"
       booking.travelers[11].surname = "Groot"
     })
@@ -1524,7 +1394,7 @@ test "reprints that race an amendment always get its kept tag, and never a mixed
 
 fn restart_without(given_name: Str) {
   restart_with(file => {
-    file.booking("K7QX2M").travelers.retain(traveler => traveler.given_name != given_name)
+    booking_in(edit file, "K7QX2M").travelers.retain(traveler => traveler.given_name != given_name)
   })
 }
 
@@ -1547,7 +1417,7 @@ test "tags aren't repeated while their traveler is off the booking, and an amend
 
     restart_without("Ana")
     amend("a", riveras, [])
-    expect settle("a", "fee=85 due=85 refund=0") == "VOID 1 a, VOID 2 b, TAG 3 a, TAG 4 b"
+    expect accept_amendment("a", "fee=85 due=85 refund=0") == "VOID 1 a, VOID 2 b, TAG 3 a, TAG 4 b"
     expect live_tags("a", riveras) == "TAG 3 a, TAG 4 b, OK checked_in fee=85"
   })
 }
@@ -1558,8 +1428,8 @@ test "a tag is good while its traveler is on any of the party's bookings, but no
     issued = check_in([tom, riveras], ["BAG a 20 70x45x28"]) else panic("the bag can fly")
     expect issued.contains(" name=Ana Rivera\n")
     restart_with(file => {
-      ana = file.booking("K7QX2M").travelers.remove(0)
-      file.booking(moves_to).travelers.push(ana)
+      ana = booking_in(edit file, "K7QX2M").travelers.remove(0)
+      booking_in(edit file, moves_to).travelers.push(ana)
     })
 
     for booking in [riveras, tom] {
@@ -1569,8 +1439,6 @@ test "a tag is good while its traveler is on any of the party's bookings, but no
 }
 
 // ## Settling by a receipt
-
-const not_saved = "OK not_saved"
 
 // Sends a request, and drops the connection without waiting for the reply.
 fn send_and_hang_up(kiosk: Str, request: Str) {
@@ -1773,11 +1641,6 @@ test "while the disk fails, a receipt that's used up keeps its outcome and is st
     expect status("b", "ACCEPT 1 r3") == "OK accepted"
     expect send("b", "OUTCOME r3") == "OK saved fee=0 due=0 refund=0"
   })
-}
-
-// What a kiosk takes from the party, less what it gives back, when OUTCOME says this.
-fn net_payment(told: Str) -> Int {
-  if told == not_saved { 0 } else { int_field(told, "due") - int_field(told, "refund") }
 }
 
 // Two kiosks accept for Tom while two others ask about their receipts. This runs many times, with

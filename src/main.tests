@@ -10,9 +10,9 @@ import ./flights { Flight, FlightNumber }
 import ./measures { Centimeters, Weight }
 import ./samples { bookings_json, traveler }
 import ./scenes/kiosks {
-  accept_amendment, amend, amend_and_join, answer_safely, begin, check_in, flights_changed,
-  get_quote, live_tags, net_payment, not_found, not_saved, outline, pay, quote_at, reprint_of, send,
-  status, toms_tag, weigh,
+  accept_amendment, amend, amend_and_join, answer_safely, begin, begin_and_quote, check_in,
+  flights_changed, get_quote, live_tags, net_payment, not_found, not_saved, outline, reprint_of,
+  send, status, toms_tag, weigh,
 }
 import ./scenes/sample_day { booking_in, flight_in, restart_with, riveras, tom, zoe }
 
@@ -113,7 +113,7 @@ test "a failed lookup still ends the last party's visit" {
 test "a malformed PARTY still ends the last party's visit" {
   malformed = each("PARTY", "PARTY B5ZN4T")
   with_server(() => {
-    get_quote("a", "P3LD9W de Groot", "red 25")
+    begin_and_quote("a", "P3LD9W de Groot", "red 25")
     expect status("a", malformed) == "ERR bad_arguments"
     expect status("a", "BAG blue 20 70x45x28") == "ERR no_party"
     expect status("a", "ACCEPT 1") == "ERR no_party"
@@ -147,7 +147,7 @@ test "an answer that's refused doesn't leave an earlier one in force" {
     ("ANSWER", "packed"),
   )
   with_server(() => {
-    get_quote("a", "P3LD9W de Groot", "red 25")
+    begin_and_quote("a", "P3LD9W de Groot", "red 25")
     expect status("a", refused) == "ERR bad_arguments"
     expect status("a", "ACCEPT 1") == "ERR stale_quote"
     expect status("a", "QUOTE") == "ERR unanswered"
@@ -201,8 +201,7 @@ test "a party with the most bags can still reweigh one" {
 
 test "a quote says whose allowance each bag uses, and what it pays" {
   with_server(() => {
-    begin("a", "K7QX2M Rivera")
-    for bag in ["red 20", "small 9.5"] { weigh("a", bag) }
+    begin("a", ["K7QX2M Rivera"], ["red 20", "small 9.5"])
     expect status("a", "BAG skis 29 160x20x20") == "OK weighed"
     expect send("a", "QUOTE") == """
       ASSIGN red kg=20.0 traveler=1 allowance=included extra=0 overweight=0 oversize=0
@@ -217,7 +216,7 @@ test "a quote says whose allowance each bag uses, and what it pays" {
 
 test "a quote needs every answer and a bag" {
   with_server(() => {
-    begin("a", "P3LD9W de Groot")
+    begin("a", ["P3LD9W de Groot"], [])
     expect status("a", "QUOTE") == "ERR no_bags"
     weigh("a", "red 20")
     expect status("a", "ANSWER others yes") == "OK answered"
@@ -229,8 +228,7 @@ test "a quote needs every answer and a bag" {
 
 test "there's no quote while a bag is over the second flight's limit" {
   with_server(() => {
-    begin("a", "P3LD9W de Groot")
-    weigh("a", "red 30.1")
+    begin("a", ["P3LD9W de Groot"], ["red 30.1"])
     expect send("a", "QUOTE") == """
       LIMIT red flight=KA88 max_kg=30.0
       ERR over_limit A bag is over a flight's limit. Repack it or remove it.
@@ -242,8 +240,7 @@ test "there's no quote while a bag is over the second flight's limit" {
 
 test "a party with a bag over the limit is told how to repack it" {
   with_server(() => {
-    begin("a", "K7QX2M Rivera")
-    for bag in ["red 31", "blue 12"] { weigh("a", bag) }
+    begin("a", ["K7QX2M Rivera"], ["red 31", "blue 12"])
     expect send("a", "QUOTE") == """
       LIMIT red flight=KA88 max_kg=30.0
       SHIFT kg=8.0 from=red to=blue
@@ -259,7 +256,7 @@ test "a party with a bag over the limit is told how to repack it" {
 
 test "accepting issues the tags and ends the visit, and they survive a power failure" {
   with_server(() => {
-    get_quote("a", "P3LD9W de Groot", "red 25")
+    begin_and_quote("a", "P3LD9W de Groot", "red 25")
     expect send("a", "ACCEPT 1") == "{toms_tag}\nOK accepted fee=45"
     expect status("a", "ACCEPT 1") == "ERR no_party"
 
@@ -268,7 +265,7 @@ test "accepting issues the tags and ends the visit, and they survive a power fai
     expect send("b", "PARTY P3LD9W de Groot") == "{toms_tag}\nOK checked_in fee=45"
     expect status("b", "BAG blue 20 70x45x28") == "ERR no_party"
 
-    get_quote("b", "K7QX2M Rivera", "blue 20")
+    begin_and_quote("b", "K7QX2M Rivera", "blue 20")
     expect send("b", "ACCEPT 1").starts_with("TAG 0000000002 bag=blue ")
   })
 }
@@ -277,7 +274,7 @@ test "any change cancels the quote, even weighing a bag the same" {
   change =
     each("BAG red 25 70x45x28", "BAG blue 5 70x45x28", "REMOVE red", "ANSWER others yes", "QUOTE")
   with_server(() => {
-    get_quote("a", "P3LD9W de Groot", "red 25")
+    begin_and_quote("a", "P3LD9W de Groot", "red 25")
     expect send("a", change).contains("OK ")
     expect status("a", "ACCEPT 1") == "ERR stale_quote"
   })
@@ -285,7 +282,7 @@ test "any change cancels the quote, even weighing a bag the same" {
 
 test "a bag that's reweighed over the limit gets no tag" {
   with_server(() => {
-    get_quote("a", "P3LD9W de Groot", "red 20")
+    begin_and_quote("a", "P3LD9W de Groot", "red 20")
     weigh("a", "red 31")
     expect status("a", "QUOTE") == "ERR over_limit"
     for number in 0..3 { expect status("a", "ACCEPT {number}") == "ERR stale_quote" }
@@ -307,7 +304,7 @@ test "a bag whose last reading was refused gets no tag for an earlier one" {
     "STROLLER a 46.25 70x45x28",
   )
   with_server(() => {
-    get_quote("a", "B5ZN4T Müller", "a 20")
+    begin_and_quote("a", "B5ZN4T Müller", "a 20")
     expect status("a", refused) == "ERR bad_arguments"
     expect status("a", "ACCEPT 1") == "ERR stale_quote"
     expect send("a", "QUOTE") == """
@@ -326,7 +323,7 @@ test "after a reading with no usable label, no bag gets a tag for an earlier one
   refused = each("BAG Red 46 70x45x28", "BAG 46 70x45x28", "BAG 46.25 70x45x28", "BAG")
   with_server(() => {
     expect status("a", refused) == "ERR bad_arguments"
-    get_quote("a", "P3LD9W de Groot", "red 20")
+    begin_and_quote("a", "P3LD9W de Groot", "red 20")
     expect status("a", refused) == "ERR bad_arguments"
     expect status("a", "ACCEPT 1") == "ERR stale_quote"
     expect send("a", "QUOTE").starts_with("REWEIGH red\nERR misread ")
@@ -351,7 +348,7 @@ fn Damage.apply(self, field: Str) -> Text {
 test "a bag that reads over the limit gets no tag, whichever fields are damaged" {
   label = each("red", "2")
   with_server(() => {
-    get_quote("a", "P3LD9W de Groot", "other 20")
+    begin_and_quote("a", "P3LD9W de Groot", "other 20")
     weigh("a", "{label} 20")
     expect status("a", "QUOTE") == "OK quote"
 
@@ -370,7 +367,7 @@ test "a refused reading of a new bag only cancels the quote" {
   refused = each("BAG blue 46.25 70x45x28", "BAG blue", "BAG 2 0.0 70x45x28")
   with_server(() => {
     expect status("a", refused) == "ERR bad_arguments"
-    get_quote("a", "P3LD9W de Groot", "red 25")
+    begin_and_quote("a", "P3LD9W de Groot", "red 25")
     expect status("a", refused) == "ERR bad_arguments"
     expect status("a", "ACCEPT 1") == "ERR stale_quote"
     expect status("a", "QUOTE") == "OK quote"
@@ -381,7 +378,7 @@ test "a refused reading of a new bag only cancels the quote" {
 test "a reading that's too long or isn't text ends the visit" {
   line = each(concat(["BAG red 46 70x45x28", " ".repeat(600)]), concat(["BAG red 4", [0xff]]))
   with_server(() => {
-    get_quote("a", "P3LD9W de Groot", "red 25")
+    begin_and_quote("a", "P3LD9W de Groot", "red 25")
     reply = write_bytes("a", concat([line, "\nACCEPT 1\n"]), 10s)
     expect reply.is_closed() and not reply.bytes().contains("TAG")
     expect status("b", "PARTY P3LD9W de Groot") == "OK party"
@@ -390,8 +387,8 @@ test "a reading that's too long or isn't text ends the visit" {
 
 test "the last party's quote number doesn't accept the next party's quote" {
   with_server(() => {
-    get_quote("a", "P3LD9W de Groot", "red 25")
-    get_quote("a", "K7QX2M Rivera", "blue 20")
+    begin_and_quote("a", "P3LD9W de Groot", "red 25")
+    begin_and_quote("a", "K7QX2M Rivera", "blue 20")
     expect status("a", "ACCEPT 1") == "ERR stale_quote"
     expect status("a", "ACCEPT 2") == "OK accepted"
   })
@@ -400,7 +397,7 @@ test "the last party's quote number doesn't accept the next party's quote" {
 test "when kiosks accept at once, a booking is checked in once, and no number is shared" {
   with_server(() => {
     for i, booking in ["P3LD9W de Groot", "P3LD9W de Groot", "K7QX2M Rivera"] {
-      get_quote("kiosk-{i}", booking, "red 20")
+      begin_and_quote("kiosk-{i}", booking, "red 20")
     }
 
     replies = simulate(only: [], () => tasks.map_index(3, i => send("kiosk-{i}", "ACCEPT 1")))
@@ -412,7 +409,7 @@ test "when kiosks accept at once, a booking is checked in once, and no number is
 
 test "no tag is issued while the disk is full, and the quote still stands" {
   with_server(() => {
-    get_quote("a", "P3LD9W de Groot", "red 25")
+    begin_and_quote("a", "P3LD9W de Groot", "red 25")
     set_disk_fault(:full)
     expect send("a", "ACCEPT 1").starts_with("ERR down ")
     set_disk_fault(:ok)
@@ -422,7 +419,7 @@ test "no tag is issued while the disk is full, and the quote still stands" {
 
 test "tags are sent once they're saved, and don't wait for the requests behind them" {
   with_server(() => {
-    get_quote("a", "P3LD9W de Groot", "red 25")
+    begin_and_quote("a", "P3LD9W de Groot", "red 25")
     set_disk_fault(:slow(2s))
     reply = send(
       "a",
@@ -445,7 +442,7 @@ test "tags are sent once they're saved, and don't wait for the requests behind t
 // This runs many times, with a crash, a power loss or a disk fault at each step of the save.
 test "whatever fails, a check-in is saved whole or not at all, and a tag that was sent is kept" {
   with_server(() => {
-    get_quote("a", "P3LD9W de Groot", "red 25")
+    begin_and_quote("a", "P3LD9W de Groot", "red 25")
     reply = simulate(() => send("a", "ACCEPT 1"))
 
     later = send("b", "PARTY P3LD9W de Groot")
@@ -458,7 +455,7 @@ test "whatever fails, a check-in is saved whole or not at all, and a tag that wa
 
 test "joining cancels the quote, asks the questions again and pools the allowances" {
   with_server(() => {
-    get_quote("a", "P3LD9W de Groot", "red 20")
+    begin_and_quote("a", "P3LD9W de Groot", "red 20")
     weigh("a", "blue 20")
     expect send("a", "QUOTE").ends_with("OK quote number=2 fee=40")
 
@@ -477,10 +474,10 @@ test "joining cancels the quote, asks the questions again and pools the allowanc
 
 test "a booking that can't join leaves the quote standing" {
   with_server(() => {
-    get_quote("other", "K7QX2M Rivera", "blue 20")
+    begin_and_quote("other", "K7QX2M Rivera", "blue 20")
     expect status("other", "ACCEPT 1") == "OK accepted"
 
-    get_quote("a", "P3LD9W de Groot", "red 20")
+    begin_and_quote("a", "P3LD9W de Groot", "red 20")
     expect status("a", "JOIN p3ld9w de Groot") == "ERR already_joined"
     expect status("a", "JOIN B5ZN4T Müller") == "ERR other_flights"
     expect status("a", "JOIN K7QX2M Smith") == "ERR not_found"
@@ -491,11 +488,8 @@ test "a booking that can't join leaves the quote standing" {
 
 test "a booking's allowance isn't used both alone and in a party" {
   with_server(() => {
-    get_quote("kiosk-0", "P3LD9W de Groot", "red 20")
-    begin("kiosk-1", "K7QX2M Rivera")
-    expect status("kiosk-1", "JOIN P3LD9W de Groot") == "OK party"
-    answer_safely("kiosk-1")
-    weigh("kiosk-1", "blue 20")
+    begin_and_quote("kiosk-0", "P3LD9W de Groot", "red 20")
+    begin("kiosk-1", [riveras, tom], ["blue 20"])
     expect status("kiosk-1", "QUOTE") == "OK quote"
 
     replies = simulate(only: [], () => tasks.map_index(2, i => status("kiosk-{i}", "ACCEPT 1")))
@@ -509,11 +503,10 @@ test "a booking's allowance isn't used both alone and in a party" {
 
 test "a tag isn't repeated while its bag is too heavy for a flight, and the last visit ends" {
   with_server(() => {
-    issued = check_in([tom], ["BAG a 29 70x45x28"]) else panic("the bag can fly")
-    expect issued.ends_with("\nOK checked_in fee=45")
+    issued = check_in([tom], ["a 29"], fee: 45)
 
     restart_with(file => { flight_in(edit file, "KA88").max_kg = 28.9 })
-    get_quote("a", riveras, "red 20")
+    begin_and_quote("a", riveras, "red 20")
     expect send("a", "PARTY {tom}") == flights_changed
     expect status("a", "QUOTE") == "ERR no_party"
     expect status("a", "ACCEPT 1") == "ERR no_party"
@@ -525,7 +518,7 @@ test "a tag isn't repeated while its bag is too heavy for a flight, and the last
 
 test "a tag isn't repeated while its bag is too large for a flight" {
   with_server(() => {
-    issued = check_in([tom], ["BAG a 29 70x45x28"])
+    issued = check_in([tom], ["a 29"])
     restart_with(file => { flight_in(edit file, "KA88").max_cm = 142 })
     expect send("a", "PARTY {tom}") == flights_changed
     restart_with(file => { flight_in(edit file, "KA88").max_cm = 143 })
@@ -535,7 +528,7 @@ test "a tag isn't repeated while its bag is too large for a flight" {
 
 test "a tag isn't repeated while it would read differently, but the booking stays checked in" {
   with_server(() => {
-    issued = check_in([tom], ["BAG a 29 70x45x28"])
+    issued = check_in([tom], ["a 29"])
     restart_with(file => { booking_in(edit file, "P3LD9W").flights = ["KA12"] })
     expect send("a", "PARTY {tom}") == flights_changed
     expect status("a", "PARTY P3LD9W Smith") == "ERR not_found"
@@ -552,8 +545,7 @@ test "a tag isn't repeated while it would read differently, but the booking stay
 
 test "nobody in a party gets its tags while one of its bookings has changed or gone" {
   with_server(() => {
-    issued = check_in([riveras, tom], ["BAG a 20 70x45x28"]) else panic("the bag can fly")
-    expect issued.ends_with("\nOK checked_in fee=0")
+    issued = check_in([riveras, tom], ["a 20"], fee: 0)
 
     restart_with(file => { booking_in(edit file, "P3LD9W").flights = ["KA12"] })
     for booking in [riveras, tom] { expect send("a", "PARTY {booking}") == flights_changed }
@@ -568,7 +560,7 @@ test "nobody in a party gets its tags while one of its bookings has changed or g
 }
 
 test "a change to customs that wouldn't show on a tag leaves it good" {
-  (reading, number) = each(("STROLLER s 8 95x50x30", "KA410"), ("BAG a 29 70x45x28", "KA88"))
+  (reading, number) = each(("STROLLER s 8 95x50x30", "KA410"), ("a 29", "KA88"))
   with_server(() => {
     issued = check_in([tom], [reading])
     restart_with(file => {
@@ -593,7 +585,7 @@ table Member | reference: Str | surname: Str {
 
 // One is the heavier and the other the larger, so a limit may stop either alone.
 table Item | reading: Str            | kg: Weight | cm: Centimeters {
-  bag      | "BAG a 29 70x45x28"     | 29         | 143
+  bag      | "a 29"                  | 29         | 143
   stroller | "STROLLER s 8 95x50x30" | 8          | 175
 }
 
@@ -681,7 +673,6 @@ test "tags are repeated exactly when they name the party's travelers, and each b
   with_server(() => {
     issued = groups.map(group => {
       check_in(group.map(member => "{member.reference} {member.surname}"), readings)
-        else panic("they can all fly")
     })
 
     restart_with(file => {
@@ -695,9 +686,7 @@ test "tags are repeated exactly when they name the party's travelers, and each b
     for i, group in groups {
       twins = group.map(member => send("a", "PARTY {twin(member.reference)} {member.surname}"))
       is_good = names(twins.join("\n")).has_all(names(issued[i])) and group.all(member => {
-        not changes.has(:canceled(member))
-          and check_in(["{twin(member.reference)} {member.surname}"], readings) is some(fresh)
-          and routing(fresh) == routing(issued[i])
+        not changes.has(:canceled(member)) and fresh_routing(member, readings) == routing(issued[i])
       })
 
       for member in group {
@@ -716,6 +705,19 @@ test "tags are repeated exactly when they name the party's travelers, and each b
       }
     }
   })
+}
+
+// Checks the bags in on this booking's twin, and returns where they go. It's none if there's no
+// quote for them.
+fn fresh_routing(member: Member, bags: [Str]) -> Text? {
+  expect status("a", "PARTY {twin(member.reference)} {member.surname}") == "OK party"
+  answer_safely("a")
+  for bag in bags { weigh("a", bag) }
+  if status("a", "QUOTE") != "OK quote" { return none }
+
+  accepted = send("a", get_quote("a"))
+  expect accepted.count("TAG ") == bags.size
+  routing(accepted)
 }
 
 fn twin(reference: Str) -> Text { "T{reference[1..]}" }
@@ -760,7 +762,7 @@ type Steps = List<Step> where it.size <= 12
 // Tom has one included bag, and his second flight's limit is 30 kg.
 test "a visit agrees with a plain list of the latest readings" (steps: Steps) {
   with_server(() => {
-    get_quote("a", "P3LD9W de Groot", "red 20")
+    begin_and_quote("a", "P3LD9W de Groot", "red 20")
     var latest = Map.of_pairs([(Color.red, Reading.light)])
     var is_cleared = true, number = 1, stands = true
 
@@ -815,7 +817,7 @@ test "a visit agrees with a plain list of the latest readings" (steps: Steps) {
 
 test "AMEND lists the whole party by reference, and its bags in tag order" {
   with_server(() => {
-    _ = check_in([tom, riveras], ["STROLLER s 8 95x50x30", "BAG a 29 70x45x28"])
+    check_in([tom, riveras], ["STROLLER s 8 95x50x30", "a 29"])
     expect send("a", "AMEND {each("p3ld9w DEGROOT", riveras)}") == """
       FLIGHT KA410 MAN-ORD max_kg=32.0 max_cm=280
       FLIGHT KA88 ORD-ASE max_kg=30.0 max_cm=203
@@ -842,8 +844,8 @@ test "an AMEND that's refused still ends the last visit" {
     ("AMEND K7QX2M Rivera", "not_checked_in"),
   )
   with_server(() => {
-    pay([tom], ["a 20"], 0)
-    get_quote("a", riveras, "red 20")
+    check_in([tom], ["a 20"], fee: 0)
+    begin_and_quote("a", riveras, "red 20")
     expect status("a", request) == "ERR {refusal}"
     expect status("a", "QUOTE") == "ERR no_party"
   })
@@ -851,7 +853,7 @@ test "an AMEND that's refused still ends the last visit" {
 
 test "AMEND gives the limits that each bag is now over" {
   with_server(() => {
-    pay([tom], ["a 29", "b 20"], 85)
+    check_in([tom], ["a 29", "b 20"], fee: 85)
     restart_with(file => { flight_in(edit file, "KA88").max_kg = 23 })
     expect send("a", "AMEND {tom}").contains("""
       CHECKED a tag=0000000001 kind=bag kg=29.0 size=70x45x28
@@ -864,7 +866,7 @@ test "AMEND gives the limits that each bag is now over" {
 
 test "a party can't amend once it's split up, or a booking has gone" {
   with_server(() => {
-    pay([tom, riveras], ["a 20"], 0)
+    check_in([tom, riveras], ["a 20"], fee: 0)
     restart_with(file => { booking_in(edit file, "P3LD9W").flights = ["KA12"] })
     for booking in [riveras, tom] { expect send("a", "AMEND {booking}") == flights_changed }
     expect status("a", "QUOTE") == "ERR no_party"
@@ -888,7 +890,7 @@ test "a party that has grown can amend with up to twelve travelers" {
     (10, true, "ERR flights_changed"),
   )
   with_server(() => {
-    pay([tom, riveras], ["a 20"], 0)
+    check_in([tom, riveras], ["a 20"], fee: 0)
     restart_with(file => {
       edit booking = booking_in(edit file, "P3LD9W")
       booking.travelers = List.filled(size, booking.travelers[0])
@@ -901,7 +903,7 @@ test "a party that has grown can amend with up to twelve travelers" {
 
 test "another day's check-in can't be amended" {
   with_server(() => {
-    pay([zoe], ["a 20"], 0)
+    check_in([zoe], ["a 20"], fee: 0)
     restart_with(file => { file.date.day = 2 })
     expect status("a", "AMEND {zoe}") == "ERR not_checked_in"
   })
@@ -911,7 +913,7 @@ test "another day's check-in can't be amended" {
 
 test "an amendment's quote and advice give the fee for all the bags" {
   with_server(() => {
-    pay([tom], ["a 29"], 45)
+    check_in([tom], ["a 29"], fee: 45)
     amend("a", tom, ["b 6"])
     expect send("a", "QUOTE").ends_with("""
       SHIFT kg=6.0 from=a to=b
@@ -921,14 +923,14 @@ test "an amendment's quote and advice give the fee for all the bags" {
     for bag in ["a 23", "b 12"] { weigh("a", bag) }
     expect send("a", "QUOTE").ends_with("OK quote number=3 fee=40 due=0 refund=5")
 
-    get_quote("a", riveras, "red 20")
+    begin_and_quote("a", riveras, "red 20")
     expect send("a", "QUOTE").ends_with("OK quote number=5 fee=0")
   })
 }
 
 test "an amendment with no bags is quoted a full refund, even on a fare with no allowance" {
   with_server(() => {
-    pay([tom], ["a 29"], 45)
+    check_in([tom], ["a 29"], fee: 45)
     restart_with(file => { booking_in(edit file, "P3LD9W").travelers[0].fare = :basic })
     expect status("a", "AMEND {tom}") == "OK amending"
     expect send("a", "REMOVE a") == "OK removed bags=0"
@@ -940,7 +942,7 @@ test "an amendment with no bags is quoted a full refund, even on a fare with no 
 
 test "a refused reading puts a bag that's already checked in doubt" {
   with_server(() => {
-    pay([tom], ["a 20"], 0)
+    check_in([tom], ["a 20"], fee: 0)
     amend("a", tom, [])
     expect status("a", each("BAG a 46.25 70x45x28", "BAG")) == "ERR bad_arguments"
     expect send("a", "QUOTE").starts_with("REWEIGH a\nERR misread ")
@@ -951,7 +953,7 @@ test "a refused reading puts a bag that's already checked in doubt" {
 
 test "a forgotten bag is added once it's accepted, and survives a power failure" {
   with_server(() => {
-    pay([tom], ["a 20"], 0)
+    check_in([tom], ["a 20"], fee: 0)
     expect send("a", "AMEND {tom}") == """
       FLIGHT KA410 MAN-ORD max_kg=32.0 max_cm=280
       FLIGHT KA88 ORD-ASE max_kg=30.0 max_cm=203
@@ -963,7 +965,7 @@ test "a forgotten bag is added once it's accepted, and survives a power failure"
     expect status("a", "QUOTE") == "ERR unanswered"
     answer_safely("a")
     weigh("a", "b 15")
-    accept = quote_at("a", "fee=40 due=40 refund=0")
+    accept = get_quote("a", "fee=40 due=40 refund=0")
     expect live_tags("b", tom) == "TAG 1 a, OK checked_in fee=0"
     expect send("a", accept) == """
       KEEP 0000000001 bag=a
@@ -980,7 +982,7 @@ test "a forgotten bag is added once it's accepted, and survives a power failure"
 
 test "allowances are shared afresh, and a tag is kept until its bag changes" {
   with_server(() => {
-    pay([zoe], ["a 20", "b 20"], 0)
+    check_in([zoe], ["a 20", "b 20"], fee: 0)
     amend("a", zoe, ["a 20", "c 30"])
     expect accept_amendment("a", "fee=40 due=40 refund=0") == "KEEP 1 a, KEEP 2 b, TAG 3 c"
 
@@ -997,7 +999,7 @@ test "allowances are shared afresh, and a tag is kept until its bag changes" {
 
 test "a bag over a new limit is repacked, and its tag doesn't return with the old limit" {
   with_server(() => {
-    pay([tom], ["a 29"], 45)
+    check_in([tom], ["a 29"], fee: 45)
     restart_with(file => { flight_in(edit file, "KA88").max_kg = 23 })
     reply = send("a", "AMEND {tom}")
     expect reply.contains("x28\nLIMIT a flight=KA88 max_kg=23.0\n") and reply.ends_with(" paid=45")
@@ -1013,10 +1015,10 @@ test "a bag over a new limit is repacked, and its tag doesn't return with the ol
 
 test "a rebooked party gets new tags for nothing" {
   with_server(() => {
-    pay([tom], ["a 29"], 45)
+    check_in([tom], ["a 29"], fee: 45)
     restart_with(file => { booking_in(edit file, "P3LD9W").flights = ["KA12"] })
     amend("a", tom, [])
-    expect send("a", quote_at("a", "fee=45 due=0 refund=0")) == """
+    expect send("a", get_quote("a", "fee=45 due=0 refund=0")) == """
       VOID 0000000001 bag=a
       TAG 0000000002 bag=a kg=29.0 route=KA12:MAN-LHR collect=LHR:destination name=Tom de Groot
       OK amended fee=45 due=0 refund=0
@@ -1026,7 +1028,7 @@ test "a rebooked party gets new tags for nothing" {
 
 test "a booking that joins an amendment shares its allowances and the check-in" {
   with_server(() => {
-    pay([tom], ["a 20", "b 20"], 40)
+    check_in([tom], ["a 20", "b 20"], fee: 40)
     amend_and_join("a")
     expect accept_amendment("a", "fee=0 due=0 refund=40") == "KEEP 1 a, KEEP 2 b"
     expect live_tags("a", riveras) == "TAG 1 a, TAG 2 b, OK checked_in fee=0"
@@ -1043,23 +1045,23 @@ test "a booking that joins an amendment shares its allowances and the check-in" 
 
 test "accepting no bags cancels the check-in, and its number isn't used again" {
   with_server(() => {
-    pay([tom], ["a 29"], 45)
+    check_in([tom], ["a 29"], fee: 45)
     amend("a", tom, [])
     expect status("a", "REMOVE a") == "OK removed"
     expect send("a", "QUOTE") == "OK quote number=2 fee=0 due=0 refund=45"
     expect send("a", "ACCEPT 2") == "VOID 0000000001 bag=a\nOK amended fee=0 due=0 refund=45"
     expect status("a", "AMEND {tom}") == "ERR not_checked_in"
 
-    begin("a", tom)
+    begin("a", [tom], [])
     expect status("a", "QUOTE") == "ERR no_bags"
-    pay([tom], ["a 29"], 45)
+    check_in([tom], ["a 29"], fee: 45)
     expect live_tags("a", tom) == "TAG 2 a, OK checked_in fee=45"
   })
 }
 
 // Begins amending Tom's check-in of one bag, for $45, with this answer or with none.
 fn amend_unsafely(answer: Str?) {
-  pay([tom], ["a 25"], 45)
+  check_in([tom], ["a 25"], fee: 45)
   expect status("a", "AMEND {tom}") == "OK amending"
   if answer is some(request) { expect status("a", request) == "OK answered" }
   expect status("a", "QUOTE") == "ERR unanswered"
@@ -1069,7 +1071,7 @@ test "a party can cancel with a worrying answer, or with none" {
   with_server(() => {
     amend_unsafely(each(some("ANSWER dangerous yes"), none))
     expect status("a", "REMOVE a") == "OK removed"
-    expect send("a", quote_at("a", "fee=0 due=0 refund=45"))
+    expect send("a", get_quote("a", "fee=0 due=0 refund=45"))
       == "VOID 0000000001 bag=a\nOK amended fee=0 due=0 refund=45"
 
     expect status("a", "PARTY {tom}") == "OK party"
@@ -1081,7 +1083,7 @@ test "a bag or stroller that's weighed after a quote for none needs the safe ans
   with_server(() => {
     amend_unsafely(each(some("ANSWER dangerous yes"), none))
     expect status("a", "REMOVE a") == "OK removed"
-    accept = quote_at("a", "refund=45")
+    accept = get_quote("a", "refund=45")
     expect status("a", "{each("BAG", "STROLLER")} a 25 70x45x28") == "OK weighed"
     expect status("a", accept) == "ERR stale_quote"
     expect status("a", "QUOTE") == "ERR unanswered"
@@ -1090,10 +1092,10 @@ test "a bag or stroller that's weighed after a quote for none needs the safe ans
 
 test "the second of two kiosks is superseded, so there's only one refund" {
   with_server(() => {
-    pay([tom], ["a 29"], 45)
+    check_in([tom], ["a 29"], fee: 45)
     amend("a", tom, ["a 23"])
     amend("b", tom, ["a 22"])
-    accept = quote_at("b", "refund=45")
+    accept = get_quote("b", "refund=45")
     expect accept_amendment("a", "fee=0 due=0 refund=45") == "VOID 1 a, TAG 2 a"
     expect status("b", "ACCEPT 0") == "ERR stale_quote"
     expect status("b", accept) == "ERR superseded"
@@ -1107,29 +1109,29 @@ test "the second of two kiosks is superseded, so there's only one refund" {
 
 test "a booking that joins supersedes an amendment, though the tags and the fee are the same" {
   with_server(() => {
-    pay([tom], ["a 20"], 0)
+    check_in([tom], ["a 20"], fee: 0)
     for kiosk in ["a", "b"] { amend_and_join(kiosk) }
     expect accept_amendment("a", "fee=0 due=0 refund=0") == "KEEP 1 a"
-    expect status("b", quote_at("b", "refund=0")) == "ERR superseded"
+    expect status("b", get_quote("b", "refund=0")) == "ERR superseded"
   })
 }
 
 test "a new fee supersedes an amendment, though the tags are the same" {
   with_server(() => {
-    pay([tom], ["a 29"], 45)
+    check_in([tom], ["a 29"], fee: 45)
     restart_with(file => {
       booking_in(edit file, "P3LD9W").travelers[0].fare = :business
     })
 
     for kiosk in ["a", "b"] { amend(kiosk, tom, []) }
     expect accept_amendment("a", "fee=0 due=0 refund=45") == "KEEP 1 a"
-    expect status("b", quote_at("b", "refund=45")) == "ERR superseded"
+    expect status("b", get_quote("b", "refund=45")) == "ERR superseded"
   })
 }
 
 test "amendments that leave the bookings, tags and fee as they were supersede nothing" {
   with_server(() => {
-    pay([tom], ["a 20"], 0)
+    check_in([tom], ["a 20"], fee: 0)
     restart_with(file => { flight_in(edit file, "KA88").max_kg = 32 })
     amend("b", tom, ["c 31"])
     amend("a", tom, ["b 5"])
@@ -1143,11 +1145,11 @@ test "amendments that leave the bookings, tags and fee as they were supersede no
 
 test "nothing is amended or canceled once a joined booking has checked in by itself" {
   with_server(() => {
-    pay([tom], ["a 29"], 45)
+    check_in([tom], ["a 29"], fee: 45)
     amend_and_join("b")
     expect send("b", each("BAG a 20 70x45x28", "REMOVE a")).starts_with("OK ")
-    accept = quote_at("b", "refund=45")
-    pay([riveras], ["c 20"], 0)
+    accept = get_quote("b", "refund=45")
+    check_in([riveras], ["c 20"], fee: 0)
     for _ in 0..2 { expect status("b", accept) == "ERR checked_in" }
     expect live_tags("a", tom) == "TAG 1 a, OK checked_in fee=45"
     expect live_tags("a", riveras) == "TAG 2 c, OK checked_in fee=0"
@@ -1156,25 +1158,25 @@ test "nothing is amended or canceled once a joined booking has checked in by its
 
 test "when kiosks cancel at once, one gives the refund, and every booking can check in afresh" {
   with_server(() => {
-    pay([tom, riveras], ["a 29"], 45)
+    check_in([tom, riveras], ["a 29"], fee: 45)
     for i, booking in [tom, riveras, tom] {
       amend("kiosk-{i}", booking, [])
       expect status("kiosk-{i}", "REMOVE a") == "OK removed"
-      expect quote_at("kiosk-{i}", "refund=45") == "ACCEPT 1"
+      expect get_quote("kiosk-{i}", "refund=45") == "ACCEPT 1"
     }
 
     replies = simulate(only: [], () => tasks.map_index(3, i => status("kiosk-{i}", "ACCEPT 1")))
     expect replies.sorted() == ["ERR superseded", "ERR superseded", "OK amended"]
-    for booking in [tom, riveras] { pay([booking], ["a 20"], 0) }
+    for booking in [tom, riveras] { check_in([booking], ["a 20"], fee: 0) }
   })
 }
 
 test "a booking that joins an amendment and checks in at once does only one" {
   with_server(() => {
-    pay([tom], ["a 20", "b 20"], 40)
+    check_in([tom], ["a 20", "b 20"], fee: 40)
     amend_and_join("kiosk-0")
-    expect quote_at("kiosk-0", "refund=40") == "ACCEPT 1"
-    get_quote("kiosk-1", riveras, "c 20")
+    expect get_quote("kiosk-0", "refund=40") == "ACCEPT 1"
+    begin_and_quote("kiosk-1", riveras, "c 20")
 
     replies = simulate(only: [], () => tasks.map_index(2, i => status("kiosk-{i}", "ACCEPT 1")))
     expect replies == ["OK amended", "ERR checked_in"]
@@ -1186,9 +1188,9 @@ test "a booking that joins an amendment and checks in at once does only one" {
 
 test "nothing is amended while the disk is full, and the quote still stands" {
   with_server(() => {
-    pay([tom], ["a 29"], 45)
+    check_in([tom], ["a 29"], fee: 45)
     amend("a", tom, ["a 23"])
-    accept = quote_at("a", "refund=45")
+    accept = get_quote("a", "refund=45")
     set_disk_fault(:full)
     expect send("a", accept).starts_with("ERR down ")
     expect live_tags("b", tom) == "TAG 1 a, OK checked_in fee=45"
@@ -1203,10 +1205,10 @@ test "whatever fails, an amendment is saved for every booking or none, and one t
     (["REMOVE a", "REMOVE b"], "OK party"),
   )
   with_server(() => {
-    pay([tom, riveras], ["a 20", "b 29"], 45)
+    check_in([tom, riveras], ["a 20", "b 29"], fee: 45)
     amend("a", tom, [])
     for request in requests { expect send("a", request).starts_with("OK ") }
-    accept = quote_at("a", "refund=45")
+    accept = get_quote("a", "refund=45")
     reply = simulate(() => send("a", accept))
 
     later = live_tags("b", tom)
@@ -1226,7 +1228,7 @@ test "one tag is reprinted at any kiosk, with no visit, fee or new number" {
     OK reprinted
     """
   with_server(() => {
-    pay([tom], ["a 20", "b 15"], 40)
+    check_in([tom], ["a 20", "b 15"], fee: 40)
     expect send("b", "REPRINT 0000000002 de Groot") == reprinted
     expect send("b", "REPRINT 2 DEGROOT") == reprinted
 
@@ -1234,15 +1236,14 @@ test "one tag is reprinted at any kiosk, with no visit, fee or new number" {
     expect send("a", "REPRINT 2 DEGROOT") == reprinted
     expect status("a", "QUOTE") == "ERR no_party"
     expect live_tags("a", tom) == "TAG 1 a, TAG 2 b, OK checked_in fee=40"
-    pay([zoe], ["z 20"], 0)
+    check_in([zoe], ["z 20"], fee: 0)
     expect live_tags("a", zoe) == "TAG 3 z, OK checked_in fee=0"
   })
 }
 
 test "any surname in the party will do, and a wrong one looks the same as a wrong number" {
   with_server(() => {
-    issued = check_in([riveras, tom], ["BAG a 20 70x45x28", "STROLLER pram 8.4 70x45x28"])
-      else panic("they can both fly")
+    issued = check_in([riveras, tom], ["a 20", "STROLLER pram 8.4 70x45x28"])
     pram = reprint_of(issued, 2)
     expect pram.contains(" collect=ORD:aircraft_door,ASE:aircraft_door ")
     for surname in ["Rivera", "de Groot"] { expect send("a", "REPRINT 2 {surname}") == pram }
@@ -1254,8 +1255,8 @@ test "any surname in the party will do, and a wrong one looks the same as a wron
 
 test "a reprint leaves another party's quote standing, even if it's refused or malformed" {
   with_server(() => {
-    issued = check_in([tom], ["BAG a 20 70x45x28"]) else panic("the bag can fly")
-    get_quote("b", zoe, "z 20")
+    issued = check_in([tom], ["a 20"])
+    begin_and_quote("b", zoe, "z 20")
     expect send("b", "REPRINT 1 de Groot") == reprint_of(issued, 1)
     expect send("b", "REPRINT 1 Smith") == not_found
     for short in ["REPRINT", "REPRINT 1"] { expect status("b", short) == "ERR bad_arguments" }
@@ -1269,9 +1270,9 @@ test "a reprint leaves another party's quote standing, even if it's refused or m
 
 test "an amendment makes no difference to a reprint until it's accepted" {
   with_server(() => {
-    issued = check_in([tom], ["BAG a 20 70x45x28"]) else panic("the bag can fly")
+    issued = check_in([tom], ["a 20"])
     amend("a", tom, ["b 15"])
-    accept = quote_at("a", "fee=40 due=40 refund=0")
+    accept = get_quote("a", "fee=40 due=40 refund=0")
     for kiosk in ["a", "b"] {
       expect send(kiosk, "REPRINT 1 de Groot") == reprint_of(issued, 1)
       expect send(kiosk, "REPRINT 2 de Groot") == not_found
@@ -1286,7 +1287,7 @@ test "an amendment makes no difference to a reprint until it's accepted" {
 
 test "a booking that joins by an amendment can reprint the tags that were kept" {
   with_server(() => {
-    issued = check_in([tom], ["BAG a 20 70x45x28"]) else panic("the bag can fly")
+    issued = check_in([tom], ["a 20"])
     expect issued.contains(" name=Tom de Groot\n")
     expect send("a", "REPRINT 1 Rivera") == not_found
     amend_and_join("a")
@@ -1298,7 +1299,7 @@ test "a booking that joins by an amendment can reprint the tags that were kept" 
 
 test "a voided tag isn't reprinted, even once the same bag is checked in again" {
   with_server(() => {
-    issued = check_in([tom], ["BAG a 20 70x45x28"]) else panic("the bag can fly")
+    issued = check_in([tom], ["a 20"])
     amend("a", tom, ["a 21"])
     expect send("a", "REPRINT 1 de Groot") == reprint_of(issued, 1)
     expect accept_amendment("a", "fee=0 due=0 refund=0") == "VOID 1 a, TAG 2 a"
@@ -1307,7 +1308,7 @@ test "a voided tag isn't reprinted, even once the same bag is checked in again" 
     amend("a", tom, [])
     expect status("a", "REMOVE a") == "OK removed"
     expect accept_amendment("a", "fee=0 due=0 refund=0") == "VOID 2 a"
-    pay([tom], ["a 20"], 0)
+    check_in([tom], ["a 20"], fee: 0)
     restart_with(_ => {})
     for number in [1, 2] { expect send("a", "REPRINT {number} de Groot") == not_found }
     expect status("a", "REPRINT 3 de Groot") == "OK reprinted"
@@ -1316,10 +1317,10 @@ test "a voided tag isn't reprinted, even once the same bag is checked in again" 
 
 test "another day's tag isn't reprinted for a booking with the same reference" {
   with_server(() => {
-    pay([tom], ["a 20"], 0)
+    check_in([tom], ["a 20"], fee: 0)
     restart_with(file => { file.date.day = 2 })
     expect send("a", "REPRINT 1 de Groot") == not_found
-    pay([tom], ["a 20"], 0)
+    check_in([tom], ["a 20"], fee: 0)
     expect send("a", "REPRINT 1 de Groot") == not_found
     expect status("a", "REPRINT 2 de Groot") == "OK reprinted"
   })
@@ -1327,9 +1328,9 @@ test "another day's tag isn't reprinted for a booking with the same reference" {
 
 test "no tag is reprinted while one of its party's bags can't fly, and the visit goes on" {
   with_server(() => {
-    pay([tom], ["a 29", "b 20"], 85)
+    check_in([tom], ["a 29", "b 20"], fee: 85)
     restart_with(file => { flight_in(edit file, "KA88").max_kg = 28.9 })
-    get_quote("a", zoe, "z 20")
+    begin_and_quote("a", zoe, "z 20")
     for number in [1, 2] {
       expect send("a", "REPRINT {number} de Groot") == flights_changed
     }
@@ -1341,7 +1342,7 @@ test "no tag is reprinted while one of its party's bags can't fly, and the visit
 
 test "a reprint goes by the surnames as now loaded, however many, and has the name as issued" {
   with_server(() => {
-    issued = check_in([riveras, tom], ["BAG a 20 70x45x28"]) else panic("the bag can fly")
+    issued = check_in([riveras, tom], ["a 20"])
     expect issued.contains(" name=Tom de Groot\n")
     restart_with(file => {
       for edit booking in file.bookings { booking.travelers = List.filled(12, traveler(:basic)) }
@@ -1360,9 +1361,9 @@ test "a reprint goes by the surnames as now loaded, however many, and has the na
 
 test "while the disk is full, the saved tag is reprinted and the unsaved one isn't" {
   with_server(() => {
-    issued = check_in([tom], ["BAG a 20 70x45x28"]) else panic("the bag can fly")
+    issued = check_in([tom], ["a 20"])
     amend("a", tom, ["a 21"])
-    accept = quote_at("a", "refund=0")
+    accept = get_quote("a", "refund=0")
     set_disk_fault(:full)
     expect status("a", accept) == "ERR down"
     expect send("a", "REPRINT 1 de Groot") == reprint_of(issued, 1)
@@ -1374,10 +1375,9 @@ test "while the disk is full, the saved tag is reprinted and the unsaved one isn
 
 test "reprints that race an amendment always get its kept tag, and never a mixed-up one" {
   with_server(() => {
-    issued =
-      check_in([tom], ["BAG a 20 70x45x28", "BAG b 15 70x45x28"]) else panic("they can both fly")
+    issued = check_in([tom], ["a 20", "b 15"])
     amend("kiosk-0", tom, ["a 21"])
-    accept = quote_at("kiosk-0", "refund=0")
+    accept = get_quote("kiosk-0", "refund=0")
 
     replies = simulate(only: [], () => tasks.map_index(4, i => {
       send("kiosk-{i}", if i == 0 { accept } else { "REPRINT {i} de Groot" })
@@ -1400,8 +1400,7 @@ fn restart_without(given_name: Str) {
 
 test "tags aren't repeated while their traveler is off the booking, and an amendment replaces them" {
   with_server(() => {
-    issued = check_in([riveras], ["BAG a 20 70x45x28", "BAG b 20 70x45x28"])
-      else panic("they can both fly")
+    issued = check_in([riveras], ["a 20", "b 20"])
     expect issued.count(" name=Ana Rivera\n") == 2 and issued.ends_with(" fee=0")
 
     restart_without("Leo")
@@ -1425,7 +1424,7 @@ test "tags aren't repeated while their traveler is off the booking, and an amend
 test "a tag is good while its traveler is on any of the party's bookings, but not a stranger's" {
   (moves_to, is_good) = each(("P3LD9W", true), ("B5ZN4T", false))
   with_server(() => {
-    issued = check_in([tom, riveras], ["BAG a 20 70x45x28"]) else panic("the bag can fly")
+    issued = check_in([tom, riveras], ["a 20"])
     expect issued.contains(" name=Ana Rivera\n")
     restart_with(file => {
       ana = booking_in(edit file, "K7QX2M").travelers.remove(0)
@@ -1468,9 +1467,9 @@ fn ask_after_hanging_up(accept: Str) -> (Text, Text) {
 
 test "an amendment whose reply is lost is charged for exactly if it's saved" {
   with_server(() => {
-    pay([tom], ["a 20"], 0)
+    check_in([tom], ["a 20"], fee: 0)
     amend("a", tom, ["b 15"])
-    answers = ask_after_hanging_up(quote_at("a", "fee=40 due=40 refund=0"))
+    answers = ask_after_hanging_up(get_quote("a", "fee=40 due=40 refund=0"))
     expect answers == ("OK saved fee=40 due=40 refund=0", "TAG 1 a, TAG 2 b, OK checked_in fee=40")
       or answers == (not_saved, "TAG 1 a, OK checked_in fee=0")
   })
@@ -1478,7 +1477,7 @@ test "an amendment whose reply is lost is charged for exactly if it's saved" {
 
 test "a first check-in whose reply is lost is charged for exactly if it's saved" {
   with_server(() => {
-    get_quote("a", tom, "a 25")
+    begin_and_quote("a", tom, "a 25")
     (told, shown) = ask_after_hanging_up("ACCEPT 1")
     expect (told == "OK saved fee=45 due=45 refund=0" and shown == "TAG 1 a, OK checked_in fee=45")
       or (told == not_saved and shown.ends_with("OK party"))
@@ -1487,11 +1486,11 @@ test "a first check-in whose reply is lost is charged for exactly if it's saved"
 
 test "of two kiosks that remove the same bag, only the one that saved it gives the refund" {
   with_server(() => {
-    pay([tom], ["a 20", "b 15"], 40)
+    check_in([tom], ["a 20", "b 15"], fee: 40)
     for kiosk in ["left", "right"] {
       amend(kiosk, tom, [])
       expect status(kiosk, "REMOVE b") == "OK removed"
-      expect quote_at(kiosk, "fee=0 due=0 refund=40") == "ACCEPT 1"
+      expect get_quote(kiosk, "fee=0 due=0 refund=40") == "ACCEPT 1"
     }
 
     expect send("left", "ACCEPT 1 r1").ends_with("\nOK amended fee=0 due=0 refund=40")
@@ -1503,10 +1502,10 @@ test "of two kiosks that remove the same bag, only the one that saved it gives t
 
 test "a cancellation that meets a failing disk is refunded exactly if it's saved" {
   with_server(() => {
-    pay([tom], ["a 25"], 45)
+    check_in([tom], ["a 25"], fee: 45)
     amend("a", tom, [])
     expect status("a", "REMOVE a") == "OK removed"
-    accept = quote_at("a", "refund=45")
+    accept = get_quote("a", "refund=45")
     set_disk_fault(:error)
     expect status("a", "{accept} r1") == "ERR down"
     expect status("a", "OUTCOME r1") == "ERR down"
@@ -1529,7 +1528,7 @@ test "each receipt keeps its own amounts through later amendments, and on anothe
     "OK saved fee=0 due=0 refund=45",
   ]
   with_server(() => {
-    get_quote("a", tom, "a 25")
+    begin_and_quote("a", tom, "a 25")
     expect status("a", "ACCEPT 1 r1") == "OK accepted"
     for i, request in ["BAG b 15 70x45x28", "REMOVE b", "REMOVE a"] {
       amend("a", tom, [])
@@ -1546,7 +1545,7 @@ test "each receipt keeps its own amounts through later amendments, and on anothe
 
 test "a used or malformed receipt leaves the quote standing, and a used one stays used" {
   with_server(() => {
-    get_quote("a", tom, "a 25")
+    begin_and_quote("a", tom, "a 25")
     expect send("a", "OUTCOME r1") == not_saved
     expect status("a", "ACCEPT 1 r1") == "ERR receipt_used"
     expect status("a", "OUTCOME") == "ERR bad_arguments"
@@ -1563,7 +1562,7 @@ test "a used or malformed receipt leaves the quote standing, and a used one stay
     expect outline(send("a", "ACCEPT 1 r2")) == "TAG 1 a, OK accepted fee=45"
 
     restart_with(_ => {})
-    get_quote("a", zoe, "z 20")
+    begin_and_quote("a", zoe, "z 20")
     for used in ["r1", "r2"] { expect status("a", "ACCEPT 1 {used}") == "ERR receipt_used" }
     expect outline(send("a", "ACCEPT 1")) == "TAG 2 z, OK accepted fee=0"
   })
@@ -1572,7 +1571,7 @@ test "a used or malformed receipt leaves the quote standing, and a used one stay
 test "a receipt is 1 to 40 letters, digits and hyphens" {
   receipt = each("-", "0", "az09-".repeat(8))
   with_server(() => {
-    get_quote("a", tom, "a 25")
+    begin_and_quote("a", tom, "a 25")
     expect status("a", "ACCEPT 1 {receipt}") == "OK accepted"
     expect send("a", "OUTCOME {receipt}") == "OK saved fee=45 due=45 refund=0"
   })
@@ -1580,14 +1579,14 @@ test "a receipt is 1 to 40 letters, digits and hyphens" {
 
 test "receipt_used comes before checked_in and superseded, which don't use a receipt up" {
   with_server(() => {
-    for kiosk in ["a", "b"] { get_quote(kiosk, tom, "a 25") }
+    for kiosk in ["a", "b"] { begin_and_quote(kiosk, tom, "a 25") }
     expect status("a", "ACCEPT 1 r1") == "OK accepted"
     expect status("b", "ACCEPT 1 r1") == "ERR receipt_used"
     expect status("b", "ACCEPT 1 r2") == "ERR checked_in"
 
     for kiosk in ["a", "b"] {
       amend(kiosk, tom, ["a 20"])
-      expect quote_at(kiosk, "refund=45") == "ACCEPT 2"
+      expect get_quote(kiosk, "refund=45") == "ACCEPT 2"
     }
 
     expect status("a", "ACCEPT 2 r2") == "OK amended"
@@ -1596,17 +1595,17 @@ test "receipt_used comes before checked_in and superseded, which don't use a rec
 
     // An amendment that changes nothing is still a save.
     amend("b", tom, [])
-    expect status("b", "{quote_at("b", "refund=0")} r3") == "OK amended"
+    expect status("b", "{get_quote("b", "refund=0")} r3") == "OK amended"
     expect send("b", "OUTCOME r3") == "OK saved fee=0 due=0 refund=0"
   })
 }
 
 test "when kiosks accept with the same receipt at once, only one is saved" {
   with_server(() => {
-    pay([tom], ["a 25"], 45)
+    check_in([tom], ["a 25"], fee: 45)
     amend("kiosk-0", tom, ["a 20"])
-    expect quote_at("kiosk-0", "refund=45") == "ACCEPT 1"
-    get_quote("kiosk-1", riveras, "a 25")
+    expect get_quote("kiosk-0", "refund=45") == "ACCEPT 1"
+    begin_and_quote("kiosk-1", riveras, "a 25")
 
     replies = simulate(only: [], () => tasks.map_index(2, i => status("kiosk-{i}", "ACCEPT 1 r1")))
     told = send("a", "OUTCOME r1")
@@ -1623,10 +1622,10 @@ test "when kiosks accept with the same receipt at once, only one is saved" {
 
 test "while the disk fails, a receipt that's used up keeps its outcome and is still refused" {
   with_server(() => {
-    get_quote("a", tom, "a 25")
+    begin_and_quote("a", tom, "a 25")
     expect status("a", "ACCEPT 1 r1") == "OK accepted"
     expect send("a", "OUTCOME r2") == not_saved
-    get_quote("b", zoe, "z 20")
+    begin_and_quote("b", zoe, "z 20")
 
     set_disk_fault(each(:error, :full))
     expect status("b", "ACCEPT 1 r3") == "ERR down"
@@ -1649,9 +1648,9 @@ test "whatever fails, an outcome never changes, and settling by it pays just the
   (paid, requests) =
     each((0, ["BAG a 25 70x45x28", "BAG a 25 70x45x28"]), (45, ["BAG b 15 70x45x28", "REMOVE a"]))
   with_server(() => {
-    if paid > 0 { pay([tom], ["a 25"], paid) }
+    if paid > 0 { check_in([tom], ["a 25"], fee: paid) }
     for i, request in requests {
-      if paid > 0 { amend("kiosk-{i}", tom, []) } else { begin("kiosk-{i}", tom) }
+      if paid > 0 { amend("kiosk-{i}", tom, []) } else { begin("kiosk-{i}", [tom], []) }
       expect send("kiosk-{i}", request).starts_with("OK ")
       expect status("kiosk-{i}", "QUOTE") == "OK quote"
     }
@@ -1762,7 +1761,7 @@ fn Model.visit(edit self, turn: Turn) {
   extra = if pieces.size == 2 and not members.has(:ana) { 40 } else { 0 }
   fee = extra + 45 * pieces.count(piece => piece.load is :heavy)
   answer_safely(kiosk)
-  request = quote_at(kiosk, amounts(found, fee))
+  request = get_quote(kiosk, amounts(found, fee))
   @waiting[turn.kiosk] = Waiting { request, delivery: turn.delivery, found, members, pieces, fee }
 }
 

@@ -11,21 +11,22 @@ pub fn send(kiosk: Str, request: Str) -> Text {
   write_bytes(kiosk, "{request}\n", 10s).bytes().utf8_lossy().trim_end()
 }
 
-// Returns the first two words of the reply's last line, such as "ERR not_found".
-pub fn status(kiosk: Str, request: Str) -> Text {
-  reply = send(kiosk, request)
-  words = (reply.lines().last() else "").words().list()
-  words.first_items(2).join(" ")
+pub fn status(kiosk: Str, request: Str) -> Text { status_of(send(kiosk, request)) }
+
+// Weighs a bag of an ordinary size, given as its label and weight, or a stroller, given as its
+// whole request.
+pub fn weigh(kiosk: Str, bag: Str) {
+  request = if bag.starts_with("STROLLER ") { Text(bag) } else { "BAG {bag} 70x45x28" }
+  expect status(kiosk, request) == "OK weighed"
 }
 
-// Weighs a bag of an ordinary size, given as its label and weight.
-pub fn weigh(kiosk: Str, bag: Str) { expect status(kiosk, "BAG {bag} 70x45x28") == "OK weighed" }
-
-// Gets a quote that ends with these amounts, and returns the request that would accept it.
-pub fn quote_at(kiosk: Str, amounts: Str) -> Text {
+// Gets a quote, which has to end with any amounts that are given. Returns the request that would
+// accept it.
+pub fn get_quote(kiosk: Str, amounts: Str? = none) -> ignorable Text {
   reply = send(kiosk, "QUOTE")
-  expect reply.ends_with(" {amounts}")
-  "ACCEPT {(reply.cut_text("OK quote number=").1 else panic("it's a quote")).cut(' ').0}"
+  expect status_of(reply) == "OK quote"
+  if amounts is some(ending) { expect reply.ends_with(" {ending}") }
+  "ACCEPT {int_field(reply, "number")}"
 }
 
 pub fn live_tags(kiosk: Str, booking: Str) -> Text { outline(send(kiosk, "PARTY {booking}")) }
@@ -38,39 +39,28 @@ pub fn answer_safely(kiosk: Str) {
   }
 }
 
-// Identifies a party, and gives the safe answer to each question.
-pub fn begin(kiosk: Str, booking: Str) {
-  expect status(kiosk, "PARTY {booking}") == "OK party"
+// Begins a visit for these bookings together, gives the safe answers and weighs these bags.
+pub fn begin(kiosk: Str, party: [Text], bags: [Str]) {
+  expect status(kiosk, "PARTY {party[0]}") == "OK party"
+  for booking in party[1..] { expect status(kiosk, "JOIN {booking}") == "OK party" }
   answer_safely(kiosk)
+  for bag in bags { weigh(kiosk, bag) }
 }
 
-// Gets as far as quote 1, for one bag.
-pub fn get_quote(kiosk: Str, booking: Str, bag: Str) {
-  begin(kiosk, booking)
-  weigh(kiosk, bag)
-  expect status(kiosk, "QUOTE") == "OK quote"
+// Where most scenes start: a booking has a quote for one bag.
+pub fn begin_and_quote(kiosk: Str, booking: Text, bag: Str) {
+  begin(kiosk, [booking], [bag])
+  get_quote(kiosk)
 }
 
-// Checks the bookings in together at kiosk "a". Returns the reply that PARTY should then get, or
-// none if they get no quote.
-pub fn check_in(party: [Text], readings: [Str]) -> Text? {
-  expect status("a", "PARTY {party[0]}") == "OK party"
-  for booking in party[1..] { expect status("a", "JOIN {booking}") == "OK party" }
-  answer_safely("a")
-  for reading in readings { expect status("a", reading) == "OK weighed" }
-
-  quote = send("a", "QUOTE")
-  number = (try quote.cut_text("OK quote number=").1).cut(' ').0
-  accepted = send("a", "ACCEPT {number}")
-  expect accepted.count("TAG ") == readings.size
+// A whole visit at kiosk "a", for this fee if one is given. Returns the reply that PARTY should
+// then get.
+pub fn check_in(party: [Text], bags: [Str], fee: Int? = none) -> ignorable Text {
+  begin("a", party, bags)
+  accepted = send("a", get_quote("a"))
+  expect accepted.count("TAG ") == bags.size
+  if fee is some(dollars) { expect accepted.ends_with("\nOK accepted fee={dollars}") }
   accepted.replace("OK accepted", "OK checked_in")
-}
-
-// Checks in bags of an ordinary size, each given as its label and weight, for this fee.
-pub fn pay(party: [Text], bags: [Str], fee: Int) {
-  readings = bags.map(bag => "BAG {bag} 70x45x28")
-  issued = check_in(party, readings.map(reading => reading[..])) else panic("they can all fly")
-  expect issued.ends_with(" fee={fee}")
 }
 
 // Begins an amendment, gives the safe answers and weighs these bags.
@@ -89,7 +79,7 @@ pub fn amend_and_join(kiosk: Str) {
 
 // Accepts an amendment for these amounts, and outlines what became of the tags.
 pub fn accept_amendment(kiosk: Str, amounts: Str) -> Text {
-  reply = send(kiosk, quote_at(kiosk, amounts))
+  reply = send(kiosk, get_quote(kiosk, amounts))
   last_line = "\nOK amended {amounts}"
   expect reply.ends_with(last_line)
   outline(reply.trim_suffix(last_line))
@@ -106,6 +96,12 @@ pub const flights_changed =
 
 pub const toms_tag = "TAG 0000000001 bag=red kg=25.0 route=KA410:MAN-ORD,KA88:ORD-ASE"
   + " collect=ORD:customs,ASE:destination name=Tom de Groot"
+
+// The first two words of the reply's last line, such as "ERR not_found".
+fn status_of(reply: Str) -> Text {
+  words = (reply.lines().last() else "").words().list()
+  words.first_items(2).join(" ")
+}
 
 // Shortens each line about a tag, as in "KEEP 1 a", and joins the lines with commas.
 pub fn outline(reply: Str) -> Text {

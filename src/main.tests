@@ -14,7 +14,9 @@ import ./scenes/kiosks {
   flights_changed, get_quote, live_tags, net_payment, not_found, not_saved, outline, reprint_of,
   send, status, toms_tag, weigh,
 }
-import ./scenes/sample_day { booking_in, flight_in, restart_with, riveras, tom, zoe }
+import ./scenes/sample_day {
+  booking_in, flight_in, Joinable, remove_booking, restart_with, riveras, SampleBooking, tom, zoe,
+}
 
 with scenarios
 
@@ -31,7 +33,7 @@ pub fn with_server(scenario: fn()) {
 
 test "a line that isn't a command closes the connection, and the lines after it aren't run" {
   with_server(() => {
-    reply = write_bytes("stranger", "HELLO\nPARTY K7QX2M Rivera\n", 1s)
+    reply = write_bytes("stranger", "HELLO\nPARTY {riveras}\n", 1s)
     expect reply.bytes() == "ERR unknown_command That isn't a command.\n"
     expect reply.is_closed()
   })
@@ -42,16 +44,16 @@ test "QUIT and an overlong line each close the connection" {
     quit = write_bytes("a", "QUIT\r\n", 1s)
     expect quit.bytes() == "OK goodbye\n" and quit.is_closed()
 
-    long = write_bytes("b", "PARTY K7QX2M {"x".repeat(600)}\n", 1s)
+    long = write_bytes("b", "PARTY {riveras.reference} {"x".repeat(600)}\n", 1s)
     expect long.bytes().starts_with("ERR line_too_long") and long.is_closed()
   })
 }
 
 test "a kiosk may be silent for a quarter of an hour" {
   with_server(() => {
-    expect status("a", "PARTY K7QX2M Rivera") == "OK party"
+    expect status("a", "PARTY {riveras}") == "OK party"
     wait(14m, jumps: 10)
-    expect status("a", "PARTY K7QX2M Rivera") == "OK party"
+    expect status("a", "PARTY {riveras}") == "OK party"
     wait(16m, jumps: 10)
     expect write_bytes("a", "", 1s).bytes().starts_with("ERR timed_out")
   })
@@ -59,7 +61,7 @@ test "a kiosk may be silent for a quarter of an hour" {
 
 test "a shutdown doesn't wait for an idle kiosk" {
   with_server(() => {
-    expect status("a", "PARTY K7QX2M Rivera") == "OK party"
+    expect status("a", "PARTY {riveras}") == "OK party"
     since = checkpoint()
     send_sigterm()
     expect since.exit_codes() == [0]
@@ -83,37 +85,37 @@ test "PARTY lists the flights and the travelers" {
 
 test "a wrong surname looks the same as a wrong reference" {
   with_server(() => {
-    expect status("a", "PARTY K7QX2M Smith") == "ERR not_found"
-    expect send("a", "PARTY K7QX2M Smith") == send("a", "PARTY ZZZZZZ Smith")
-    expect status("a", "PARTY K7QX2M") == "ERR bad_arguments"
+    expect status("a", "PARTY {riveras.reference} Smith") == "ERR not_found"
+    expect send("a", "PARTY {riveras.reference} Smith") == send("a", "PARTY ZZZZZZ Smith")
+    expect status("a", "PARTY {riveras.reference}") == "ERR bad_arguments"
   })
 }
 
 test "a surname can be typed on a plain keyboard, and is shown as it was booked" {
   with_server(() => {
-    reply = send("a", "PARTY B5ZN4T MULLER")
+    reply = send("a", "PARTY {zoe.reference} MULLER")
     expect reply.contains(" name=Zoë Müller\n") and reply.ends_with("\nOK party")
     for surname in ["Mueller", "Mull", "-"] {
-      expect status("a", "PARTY B5ZN4T {surname}") == "ERR not_found"
+      expect status("a", "PARTY {zoe.reference} {surname}") == "ERR not_found"
     }
 
-    expect status("a", "PARTY K7QX2M Rivera") == "OK party"
-    expect status("a", "JOIN P3LD9W DEGROOT") == "OK party"
+    expect status("a", "PARTY {riveras}") == "OK party"
+    expect status("a", "JOIN {tom.reference} DEGROOT") == "OK party"
   })
 }
 
 test "a failed lookup still ends the last party's visit" {
   with_server(() => {
-    expect status("a", "PARTY K7QX2M Rivera") == "OK party"
-    expect status("a", "PARTY K7QX2M Smith") == "ERR not_found"
+    expect status("a", "PARTY {riveras}") == "OK party"
+    expect status("a", "PARTY {riveras.reference} Smith") == "ERR not_found"
     expect status("a", "ANSWER packed yes") == "ERR no_party"
   })
 }
 
 test "a malformed PARTY still ends the last party's visit" {
-  malformed = each("PARTY", "PARTY B5ZN4T")
+  malformed = each("PARTY", "PARTY {zoe.reference}")
   with_server(() => {
-    begin_and_quote("a", "P3LD9W de Groot", "red 25")
+    begin_and_quote("a", tom, "red 25")
     expect status("a", malformed) == "ERR bad_arguments"
     expect status("a", "BAG blue 20 70x45x28") == "ERR no_party"
     expect status("a", "ACCEPT 1") == "ERR no_party"
@@ -124,7 +126,7 @@ test "a malformed PARTY still ends the last party's visit" {
 
 test "each question is asked until it gets the safe answer" {
   with_server(() => {
-    expect status("a", "PARTY K7QX2M Rivera") == "OK party"
+    expect status("a", "PARTY {riveras}") == "OK party"
     expect send("a", "ANSWER packed yes").starts_with("ASK others ")
     expect send("a", "ANSWER others no").starts_with("ASK dangerous ")
     expect send("a", "ANSWER dangerous yes") == """
@@ -147,7 +149,7 @@ test "an answer that's refused doesn't leave an earlier one in force" {
     ("ANSWER", "packed"),
   )
   with_server(() => {
-    begin_and_quote("a", "P3LD9W de Groot", "red 25")
+    begin_and_quote("a", tom, "red 25")
     expect status("a", refused) == "ERR bad_arguments"
     expect status("a", "ACCEPT 1") == "ERR stale_quote"
     expect status("a", "QUOTE") == "ERR unanswered"
@@ -164,7 +166,7 @@ test "an answer that's refused doesn't leave an earlier one in force" {
 test "a label names one bag, which can be reweighed or removed" {
   with_server(() => {
     expect status("a", "BAG red 20 70x45x28") == "ERR no_party"
-    expect status("a", "PARTY K7QX2M Rivera") == "OK party"
+    expect status("a", "PARTY {riveras}") == "OK party"
     expect send("a", "BAG red 20 70x45x28") == "OK weighed bags=1"
     expect send("a", "STROLLER pram 8.5 95x50x30") == "OK weighed bags=2"
     expect send("a", "BAG red 21 70x45x28") == "OK weighed bags=2"
@@ -175,7 +177,7 @@ test "a label names one bag, which can be reweighed or removed" {
 
 test "weighing a bag names each flight whose limit it's over" {
   with_server(() => {
-    expect status("a", "PARTY K7QX2M Rivera") == "OK party"
+    expect status("a", "PARTY {riveras}") == "OK party"
     expect send("a", "BAG red 30 103x50x50") == "OK weighed bags=1"
     expect send("a", "BAG red 30.1 104x50x50") == """
       LIMIT red flight=KA88 max_kg=30.0
@@ -187,7 +189,7 @@ test "weighing a bag names each flight whose limit it's over" {
 
 test "a party with the most bags can still reweigh one" {
   with_server(() => {
-    expect status("a", "PARTY K7QX2M Rivera") == "OK party"
+    expect status("a", "PARTY {riveras}") == "OK party"
     for index in 0..24 {
       expect status("a", "BAG b{index} 20 70x45x28") == "OK weighed"
     }
@@ -201,7 +203,7 @@ test "a party with the most bags can still reweigh one" {
 
 test "a quote says whose allowance each bag uses, and what it pays" {
   with_server(() => {
-    begin("a", ["K7QX2M Rivera"], ["red 20", "small 9.5"])
+    begin("a", [riveras], ["red 20", "small 9.5"])
     expect status("a", "BAG skis 29 160x20x20") == "OK weighed"
     expect send("a", "QUOTE") == """
       ASSIGN red kg=20.0 traveler=1 allowance=included extra=0 overweight=0 oversize=0
@@ -216,7 +218,7 @@ test "a quote says whose allowance each bag uses, and what it pays" {
 
 test "a quote needs every answer and a bag" {
   with_server(() => {
-    begin("a", ["P3LD9W de Groot"], [])
+    begin("a", [tom], [])
     expect status("a", "QUOTE") == "ERR no_bags"
     weigh("a", "red 20")
     expect status("a", "ANSWER others yes") == "OK answered"
@@ -228,7 +230,7 @@ test "a quote needs every answer and a bag" {
 
 test "there's no quote while a bag is over the second flight's limit" {
   with_server(() => {
-    begin("a", ["P3LD9W de Groot"], ["red 30.1"])
+    begin("a", [tom], ["red 30.1"])
     expect send("a", "QUOTE") == """
       LIMIT red flight=KA88 max_kg=30.0
       ERR over_limit A bag is over a flight's limit. Repack it or remove it.
@@ -240,7 +242,7 @@ test "there's no quote while a bag is over the second flight's limit" {
 
 test "a party with a bag over the limit is told how to repack it" {
   with_server(() => {
-    begin("a", ["K7QX2M Rivera"], ["red 31", "blue 12"])
+    begin("a", [riveras], ["red 31", "blue 12"])
     expect send("a", "QUOTE") == """
       LIMIT red flight=KA88 max_kg=30.0
       SHIFT kg=8.0 from=red to=blue
@@ -256,16 +258,16 @@ test "a party with a bag over the limit is told how to repack it" {
 
 test "accepting issues the tags and ends the visit, and they survive a power failure" {
   with_server(() => {
-    begin_and_quote("a", "P3LD9W de Groot", "red 25")
+    begin_and_quote("a", tom, "red 25")
     expect send("a", "ACCEPT 1") == "{toms_tag}\nOK accepted fee=45"
     expect status("a", "ACCEPT 1") == "ERR no_party"
 
     power_loss()
     start([])
-    expect send("b", "PARTY P3LD9W de Groot") == "{toms_tag}\nOK checked_in fee=45"
+    expect send("b", "PARTY {tom}") == "{toms_tag}\nOK checked_in fee=45"
     expect status("b", "BAG blue 20 70x45x28") == "ERR no_party"
 
-    begin_and_quote("b", "K7QX2M Rivera", "blue 20")
+    begin_and_quote("b", riveras, "blue 20")
     expect send("b", "ACCEPT 1").starts_with("TAG 0000000002 bag=blue ")
   })
 }
@@ -274,7 +276,7 @@ test "any change cancels the quote, even weighing a bag the same" {
   change =
     each("BAG red 25 70x45x28", "BAG blue 5 70x45x28", "REMOVE red", "ANSWER others yes", "QUOTE")
   with_server(() => {
-    begin_and_quote("a", "P3LD9W de Groot", "red 25")
+    begin_and_quote("a", tom, "red 25")
     expect send("a", change).contains("OK ")
     expect status("a", "ACCEPT 1") == "ERR stale_quote"
   })
@@ -282,7 +284,7 @@ test "any change cancels the quote, even weighing a bag the same" {
 
 test "a bag that's reweighed over the limit gets no tag" {
   with_server(() => {
-    begin_and_quote("a", "P3LD9W de Groot", "red 20")
+    begin_and_quote("a", tom, "red 20")
     weigh("a", "red 31")
     expect status("a", "QUOTE") == "ERR over_limit"
     for number in 0..3 { expect status("a", "ACCEPT {number}") == "ERR stale_quote" }
@@ -304,7 +306,7 @@ test "a bag whose last reading was refused gets no tag for an earlier one" {
     "STROLLER a 46.25 70x45x28",
   )
   with_server(() => {
-    begin_and_quote("a", "B5ZN4T Müller", "a 20")
+    begin_and_quote("a", zoe, "a 20")
     expect status("a", refused) == "ERR bad_arguments"
     expect status("a", "ACCEPT 1") == "ERR stale_quote"
     expect send("a", "QUOTE") == """
@@ -323,7 +325,7 @@ test "after a reading with no usable label, no bag gets a tag for an earlier one
   refused = each("BAG Red 46 70x45x28", "BAG 46 70x45x28", "BAG 46.25 70x45x28", "BAG")
   with_server(() => {
     expect status("a", refused) == "ERR bad_arguments"
-    begin_and_quote("a", "P3LD9W de Groot", "red 20")
+    begin_and_quote("a", tom, "red 20")
     expect status("a", refused) == "ERR bad_arguments"
     expect status("a", "ACCEPT 1") == "ERR stale_quote"
     expect send("a", "QUOTE").starts_with("REWEIGH red\nERR misread ")
@@ -348,7 +350,7 @@ fn Damage.apply(self, field: Str) -> Text {
 test "a bag that reads over the limit gets no tag, whichever fields are damaged" {
   label = each("red", "2")
   with_server(() => {
-    begin_and_quote("a", "P3LD9W de Groot", "other 20")
+    begin_and_quote("a", tom, "other 20")
     weigh("a", "{label} 20")
     expect status("a", "QUOTE") == "OK quote"
 
@@ -367,7 +369,7 @@ test "a refused reading of a new bag only cancels the quote" {
   refused = each("BAG blue 46.25 70x45x28", "BAG blue", "BAG 2 0.0 70x45x28")
   with_server(() => {
     expect status("a", refused) == "ERR bad_arguments"
-    begin_and_quote("a", "P3LD9W de Groot", "red 25")
+    begin_and_quote("a", tom, "red 25")
     expect status("a", refused) == "ERR bad_arguments"
     expect status("a", "ACCEPT 1") == "ERR stale_quote"
     expect status("a", "QUOTE") == "OK quote"
@@ -378,17 +380,17 @@ test "a refused reading of a new bag only cancels the quote" {
 test "a reading that's too long or isn't text ends the visit" {
   line = each(concat(["BAG red 46 70x45x28", " ".repeat(600)]), concat(["BAG red 4", [0xff]]))
   with_server(() => {
-    begin_and_quote("a", "P3LD9W de Groot", "red 25")
+    begin_and_quote("a", tom, "red 25")
     reply = write_bytes("a", concat([line, "\nACCEPT 1\n"]), 10s)
     expect reply.is_closed() and not reply.bytes().contains("TAG")
-    expect status("b", "PARTY P3LD9W de Groot") == "OK party"
+    expect status("b", "PARTY {tom}") == "OK party"
   })
 }
 
 test "the last party's quote number doesn't accept the next party's quote" {
   with_server(() => {
-    begin_and_quote("a", "P3LD9W de Groot", "red 25")
-    begin_and_quote("a", "K7QX2M Rivera", "blue 20")
+    begin_and_quote("a", tom, "red 25")
+    begin_and_quote("a", riveras, "blue 20")
     expect status("a", "ACCEPT 1") == "ERR stale_quote"
     expect status("a", "ACCEPT 2") == "OK accepted"
   })
@@ -396,9 +398,7 @@ test "the last party's quote number doesn't accept the next party's quote" {
 
 test "when kiosks accept at once, a booking is checked in once, and no number is shared" {
   with_server(() => {
-    for i, booking in ["P3LD9W de Groot", "P3LD9W de Groot", "K7QX2M Rivera"] {
-      begin_and_quote("kiosk-{i}", booking, "red 20")
-    }
+    for i, booking in [tom, tom, riveras] { begin_and_quote("kiosk-{i}", booking, "red 20") }
 
     replies = simulate(only: [], () => tasks.map_index(3, i => send("kiosk-{i}", "ACCEPT 1")))
     expect replies.map(reply => Text(reply.first_bytes(14))).sorted()
@@ -409,7 +409,7 @@ test "when kiosks accept at once, a booking is checked in once, and no number is
 
 test "no tag is issued while the disk is full, and the quote still stands" {
   with_server(() => {
-    begin_and_quote("a", "P3LD9W de Groot", "red 25")
+    begin_and_quote("a", tom, "red 25")
     set_disk_fault(:full)
     expect send("a", "ACCEPT 1").starts_with("ERR down ")
     set_disk_fault(:ok)
@@ -419,13 +419,13 @@ test "no tag is issued while the disk is full, and the quote still stands" {
 
 test "tags are sent once they're saved, and don't wait for the requests behind them" {
   with_server(() => {
-    begin_and_quote("a", "P3LD9W de Groot", "red 25")
+    begin_and_quote("a", tom, "red 25")
     set_disk_fault(:slow(2s))
     reply = send(
       "a",
       """
         ACCEPT 1
-        PARTY K7QX2M Rivera
+        PARTY {riveras}
         ANSWER packed yes
         ANSWER others no
         ANSWER dangerous no
@@ -442,10 +442,10 @@ test "tags are sent once they're saved, and don't wait for the requests behind t
 // This runs many times, with a crash, a power loss or a disk fault at each step of the save.
 test "whatever fails, a check-in is saved whole or not at all, and a tag that was sent is kept" {
   with_server(() => {
-    begin_and_quote("a", "P3LD9W de Groot", "red 25")
+    begin_and_quote("a", tom, "red 25")
     reply = simulate(() => send("a", "ACCEPT 1"))
 
-    later = send("b", "PARTY P3LD9W de Groot")
+    later = send("b", "PARTY {tom}")
     was_saved = later == "{toms_tag}\nOK checked_in fee=45"
     expect was_saved or (later.ends_with("OK party") and not reply.contains("TAG"))
   })
@@ -455,18 +455,18 @@ test "whatever fails, a check-in is saved whole or not at all, and a tag that wa
 
 test "joining cancels the quote, asks the questions again and pools the allowances" {
   with_server(() => {
-    begin_and_quote("a", "P3LD9W de Groot", "red 20")
+    begin_and_quote("a", tom, "red 20")
     weigh("a", "blue 20")
     expect send("a", "QUOTE").ends_with("OK quote number=2 fee=40")
 
-    expect send("a", "JOIN K7QX2M Rivera").contains("TRAVELER 4 fare=infant name=Mia Rivera")
+    expect send("a", "JOIN {riveras}").contains("TRAVELER 4 fare=infant name=Mia Rivera")
     expect status("a", "ACCEPT 2") == "ERR stale_quote"
     expect status("a", "QUOTE") == "ERR unanswered"
     answer_safely("a")
     expect send("a", "QUOTE").ends_with("OK quote number=3 fee=0")
 
     accepted = send("a", "ACCEPT 3")
-    for booking in ["P3LD9W de Groot", "K7QX2M Rivera"] {
+    for booking in [tom, riveras] {
       expect send("b", "PARTY {booking}") == accepted.replace("accepted", "checked_in")
     }
   })
@@ -474,27 +474,27 @@ test "joining cancels the quote, asks the questions again and pools the allowanc
 
 test "a booking that can't join leaves the quote standing" {
   with_server(() => {
-    begin_and_quote("other", "K7QX2M Rivera", "blue 20")
+    begin_and_quote("other", riveras, "blue 20")
     expect status("other", "ACCEPT 1") == "OK accepted"
 
-    begin_and_quote("a", "P3LD9W de Groot", "red 20")
+    begin_and_quote("a", tom, "red 20")
     expect status("a", "JOIN p3ld9w de Groot") == "ERR already_joined"
-    expect status("a", "JOIN B5ZN4T Müller") == "ERR other_flights"
-    expect status("a", "JOIN K7QX2M Smith") == "ERR not_found"
-    expect status("a", "JOIN K7QX2M Rivera") == "ERR checked_in"
+    expect status("a", "JOIN {zoe}") == "ERR other_flights"
+    expect status("a", "JOIN {riveras.reference} Smith") == "ERR not_found"
+    expect status("a", "JOIN {riveras}") == "ERR checked_in"
     expect status("a", "ACCEPT 1") == "OK accepted"
   })
 }
 
 test "a booking's allowance isn't used both alone and in a party" {
   with_server(() => {
-    begin_and_quote("kiosk-0", "P3LD9W de Groot", "red 20")
+    begin_and_quote("kiosk-0", tom, "red 20")
     begin("kiosk-1", [riveras, tom], ["blue 20"])
     expect status("kiosk-1", "QUOTE") == "OK quote"
 
     replies = simulate(only: [], () => tasks.map_index(2, i => status("kiosk-{i}", "ACCEPT 1")))
     expect replies.sorted() == ["ERR checked_in", "OK accepted"]
-    expect status("b", "PARTY K7QX2M Rivera")
+    expect status("b", "PARTY {riveras}")
       == if replies[1] == "OK accepted" { "OK checked_in" } else { "OK party" }
   })
 }
@@ -529,9 +529,9 @@ test "a tag isn't repeated while its bag is too large for a flight" {
 test "a tag isn't repeated while it would read differently, but the booking stays checked in" {
   with_server(() => {
     issued = check_in([tom], ["a 29"])
-    restart_with(file => { booking_in(edit file, "P3LD9W").flights = ["KA12"] })
+    restart_with(file => { booking_in(edit file, tom).flights = ["KA12"] })
     expect send("a", "PARTY {tom}") == flights_changed
-    expect status("a", "PARTY P3LD9W Smith") == "ERR not_found"
+    expect status("a", "PARTY {tom.reference} Smith") == "ERR not_found"
 
     restart_with(file => { flight_in(edit file, "KA410").customs = false })
     expect send("a", "PARTY {tom}") == flights_changed
@@ -547,10 +547,10 @@ test "nobody in a party gets its tags while one of its bookings has changed or g
   with_server(() => {
     issued = check_in([riveras, tom], ["a 20"], fee: 0)
 
-    restart_with(file => { booking_in(edit file, "P3LD9W").flights = ["KA12"] })
+    restart_with(file => { booking_in(edit file, tom).flights = ["KA12"] })
     for booking in [riveras, tom] { expect send("a", "PARTY {booking}") == flights_changed }
 
-    restart_with(file => file.bookings.retain(booking => booking.reference != "P3LD9W"))
+    restart_with(file => remove_booking(edit file, tom))
     expect send("a", "PARTY {riveras}") == flights_changed
     expect status("a", "PARTY {tom}") == "ERR not_found"
 
@@ -578,11 +578,6 @@ table Leg | number: Str {
   unused  | "KA700"
 }
 
-table Member | reference: Str | surname: Str {
-  ana        | "K7QX2M"       | "Rivera"
-  tom        | "P3LD9W"       | "de Groot"
-}
-
 // One is the heavier and the other the larger, so a limit may stop either alone.
 table Item | reading: Str            | kg: Weight | cm: Centimeters {
   bag      | "a 29"                  | 29         | 143
@@ -600,10 +595,10 @@ type Change =
   | customs(Leg)
   | origin(Leg)
   | destination(Leg)
-  | later_flight(Member, Leg)
-  | rebooked(Member, Legs)
-  | canceled(Member)
-  | replaced(Member, Seat, moves_to: Member?)
+  | later_flight(Joinable, Leg)
+  | rebooked(Joinable, Legs)
+  | canceled(Joinable)
+  | replaced(Joinable, Seat, moves_to: Joinable?)
 
 type Changes = List<Change> where it.size <= 3
 
@@ -637,7 +632,7 @@ fn BookingsFile.apply(edit self, change: Change) {
       edit booking = @bookings.first_where(each => each.reference == member.reference) else return
       booking.flights = legs.map(leg => FlightNumber(leg.number))
     }
-    :canceled(member) => @bookings.retain(booking => booking.reference != member.reference)
+    :canceled(member) => remove_booking(edit self, member)
 
     // Whoever takes the seat has the same name in capitals, so the same surname finds the booking.
     :replaced(member, seat, moves_to) => {
@@ -669,11 +664,9 @@ test "tags are repeated exactly when they name the party's travelers, and each b
   changes: Changes,
 ) {
   readings = Set.of(items).map(item => item.reading)
-  groups: List<List<Member>> = if is_joined { [[:ana, :tom]] } else { [[:ana], [:tom]] }
+  groups: List<List<SampleBooking>> = if is_joined { [[riveras, tom]] } else { [[riveras], [tom]] }
   with_server(() => {
-    issued = groups.map(group => {
-      check_in(group.map(member => "{member.reference} {member.surname}"), readings)
-    })
+    issued = groups.map(group => check_in(group, readings))
 
     restart_with(file => {
       for change in changes { file.apply(change) }
@@ -690,7 +683,7 @@ test "tags are repeated exactly when they name the party's travelers, and each b
       })
 
       for member in group {
-        reply = send("a", "PARTY {member.reference} {member.surname}")
+        reply = send("a", "PARTY {member}")
         if changes.has(:canceled(member)) {
           expect reply == not_found
         } else {
@@ -709,7 +702,7 @@ test "tags are repeated exactly when they name the party's travelers, and each b
 
 // Checks the bags in on this booking's twin, and returns where they go. It's none if there's no
 // quote for them.
-fn fresh_routing(member: Member, bags: [Str]) -> Text? {
+fn fresh_routing(member: Joinable, bags: [Str]) -> Text? {
   expect status("a", "PARTY {twin(member.reference)} {member.surname}") == "OK party"
   answer_safely("a")
   for bag in bags { weigh("a", bag) }
@@ -762,7 +755,7 @@ type Steps = List<Step> where it.size <= 12
 // Tom has one included bag, and his second flight's limit is 30 kg.
 test "a visit agrees with a plain list of the latest readings" (steps: Steps) {
   with_server(() => {
-    begin_and_quote("a", "P3LD9W de Groot", "red 20")
+    begin_and_quote("a", tom, "red 20")
     var latest = Map.of_pairs([(Color.red, Reading.light)])
     var is_cleared = true, number = 1, stands = true
 
@@ -818,7 +811,7 @@ test "a visit agrees with a plain list of the latest readings" (steps: Steps) {
 test "AMEND lists the whole party by reference, and its bags in tag order" {
   with_server(() => {
     check_in([tom, riveras], ["STROLLER s 8 95x50x30", "a 29"])
-    expect send("a", "AMEND {each("p3ld9w DEGROOT", riveras)}") == """
+    expect send("a", "AMEND {each("p3ld9w DEGROOT", "{riveras}")}") == """
       FLIGHT KA410 MAN-ORD max_kg=32.0 max_cm=280
       FLIGHT KA88 ORD-ASE max_kg=30.0 max_cm=203
       TRAVELER 1 fare=plus name=Ana Rivera
@@ -838,10 +831,10 @@ test "AMEND lists the whole party by reference, and its bags in tag order" {
 
 test "an AMEND that's refused still ends the last visit" {
   (request, refusal) = each(
-    ("AMEND P3LD9W Smith", "not_found"),
-    ("AMEND P3LD9W", "bad_arguments"),
+    ("AMEND {tom.reference} Smith", "not_found"),
+    ("AMEND {tom.reference}", "bad_arguments"),
     ("AMEND", "bad_arguments"),
-    ("AMEND K7QX2M Rivera", "not_checked_in"),
+    ("AMEND {riveras}", "not_checked_in"),
   )
   with_server(() => {
     check_in([tom], ["a 20"], fee: 0)
@@ -867,11 +860,11 @@ test "AMEND gives the limits that each bag is now over" {
 test "a party can't amend once it's split up, or a booking has gone" {
   with_server(() => {
     check_in([tom, riveras], ["a 20"], fee: 0)
-    restart_with(file => { booking_in(edit file, "P3LD9W").flights = ["KA12"] })
+    restart_with(file => { booking_in(edit file, tom).flights = ["KA12"] })
     for booking in [riveras, tom] { expect send("a", "AMEND {booking}") == flights_changed }
     expect status("a", "QUOTE") == "ERR no_party"
 
-    restart_with(file => file.bookings.retain(booking => booking.reference != "P3LD9W"))
+    restart_with(file => remove_booking(edit file, tom))
     expect send("a", "AMEND {riveras}") == flights_changed
     expect status("a", "AMEND {tom}") == "ERR not_found"
 
@@ -892,7 +885,7 @@ test "a party that has grown can amend with up to twelve travelers" {
   with_server(() => {
     check_in([tom, riveras], ["a 20"], fee: 0)
     restart_with(file => {
-      edit booking = booking_in(edit file, "P3LD9W")
+      edit booking = booking_in(edit file, tom)
       booking.travelers = List.filled(size, booking.travelers[0])
       if is_split { booking.flights = ["KA12"] }
     })
@@ -931,7 +924,7 @@ test "an amendment's quote and advice give the fee for all the bags" {
 test "an amendment with no bags is quoted a full refund, even on a fare with no allowance" {
   with_server(() => {
     check_in([tom], ["a 29"], fee: 45)
-    restart_with(file => { booking_in(edit file, "P3LD9W").travelers[0].fare = :basic })
+    restart_with(file => { booking_in(edit file, tom).travelers[0].fare = :basic })
     expect status("a", "AMEND {tom}") == "OK amending"
     expect send("a", "REMOVE a") == "OK removed bags=0"
     expect send("a", "QUOTE") == "OK quote number=1 fee=0 due=0 refund=45"
@@ -1016,7 +1009,7 @@ test "a bag over a new limit is repacked, and its tag doesn't return with the ol
 test "a rebooked party gets new tags for nothing" {
   with_server(() => {
     check_in([tom], ["a 29"], fee: 45)
-    restart_with(file => { booking_in(edit file, "P3LD9W").flights = ["KA12"] })
+    restart_with(file => { booking_in(edit file, tom).flights = ["KA12"] })
     amend("a", tom, [])
     expect send("a", get_quote("a", "fee=45 due=0 refund=0")) == """
       VOID 0000000001 bag=a
@@ -1038,7 +1031,7 @@ test "a booking that joins an amendment shares its allowances and the check-in" 
     expect reply.contains("TRAVELER 1 fare=plus name=Ana Rivera")
     expect reply.contains("TRAVELER 4 fare=standard name=Tom de Groot")
 
-    restart_with(file => { booking_in(edit file, "P3LD9W").flights = ["KA12"] })
+    restart_with(file => { booking_in(edit file, tom).flights = ["KA12"] })
     for booking in [riveras, tom] { expect send("a", "AMEND {booking}") == flights_changed }
   })
 }
@@ -1119,9 +1112,7 @@ test "a booking that joins supersedes an amendment, though the tags and the fee 
 test "a new fee supersedes an amendment, though the tags are the same" {
   with_server(() => {
     check_in([tom], ["a 29"], fee: 45)
-    restart_with(file => {
-      booking_in(edit file, "P3LD9W").travelers[0].fare = :business
-    })
+    restart_with(file => { booking_in(edit file, tom).travelers[0].fare = :business })
 
     for kiosk in ["a", "b"] { amend(kiosk, tom, []) }
     expect accept_amendment("a", "fee=0 due=0 refund=45") == "KEEP 1 a"
@@ -1348,12 +1339,12 @@ test "a reprint goes by the surnames as now loaded, however many, and has the na
       for edit booking in file.bookings { booking.travelers = List.filled(12, traveler(:basic)) }
 
       // The tag's name is still there, but with another surname.
-      edit booking = booking_in(edit file, "P3LD9W")
+      edit booking = booking_in(edit file, tom)
       booking.travelers[11].given_name = "Tom de"
       booking.travelers[11].surname = "Groot"
     })
 
-    expect status("a", "AMEND P3LD9W Lee") == "ERR party_too_large"
+    expect status("a", "AMEND {tom.reference} Lee") == "ERR party_too_large"
     expect send("a", "REPRINT 1 Lee") == reprint_of(issued, 1)
     for surname in ["Rivera", "de Groot"] { expect send("a", "REPRINT 1 {surname}") == not_found }
   })
@@ -1394,7 +1385,7 @@ test "reprints that race an amendment always get its kept tag, and never a mixed
 
 fn restart_without(given_name: Str) {
   restart_with(file => {
-    booking_in(edit file, "K7QX2M").travelers.retain(traveler => traveler.given_name != given_name)
+    booking_in(edit file, riveras).travelers.retain(traveler => traveler.given_name != given_name)
   })
 }
 
@@ -1422,12 +1413,12 @@ test "tags aren't repeated while their traveler is off the booking, and an amend
 }
 
 test "a tag is good while its traveler is on any of the party's bookings, but not a stranger's" {
-  (moves_to, is_good) = each(("P3LD9W", true), ("B5ZN4T", false))
+  (moves_to, is_good) = each((tom, true), (zoe, false))
   with_server(() => {
     issued = check_in([tom, riveras], ["a 20"])
     expect issued.contains(" name=Ana Rivera\n")
     restart_with(file => {
-      ana = booking_in(edit file, "K7QX2M").travelers.remove(0)
+      ana = booking_in(edit file, riveras).travelers.remove(0)
       booking_in(edit file, moves_to).travelers.push(ana)
     })
 
@@ -1689,17 +1680,17 @@ type Kiosk = left | right
 type Delivery = no_receipt | heard | reply_lost | overtaken
 
 // The kiosk accepts the quote that it has waiting, if any, and then gets one for this visit.
-data Turn { kiosk: Kiosk, member: Member, joins: Bool, red: Load, blue: Load, delivery: Delivery }
+data Turn { kiosk: Kiosk, member: Joinable, joins: Bool, red: Load, blue: Load, delivery: Delivery }
 type Turns = List<Turn> where it.size <= 8
 
 data Piece { color: Color, load: Load }
-data Record { members: Set<Member>, tags: List<(Int, Piece)>, fee: Int }
+data Record { members: Set<Joinable>, tags: List<(Int, Piece)>, fee: Int }
 
 data Waiting {
   request: Text,
   delivery: Delivery,
   found: Record?,
-  members: Set<Member>,
+  members: Set<Joinable>,
   pieces: List<Piece>,
   fee: Int,
 }
@@ -1714,9 +1705,7 @@ type Model {
   unheard: Set<Text> = Set(),  // The receipts that have to be settled by OUTCOME.
 }
 
-fn Member.booking(self) -> Text { "{@reference} {@surname}" }
-
-fn Model.record_of(self, member: Member) -> Record? {
+fn Model.record_of(self, member: Joinable) -> Record? {
   @records.first_where(record => record.members.has(member))
 }
 
@@ -1732,18 +1721,15 @@ fn amounts(found: Record?, fee: Int) -> Text {
 fn Model.visit(edit self, turn: Turn) {
   kiosk = turn.kiosk.name
   found = @record_of(turn.member)
-  expect status(kiosk, "AMEND {turn.member.booking()}")
+  expect status(kiosk, "AMEND {turn.member}")
     == if found is none { "ERR not_checked_in" } else { "OK amending" }
-  if found is none {
-    expect status(kiosk, "PARTY {turn.member.booking()}") == "OK party"
-  }
+  if found is none { expect status(kiosk, "PARTY {turn.member}") == "OK party" }
 
   var members = found?.members else Set.of([turn.member])
   if turn.joins {
-    other: Member = if turn.member is :tom { :ana } else { :tom }
+    other = if turn.member == tom { riveras } else { tom }
     is_free = @record_of(other) is none
-    expect status(kiosk, "JOIN {other.booking()}")
-      == if is_free { "OK party" } else { "ERR checked_in" }
+    expect status(kiosk, "JOIN {other}") == if is_free { "OK party" } else { "ERR checked_in" }
     if is_free { members.add(other) }
   }
 
@@ -1758,7 +1744,7 @@ fn Model.visit(edit self, turn: Turn) {
   if pieces.is_empty() and found is none { return }
 
   // Ana has two included bags, and Tom has one.
-  extra = if pieces.size == 2 and not members.has(:ana) { 40 } else { 0 }
+  extra = if pieces.size == 2 and not members.has(riveras) { 40 } else { 0 }
   fee = extra + 45 * pieces.count(piece => piece.load is :heavy)
   answer_safely(kiosk)
   request = get_quote(kiosk, amounts(found, fee))
@@ -1828,7 +1814,7 @@ test "check-ins and amendments at two kiosks agree with the model, and the money
     var model = Model {}
     model.visit(Turn {
       kiosk: :left,
-      member: :tom,
+      member: tom,
       joins: false,
       red: :heavy,
       blue: :light,
@@ -1850,8 +1836,8 @@ test "check-ins and amendments at two kiosks agree with the model, and the money
 
 fn Model.compare(self) {
   expect @takings + @settled_by_outcome() == @records.sum(record => record.fee)
-  for member in Member.all {
-    reply = live_tags("a", member.booking())
+  for member in [riveras, tom] {
+    reply = live_tags("a", member)
     if @record_of(member) is some(record) {
       expect reply == listed("TAG", record.tags) + "OK checked_in fee={record.fee}"
     } else {
@@ -1876,7 +1862,7 @@ fn Model.settled_by_outcome(self) -> Int {
 }
 
 // Asks for every number so far and the next, at kiosks that may have a quote waiting.
-fn Model.compare_reprints(self, member: Member) {
+fn Model.compare_reprints(self, member: Joinable) {
   live = @record_of(member)?.tags else []
   for number in 1..=@last_number + 1 {
     expect send(Kiosk.all[number % 2].name, "REPRINT {number} {member.surname}")

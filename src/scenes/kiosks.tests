@@ -1,7 +1,7 @@
 // What the scenes share: the requests that a kiosk sends, and ways to read the replies.
 import server/scenarios { write_bytes }
 import ../fields { int_field }
-import ./sample_day { riveras, tom }
+import ./sample_day { SampleBooking, riveras, tom }
 
 // ## One request
 
@@ -29,7 +29,9 @@ pub fn get_quote(kiosk: Str, amounts: Str? = none) -> ignorable Text {
   "ACCEPT {int_field(reply, "number")}"
 }
 
-pub fn live_tags(kiosk: Str, booking: Str) -> Text { outline(send(kiosk, "PARTY {booking}")) }
+pub fn live_tags(kiosk: Str, booking: SampleBooking) -> Text {
+  outline(send(kiosk, "PARTY {booking}"))
+}
 
 // ## The steps of a visit
 
@@ -40,7 +42,7 @@ pub fn answer_safely(kiosk: Str) {
 }
 
 // Begins a visit for these bookings together, gives the safe answers and weighs these bags.
-pub fn begin(kiosk: Str, party: [Text], bags: [Str]) {
+pub fn begin(kiosk: Str, party: [SampleBooking], bags: [Str]) {
   expect status(kiosk, "PARTY {party[0]}") == "OK party"
   for booking in party[1..] { expect status(kiosk, "JOIN {booking}") == "OK party" }
   answer_safely(kiosk)
@@ -48,14 +50,14 @@ pub fn begin(kiosk: Str, party: [Text], bags: [Str]) {
 }
 
 // Where most scenes start: a booking has a quote for one bag.
-pub fn begin_and_quote(kiosk: Str, booking: Text, bag: Str) {
+pub fn begin_and_quote(kiosk: Str, booking: SampleBooking, bag: Str) {
   begin(kiosk, [booking], [bag])
   get_quote(kiosk)
 }
 
 // A whole visit at kiosk "a", for this fee if one is given. Returns the reply that PARTY should
 // then get.
-pub fn check_in(party: [Text], bags: [Str], fee: Int? = none) -> ignorable Text {
+pub fn check_in(party: [SampleBooking], bags: [Str], fee: Int? = none) -> ignorable Text {
   begin("a", party, bags)
   accepted = send("a", get_quote("a"))
   expect accepted.count("TAG ") == bags.size
@@ -64,7 +66,7 @@ pub fn check_in(party: [Text], bags: [Str], fee: Int? = none) -> ignorable Text 
 }
 
 // Begins an amendment, gives the safe answers and weighs these bags.
-pub fn amend(kiosk: Str, booking: Str, bags: [Str]) {
+pub fn amend(kiosk: Str, booking: SampleBooking, bags: [Str]) {
   expect status(kiosk, "AMEND {booking}") == "OK amending"
   answer_safely(kiosk)
   for bag in bags { weigh(kiosk, bag) }

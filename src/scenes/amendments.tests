@@ -202,6 +202,18 @@ test "a bag or stroller that's weighed after a quote for none needs the safe ans
   })
 }
 
+test "a cancellation that another booking has joined frees both, and its receipt has the refund" {
+  with_server(() => {
+    amend_unsafely(none)
+    expect status("a", "JOIN {riveras}") == "OK party"
+    expect status("a", "REMOVE a") == "OK removed"
+    expect send("a", "{get_quote("a")} r1")
+      == "VOID 0000000001 bag=a\nOK amended fee=0 due=0 refund=45"
+    expect send("a", "OUTCOME r1") == "OK saved fee=0 due=0 refund=45"
+    for booking in [tom, riveras] { expect status("a", "PARTY {booking}") == "OK party" }
+  })
+}
+
 // ## Amendments that race or fail
 
 test "the second of two kiosks is superseded, so there's only one refund" {

@@ -7,7 +7,7 @@ import ../measures { Centimeters, Weight }
 import ../samples { traveler }
 import ./kiosks {
   accept_amendment, amend, answer_safely, begin_and_quote, check_in, flights_changed, get_quote,
-  live_tags, not_found, reprint_of, send, status, weigh,
+  live_tags, not_found, outline, reprint_of, send, status, weigh,
 }
 import ./sample_day {
   booking_in, flight_in, Joinable, remove_booking, restart_with, riveras, SampleBooking, tom, zoe,
@@ -392,6 +392,30 @@ test "a rebooked party gets new tags for nothing" {
       TAG 0000000002 bag=a kg=29.0 route=KA12:MAN-LHR collect=LHR:destination name=Tom de Groot
       OK amended fee=45 due=0 refund=0
       """
+  })
+}
+
+test "even a changed accent in a traveler's name stops their tag, until an amendment replaces it" {
+  with_server(() => {
+    check_in([zoe], ["z 20"], fee: 0)
+    restart_with(file => { booking_in(edit file, zoe).travelers[0].given_name = "Zoe" })
+    expect send("a", "PARTY {zoe.reference} Muller") == flights_changed
+    expect send("a", "REPRINT 1 Muller") == flights_changed
+
+    amend("a", zoe, [])
+    reply = send("a", get_quote("a"))
+    expect outline(reply) == "VOID 1 z, TAG 2 z, OK amended fee=0 due=0 refund=0"
+    expect reply.contains(" name=Zoe Müller\n")
+  })
+}
+
+test "a changed fare leaves the tags good, and is only charged for by an amendment" {
+  with_server(() => {
+    check_in([tom], ["a 20"], fee: 0)
+    restart_with(file => { booking_in(edit file, tom).travelers[0].fare = :basic })
+    expect live_tags("a", tom) == "TAG 1 a, OK checked_in fee=0"
+    amend("a", tom, [])
+    expect send("a", get_quote("a")) == "KEEP 0000000001 bag=a\nOK amended fee=40 due=40 refund=0"
   })
 }
 

@@ -1,7 +1,7 @@
 // A visit as far as its quote: identifying the party, the questions, and weighing.
 import server/scenarios { write_bytes }
 import ../main { with_server }
-import ./kiosks { answer_safely, begin, begin_and_quote, send, status, toms_tag, weigh }
+import ./kiosks { answer_safely, begin, begin_and_quote, outline, send, status, toms_tag, weigh }
 import ./sample_day { riveras, tom, zoe }
 
 with scenarios
@@ -284,6 +284,25 @@ test "a party with a bag over the limit is told how to repack it" {
   })
 }
 
+test "a quote is refused for its answers, then for refused readings, and then for a limit" {
+  misread = "ERR misread A bag's last reading was refused. Weigh it again or remove it."
+  with_server(() => {
+    expect status("a", "PARTY {tom}") == "OK party"
+    for bag in ["a 31", "b 30"] { weigh("a", bag) }
+    expect status("a", "BAG") == "ERR bad_arguments"
+    expect send("a", "QUOTE").starts_with("ERR unanswered ")
+
+    answer_safely("a")
+    expect send("a", "QUOTE") == "REWEIGH a\nREWEIGH b\n{misread}"
+    weigh("a", "a 31")
+    expect send("a", "QUOTE") == "REWEIGH b\n{misread}"
+    expect status("a", "REMOVE b") == "OK removed"
+    expect send("a", "QUOTE").starts_with("LIMIT a flight=KA88 max_kg=30.0\nERR over_limit ")
+    weigh("a", "a 30")
+    expect send("a", "QUOTE").ends_with("OK quote number=1 fee=45")
+  })
+}
+
 // ## Which quote stands
 
 test "any change cancels the quote, even weighing a bag the same" {
@@ -293,6 +312,24 @@ test "any change cancels the quote, even weighing a bag the same" {
     begin_and_quote("a", tom, "red 25")
     expect send("a", change).contains("OK ")
     expect status("a", "ACCEPT 1") == "ERR stale_quote"
+  })
+}
+
+test "a malformed JOIN, REMOVE, QUOTE, ACCEPT or QUIT leaves the quote standing" {
+  malformed = [
+    "JOIN {riveras.reference}",
+    "REMOVE",
+    "REMOVE A",
+    "QUOTE now",
+    "ACCEPT",
+    "ACCEPT one",
+    "QUIT now",
+  ]
+  with_server(() => {
+    begin_and_quote("a", tom, "a 25")
+    for request in malformed { expect status("a", request) == "ERR bad_arguments" }
+    expect status("a", "REMOVE b") == "ERR no_such_bag"
+    expect outline(send("a", "ACCEPT 1")) == "TAG 1 a, OK accepted fee=45"
   })
 }
 

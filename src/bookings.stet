@@ -71,10 +71,9 @@ fn party_of(booking: Booking, date: time.Date, schedule: Map<Text, Flight>) -> P
 // The flights that a booking is on, or none if it isn't in the file.
 pub fn Bookings.route_of(self, reference: Str) -> Route? { @parties.get(reference)?.route }
 
-// Whether someone on the booking has exactly this full name.
+// Whether the booking is in the file, and has a traveler with this full name.
 pub fn Bookings.has_traveler(self, reference: Str, name: Str) -> Bool {
-  @parties.get(reference) is some(party)
-    and party.travelers.any(traveler => traveler.full_name() == name)
+  @parties.get(reference) is some(party) and party.has_traveler(name)
 }
 
 // The party is just these bookings, with all their travelers, and is on each one's flights.

@@ -1,12 +1,12 @@
 // Carries out one kiosk's requests. A kiosk serves one party after another on the same connection.
 import cores
 import error
-import time
 import server/rules
 import server/saved_state
 import ./amendments { Original }
 import ./bags { Bag, has_distinct_labels }
 import ./bookings { Bookings }
+import ./good_tags
 import ./parties { Party }
 import ./protocol { Lookup, Request }
 import ./questions { Question }
@@ -155,7 +155,7 @@ fn Dialogue.begin(edit self, day: Bookings, lookup: Lookup) -> Text {
     day.find(lookup.reference, lookup.surname) is some(found)
       and last saved_state.Database<State>.state(_) returned saved
       and saved.find(found) == check_in
-      and are_all_good(saved, day, found.date, check_in)
+      and good_tags.are_good(saved, day, found.date, check_in)
   }
 
   // A booking that's checked in never begins an ordinary visit, whatever became of its flights.
@@ -173,7 +173,7 @@ fn Dialogue.begin(edit self, day: Bookings, lookup: Lookup) -> Text {
   // A kiosk that lost its connection or its power can get the tags this way.
   stored = database.state()
   if stored.find(party) is some(check_in) {
-    check_still_good(stored, day, check_in)
+    good_tags.check(stored, day, check_in)
     return replies.checked_in(check_in)
   }
 
@@ -191,7 +191,7 @@ fn reprint(day: Bookings, number: Int, surname: Str) -> Text {
       and any reference in saved.references_with_tag(number) {
         day.find(reference, surname) is some(found)
           and saved.find(found) == check_in
-          and are_all_good(saved, day, found.date, check_in)
+          and good_tags.are_good(saved, day, found.date, check_in)
       }
   }
 
@@ -203,41 +203,8 @@ fn reprint(day: Bookings, number: Int, surname: Str) -> Text {
   check_in = stored.find(booking) else fail Refusal.not_found
   tag = check_in.tags.first_where(each => each.number == number) else fail Refusal.not_found
 
-  check_still_good(stored, day, check_in)
+  good_tags.check(stored, day, check_in)
   replies.reprinted(check_in, tag)
-}
-
-fn check_still_good(stored: State, day: Bookings, check_in: CheckIn) {
-  claim if succeeds {
-    every date: time.Date { are_all_good(stored, day, date, check_in) }
-  }
-
-  references = stored.references_in(check_in)
-  for reference in references {
-    route = day.route_of(reference) else fail Refusal.flights_changed
-    if not check_in.is_good_for(route) { fail Refusal.flights_changed }
-  }
-
-  for tag in check_in.tags {
-    is_flying = references.any(reference => day.has_traveler(reference, tag.traveler_name))
-    if not is_flying { fail Refusal.flights_changed }
-  }
-}
-
-// Each booking that was in the check-in is still in the file, on flights that its tags are good
-// for. And each tag is in the name of someone who's now on one of them.
-spec fn are_all_good(saved: State, day: Bookings, date: time.Date, check_in: CheckIn) -> Bool {
-  suit_flights = check_in.tags.is_empty() or every reference: Text {
-    if saved.was_in(check_in, date, reference) {
-      day.route_of(reference) is some(route) and tags.are_good(check_in, route)
-    }
-  }
-
-  suit_flights and every tag in check_in.tags {
-    any reference in saved.references_in(check_in) {
-      tag.is_for_one_of(day.travelers_of(reference))
-    }
-  }
 }
 
 fn Dialogue.begin_amending(edit self, day: Bookings, lookup: Lookup) -> Text {

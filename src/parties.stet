@@ -26,6 +26,11 @@ pub type Travelers = List<Traveler>
 
 pub data Party { references: List<Reference>, date: time.Date, route: Route, travelers: Travelers }
 
+// Whether someone in the party has exactly this full name.
+pub fn Party.has_traveler(self, name: Str) -> Bool {
+  @travelers.any(traveler => traveler.full_name() == name)
+}
+
 // Pools two parties' allowances. They have to be on the same flights, so that a bag goes to the
 // same place whoever it's assigned to.
 pub fn Party.join(edit self, other: Party) {

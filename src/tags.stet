@@ -126,7 +126,7 @@ fn CheckIn.can_keep(self, tag: Tag, quote: Quote) -> Bool {
 
   quote.bags.has(tag.bag)
     and @reads_same_on(quote.party.route, tag.bag.kind)
-    and quote.party.travelers.any(traveler => traveler.full_name() == tag.traveler_name)
+    and quote.party.has_traveler(tag.traveler_name)
 }
 
 // Whether a tag's route and collection points would be the same on these flights.
@@ -135,14 +135,14 @@ fn CheckIn.reads_same_on(self, route: Route, kind: Kind) -> Bool {
 }
 
 // Every tag would read the same on this route, and its bag is within the route's limits.
-pub spec fn are_good(check_in: CheckIn, route: Route) -> Bool {
+pub spec fn all_suit(check_in: CheckIn, route: Route) -> Bool {
   every tag in check_in.tags {
     reads_alike(route, check_in.route, tag.bag.kind) and quotes.can_fly(tag.bag, route)
   }
 }
 
-pub fn CheckIn.is_good_for(self, route: Route) -> Bool {
-  claim result == are_good(self, route)
+pub fn CheckIn.suits(self, route: Route) -> Bool {
+  claim result == all_suit(self, route)
 
   @tags.all(tag => {
     @reads_same_on(route, tag.bag.kind) and route.all(flight => flight.allows(tag.bag))

@@ -1,7 +1,5 @@
 // Carries out one kiosk's requests. A kiosk serves one party after another on the same connection.
 import cores
-import error
-import server/rules
 import server/saved_state
 import ./amendments { Original }
 import ./bags { Bag, has_distinct_labels }
@@ -11,12 +9,12 @@ import ./parties { Party }
 import ./protocol { Lookup, Request }
 import ./questions { Question }
 import ./quotes { Quote }
-import ./receipts { Outcome, Receipt }
+import ./receipts { Receipt }
 import ./refusals { Refusal }
 import ./repacking { Plan }
 import ./replies
+import ./saving { save_amendment, save_check_in, save_outcome }
 import ./state { database, State }
-import ./tags { CheckIn }
 import ./visit_steps
 import ./visits { Visit }
 
@@ -297,38 +295,6 @@ fn Dialogue.accept_amendment(
   replies.amended(original.check_in, amended)
 }
 
-// Returns once the check-in is on disk.
-fn save_check_in(quote: Quote, receipt: Receipt?) -> CheckIn fails Refusal {
-  claim before State.check_in(_, checked_in, named) { checked_in == quote and named == receipt }
-  claim if succeeds { saved_state.Database.change returned _ }
-
-  database.change(
-    rules.no_caller(),
-    (state, _) => state.check_in(quote, receipt),
-  ) catch error.Error(e) {
-    Log.line("can't save a check-in: {e}")
-    fail Refusal.down
-  }
-}
-
-// Returns once the amendment is on disk.
-fn save_amendment(original: Original, quote: Quote, receipt: Receipt?) -> CheckIn fails Refusal {
-  proved require original.is_within(quote.party)
-  claim before State.amend(_, replaced, accepted, named) {
-    replaced == original and accepted == quote and named == receipt
-  }
-
-  claim if succeeds { saved_state.Database.change returned _ }
-
-  database.change(
-    rules.no_caller(),
-    (state, _) => state.amend(original, quote, receipt),
-  ) catch error.Error(e) {
-    Log.line("can't save an amendment: {e}")
-    fail Refusal.down
-  }
-}
-
 fn tell_outcome(receipt: Receipt) -> Text {
   // A kiosk is only told what's on disk under its receipt.
   claim before replies.resolved(outcome) {
@@ -339,20 +305,4 @@ fn tell_outcome(receipt: Receipt) -> Text {
 
   // An outcome that's on disk is final, so it can be given even while nothing can be saved.
   replies.resolved(database.state().outcome_of(receipt) else save_outcome(receipt))
-}
-
-// Returns once the outcome is on disk. As a change, it waits its turn behind any ACCEPT that's
-// being saved.
-fn save_outcome(receipt: Receipt) -> Outcome fails Refusal {
-  claim if succeeds {
-    saved_state.Database.change returned _
-      and any State.close_receipt(_, asked) returned closed {
-        asked == receipt and closed == result
-      }
-  }
-
-  database.change(rules.no_caller(), (state, _) => state.close_receipt(receipt)) catch e {
-    Log.line("can't save a receipt's outcome: {e}")
-    fail Refusal.down
-  }
 }

@@ -12,30 +12,31 @@ import server/saved_state
 import ./bookings { Bookings, BookingsFile }
 import ./dialogue
 import ./replies
+import ./saving
 import ./state { database }
 import ./tags
 import ./talk
 
 // So the claims on these cover every way to be checked in, or to have that changed.
 claim never uses saved_state.Database.change except [
-  dialogue.save_check_in,
-  dialogue.save_amendment,
-  dialogue.save_outcome,
+  saving.save_check_in,
+  saving.save_amendment,
+  saving.save_outcome,
 ]
 
-claim never uses dialogue.save_check_in except [dialogue.Dialogue.respond]
-claim never uses dialogue.save_amendment except [dialogue.Dialogue.respond]
-claim never uses state.State.check_in except [dialogue.save_check_in]
-claim never uses state.State.amend except [dialogue.save_amendment]
+claim never uses saving.save_check_in except [dialogue.Dialogue.respond]
+claim never uses saving.save_amendment except [dialogue.Dialogue.respond]
+claim never uses state.State.check_in except [saving.save_check_in]
+claim never uses state.State.amend except [saving.save_amendment]
 
 // Only OUTCOME uses a receipt up without a save, or gives an outcome.
-claim never uses state.State.close_receipt except [dialogue.save_outcome]
-claim never uses dialogue.save_outcome except [dialogue.tell_outcome]
+claim never uses state.State.close_receipt except [saving.save_outcome]
+claim never uses saving.save_outcome except [dialogue.tell_outcome]
 claim never uses replies.resolved except [dialogue.tell_outcome]
 
 // Tags are only made as part of a save.
-claim never uses tags.CheckIn.new except [dialogue.save_check_in]
-claim never uses tags.CheckIn.amended except [dialogue.save_amendment]
+claim never uses tags.CheckIn.new except [saving.save_check_in]
+claim never uses tags.CheckIn.amended except [saving.save_amendment]
 
 // A reply only has tags that were just saved, or that have been found to be still good.
 claim never uses replies.tag_line except [

@@ -1,6 +1,6 @@
 // Accepting a first quote, alone or as a party with several bookings.
 import tasks
-import server/scenarios { power_loss, set_disk_fault, start, write_bytes }
+import server/scenarios { checkpoint, power_loss, set_disk_fault, start, write_bytes }
 import ../main { with_server }
 import ./kiosks { answer_safely, begin, begin_and_quote, send, status, toms_tag, weigh }
 import ./sample_day { riveras, tom, zoe }
@@ -106,8 +106,10 @@ test "when kiosks accept at once, a booking is checked in once, and no number is
 test "no tag is issued while the disk is full, and the quote still stands" {
   with_server(() => {
     begin_and_quote("a", tom, "red 25")
+    since = checkpoint()
     set_disk_fault(:full)
     expect send("a", "ACCEPT 1").starts_with("ERR down ")
+    expect since.was_logged("can't save a check-in: ")
     set_disk_fault(:ok)
     expect send("a", "ACCEPT 1") == "{toms_tag}\nOK accepted fee=45"
   })

@@ -142,6 +142,8 @@ pub fn Dialogue.respond(edit self, day: Bookings, request: Request) -> Text fail
   }
 }
 
+// ## The steps of a visit
+
 fn Dialogue.current_visit(edit self) -> edit Visit fails Refusal {
   edit visit = @visit else fail Refusal.no_party
   visit
@@ -177,32 +179,6 @@ fn Dialogue.begin(edit self, day: Bookings, lookup: Lookup) -> Text {
 
   @visit = Visit(party)
   replies.identified(@current_visit())
-}
-
-fn reprint(day: Bookings, number: Int, surname: Str) -> Text {
-  // It's the tag that was asked for, from the check-in that a booking with that surname has now. So
-  // it isn't void, another day's or a stranger's. And it's good for the bookings as now loaded.
-  claim before replies.reprinted(check_in, tag) {
-    tag.number == number
-      and check_in.tags.has(tag)
-      and last saved_state.Database<State>.state(_) returned saved
-      and any reference in saved.references_with_tag(number) {
-        day.find(reference, surname) is some(found)
-          and saved.find(found) == check_in
-          and good_tags.are_good(saved, day, found.date, check_in)
-      }
-  }
-
-  stored = database.state()
-  named = stored.references_with_tag(number).filter_map(reference => day.find(reference, surname))
-  booking = named.first() else fail Refusal.not_found
-
-  // If the tag is from another day, this booking only has the same reference.
-  check_in = stored.find(booking) else fail Refusal.not_found
-  tag = check_in.tags.first_where(each => each.number == number) else fail Refusal.not_found
-
-  good_tags.check(stored, day, check_in)
-  replies.reprinted(check_in, tag)
 }
 
 fn Dialogue.begin_amending(edit self, day: Bookings, lookup: Lookup) -> Text {
@@ -271,28 +247,46 @@ fn Dialogue.accept(edit self, number: Int, receipt: Receipt?) -> Text {
 
   // The save checks this too, but doesn't get that far while the disk is failing.
   database.state().check_unused(receipt)
-  if @visit?.original is some(original) { return @accept_amendment(original, quote, receipt) }
 
-  check_in = save_check_in(quote, receipt)
-  @visit = none
-  replies.accepted(check_in)
-}
-
-fn Dialogue.accept_amendment(
-  edit self,
-  original: Original,
-  quote: Quote,
-  receipt: Receipt?,
-) -> Text {
-  proved require original.is_within(quote.party)
-
-  amended = save_amendment(original, quote, receipt) catch reason {
-    if reason is :superseded { @visit = none }
-    fail reason
+  reply = match @visit?.original {
+    none => replies.accepted(save_check_in(quote, receipt))
+    some(original) => replies.amended(original.check_in, save_amendment(original, quote, receipt))
+  } catch :superseded {
+    // The visit began from a check-in that's gone. After any other refusal, it goes on.
+    @visit = none
+    fail Refusal.superseded
   }
 
   @visit = none
-  replies.amended(original.check_in, amended)
+  reply
+}
+
+// ## Requests that leave the visit alone
+
+fn reprint(day: Bookings, number: Int, surname: Str) -> Text {
+  // It's the tag that was asked for, from the check-in that a booking with that surname has now. So
+  // it isn't void, another day's or a stranger's. And it's good for the bookings as now loaded.
+  claim before replies.reprinted(check_in, tag) {
+    tag.number == number
+      and check_in.tags.has(tag)
+      and last saved_state.Database<State>.state(_) returned saved
+      and any reference in saved.references_with_tag(number) {
+        day.find(reference, surname) is some(found)
+          and saved.find(found) == check_in
+          and good_tags.are_good(saved, day, found.date, check_in)
+      }
+  }
+
+  stored = database.state()
+  named = stored.references_with_tag(number).filter_map(reference => day.find(reference, surname))
+  booking = named.first() else fail Refusal.not_found
+
+  // If the tag is from another day, this booking only has the same reference.
+  check_in = stored.find(booking) else fail Refusal.not_found
+  tag = check_in.tags.first_where(each => each.number == number) else fail Refusal.not_found
+
+  good_tags.check(stored, day, check_in)
+  replies.reprinted(check_in, tag)
 }
 
 fn tell_outcome(receipt: Receipt) -> Text {

@@ -150,7 +150,7 @@ fn Dialogue.current_visit(edit self) -> edit Visit fails Refusal {
 }
 
 fn Dialogue.begin(edit self, day: Bookings, lookup: Lookup) -> Text {
-  // Tags are only repeated while they're good for every booking that was in their check-in.
+  // Tags are only repeated while they're good for every booking in their check-in.
   claim before replies.checked_in(check_in) {
     day.find(lookup.reference, lookup.surname) is some(found)
       and last saved_state.Database<State>.state(_) returned saved

@@ -6,11 +6,11 @@ import ./refusals { Refusal }
 import ./state { State }
 import ./tags { CheckIn }
 
-// Each booking that was in the check-in is still in the file, on flights that its tags are good
+// Each booking that's in the check-in is still in the file, on flights that its tags are good
 // for. And each tag is in the name of someone who's now on one of them.
 pub spec fn are_good(saved: State, day: Bookings, date: time.Date, check_in: CheckIn) -> Bool {
   suit_flights = check_in.tags.is_empty() or every reference: Text {
-    if saved.was_in(check_in, date, reference) {
+    if saved.is_in(check_in, date, reference) {
       day.route_of(reference) is some(route) and tags.all_suit(check_in, route)
     }
   }

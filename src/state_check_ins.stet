@@ -87,11 +87,7 @@ pub fn State.check_in(edit self, quote: Quote, receipt: Receipt?) -> CheckIn fai
   if @find(quote.party) is not none { fail Refusal.checked_in }
 
   check_in = CheckIn(quote, @tags_issued + 1)
-  @tags_issued += check_in.tags.size
-  for reference in quote.party.references {
-    @check_ins.put((quote.party.date, reference), check_in)
-  }
-
+  @put_check_in(quote.party, check_in)
   @record_save(receipt, paid: 0, fee: check_in.fee)
   check_in
 }
@@ -170,15 +166,10 @@ pub fn State.amend(edit self, original: Original, quote: Quote, receipt: Receipt
   }
 
   amended = original.check_in.amended(quote, @tags_issued + 1)
-
-  // Any new tags come last.
-  if amended.tags.last() is some(tag) and tag.number > @tags_issued { @tags_issued = tag.number }
-  for reference in references {
-    if amended.tags.is_empty() {
-      @check_ins.remove((date, reference))
-    } else {
-      @check_ins.put((date, reference), amended)
-    }
+  if amended.tags.is_empty() {
+    @remove_check_in(quote.party)
+  } else {
+    @put_check_in(quote.party, amended)
   }
 
   @record_save(receipt, paid: original.check_in.fee, fee: amended.fee)
@@ -198,4 +189,15 @@ fn State.still_has(self, booking: BookingKey, original: Original) -> Bool {
     and saved.tags == original.check_in.tags
     and saved.fee == original.check_in.fee
     and @references_in(saved) == original.references
+}
+
+// Puts it under each of the party's bookings, and uses up its tags' numbers.
+fn State.put_check_in(edit self, party: Party, check_in: CheckIn) {
+  // Any new tags come last.
+  if check_in.tags.last() is some(tag) { @tags_issued = max(@tags_issued, tag.number) }
+  for reference in party.references { @check_ins.put((party.date, reference), check_in) }
+}
+
+fn State.remove_check_in(edit self, party: Party) {
+  for reference in party.references { @check_ins.remove((party.date, reference)) }
 }

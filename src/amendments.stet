@@ -1,4 +1,4 @@
-// What an amendment starts from, and the money that changes hands.
+// What an amendment starts from.
 import ./parties { Party }
 import ./tags { CheckIn }
 
@@ -8,14 +8,4 @@ pub data Original { references: List<Text>, check_in: CheckIn } where not refere
 // The party has every booking that was in the check-in.
 pub spec fn Original.is_within(self, party: Party) -> Bool {
   every reference in @references { party.references.any(each => each == reference) }
-}
-
-pub data Balance { due: Int, refund: Int }
-
-pub fn Balance.new(paid: Int, fee: Int) -> Balance {
-  // Settling leaves the party having paid just the fee, and money only goes one way.
-  claim paid + result.due - result.refund == fee
-  claim min(result.due, result.refund) == 0
-
-  Balance { due: max(fee - paid, 0), refund: max(paid - fee, 0) }
 }

@@ -291,12 +291,12 @@ fn reprint(day: Bookings, number: Int, surname: Str) -> Text {
 
 fn tell_outcome(receipt: Receipt) -> Text {
   // A kiosk is only told what's on disk under its receipt.
-  claim before replies.resolved(outcome) {
+  claim before replies.outcome(outcome) {
     (last saved_state.Database<State>.state(_) returned saved
         and saved.outcome_of(receipt) == outcome)
       or any save_outcome(asked) returned closed { asked == receipt and closed == outcome }
   }
 
   // An outcome that's on disk is final, so it can be given even while nothing can be saved.
-  replies.resolved(database.state().outcome_of(receipt) else save_outcome(receipt))
+  replies.outcome(database.state().outcome_of(receipt) else save_outcome(receipt))
 }

@@ -32,7 +32,7 @@ claim never uses state.State.amend except [saving.save_amendment]
 // Only OUTCOME uses a receipt up without a save, or gives an outcome.
 claim never uses state.State.close_receipt except [saving.save_outcome]
 claim never uses saving.save_outcome except [dialogue.tell_outcome]
-claim never uses replies.resolved except [dialogue.tell_outcome]
+claim never uses replies.outcome except [dialogue.tell_outcome]
 
 // Tags are only made as part of a save.
 claim never uses tags.CheckIn.new except [saving.save_check_in]

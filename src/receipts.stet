@@ -1,6 +1,6 @@
 // A kiosk names its ACCEPT with a receipt, so that it can ask what became of it if the reply is
 // lost.
-import ./amendments { Balance }
+import ./balances { Balance }
 
 pub type Receipt = Text where is_receipt(it)
 

@@ -1,7 +1,7 @@
 // The text that kiosks are sent. A reply is any number of lines of detail, and then one that begins
 // with OK or ERR. A line has at most one field that may contain spaces, and it comes last.
-import ./amendments { Balance }
 import ./bags { Bag }
+import ./balances { Balance }
 import ./flights { Flight }
 import ./parties { Party }
 import ./questions { Question }
@@ -95,23 +95,24 @@ pub fn quoted(offer: Offer, plan: Plan?, paid: Int? = none) -> Text {
     == lines.map(assign_line).join("")
       + suggestion(plan)
       + "OK quote number={offer.number} fee={quotes.total_charges(lines)}"
-      + "{balance_fields(paid, offer.quote.fee)}\n"
+      + "{quoted_balance(paid, offer.quote.fee)}\n"
 
   offer.quote.assignments().map(assign_line).join("")
     + suggestion(plan)
     + "OK quote number={offer.number} fee={offer.quote.fee}"
-    + "{balance_fields(paid, offer.quote.fee)}\n"
+    + "{quoted_balance(paid, offer.quote.fee)}\n"
 }
 
-fn balance_fields(paid: Int?, fee: Int) -> Text {
+fn quoted_balance(paid: Int?, fee: Int) -> Text {
   claim match paid {
     some(amount) => result == " due={Balance(amount, fee).due} refund={Balance(amount, fee).refund}"
     none => result == ""
   }
 
-  Balance { due, refund } = Balance(paid else return "", fee)
-  " due={due} refund={refund}"
+  if paid is some(amount) { balance_fields(Balance(amount, fee)) } else { "" }
 }
+
+fn balance_fields(balance: Balance) -> Text { " due={balance.due} refund={balance.refund}" }
 
 fn assign_line(line: Assignment) -> Text {
   claim result.ends_with(
@@ -161,12 +162,12 @@ pub fn amended(earlier: CheckIn, later: CheckIn) -> Text {
   voided.map(tag => "VOID {tag_number(tag)} bag={tag.bag.label}\n").join("")
     + kept.map(tag => "KEEP {tag_number(tag)} bag={tag.bag.label}\n").join("")
     + issued.map(tag => tag_line(tag, later.route)).join("")
-    + "OK amended fee={later.fee}{balance_fields(earlier.fee, later.fee)}\n"
+    + "OK amended fee={later.fee}{balance_fields(Balance(earlier.fee, later.fee))}\n"
 }
 
-pub fn resolved(outcome: Outcome) -> Text {
-  match outcome {
-    :saved(fee, balance) => "OK saved fee={fee} due={balance.due} refund={balance.refund}\n"
+pub fn outcome(found: Outcome) -> Text {
+  match found {
+    :saved(fee, balance) => "OK saved fee={fee}{balance_fields(balance)}\n"
     :not_saved => "OK not_saved\n"
   }
 }

@@ -2,7 +2,8 @@
 import time
 import server/saved_state
 import server/store
-import ./amendments { Balance, Original }
+import ./amendments { Original }
+import ./balances { Balance }
 import ./parties { Party }
 import ./quotes { Quote }
 import ./receipts { Outcome, Receipt }

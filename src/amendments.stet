@@ -1,4 +1,5 @@
-// What an amendment starts from.
+// What an amendment starts from, and when it cancels that.
+import ./bags { Bag }
 import ./parties { Party }
 import ./tags { CheckIn }
 
@@ -8,4 +9,16 @@ pub data Original { references: List<Text>, check_in: CheckIn } where not refere
 // The party has every booking that was in the check-in.
 pub spec fn Original.is_within(self, party: Party) -> Bool {
   every reference in @references { party.references.any(each => each == reference) }
+}
+
+// An amendment with no bags cancels its check-in. A first visit has none to cancel. Claims judge
+// the code by this, so it's kept apart from `is_cancellation`.
+pub spec fn cancels(original: Original?, bags: [Bag]) -> Bool {
+  original is not none and bags.is_empty()
+}
+
+pub fn is_cancellation(original: Original?, bags: [Bag]) -> Bool {
+  claim result == cancels(original, bags)
+
+  original is not none and bags.is_empty()
 }

@@ -2,7 +2,7 @@
 import time
 import server/saved_state
 import server/store
-import ./amendments { Original }
+import ./amendments { cancels, is_cancellation, Original }
 import ./balances { Balance }
 import ./parties { Party }
 import ./quotes { Quote }

@@ -92,8 +92,8 @@ pub fn State.check_in(edit self, quote: Quote, receipt: Receipt?) -> CheckIn fai
   check_in
 }
 
-// Replaces the original with a check-in for the quote, under each of the party's bookings. If that
-// has no tags, they're left with no check-in.
+// Replaces the original with a check-in for the quote, under each of the party's bookings. A
+// cancellation leaves them with none.
 pub fn State.amend(edit self, original: Original, quote: Quote, receipt: Receipt?) -> CheckIn
     fails Refusal {
   proved require original.is_within(quote.party)
@@ -137,7 +137,7 @@ pub fn State.amend(edit self, original: Original, quote: Quote, receipt: Receipt
     every key: BookingKey {
       if key.0 != quote.party.date or not quote.party.references.any(each => each == key.1) {
         identical(@check_ins.row(key), (old @check_ins).row(key))
-      } else if quote.bags.is_empty() {
+      } else if cancels(original, quote.bags) {
         @check_ins.row(key) is none
       } else {
         identical(@check_ins.row(key), some(result))
@@ -166,7 +166,7 @@ pub fn State.amend(edit self, original: Original, quote: Quote, receipt: Receipt
   }
 
   amended = original.check_in.amended(quote, @tags_issued + 1)
-  if amended.tags.is_empty() {
+  if is_cancellation(original, quote.bags) {
     @remove_check_in(quote.party)
   } else {
     @put_check_in(quote.party, amended)

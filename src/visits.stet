@@ -1,5 +1,5 @@
 // One party's visit to a kiosk, from being identified until it accepts a quote.
-import ./amendments { Original }
+import ./amendments { cancels, is_cancellation, Original }
 import ./bags { Bag, Label }
 import ./parties { Party }
 import ./questions { Answer, Question }
@@ -25,8 +25,7 @@ pub type Visit {
     offer.quote.party == @party
       and offer.quote.bags == @bags
       and @misread.is_empty()
-      and ((@original is not none and @bags.is_empty())
-        or every question: Question { @cleared.has(question) })
+      and (cancels(@original, @bags) or every question: Question { @cleared.has(question) })
   }
 
   claim @bags.size <= max_bags
@@ -196,8 +195,7 @@ pub fn Visit.make_offer(edit self, number: Int) -> Offer {
   claim identical(self, Visit { ..old self, offer: @offer })
   claim if succeeds { result.number == number and @offer == result }
 
-  is_canceling = @original is not none and @bags.is_empty()
-  if not is_canceling {
+  if not is_cancellation(@original, @bags) {
     if @next_question() is not none { fail Refusal.unanswered }
     if @bags.is_empty() { fail Refusal.no_bags }
   }
@@ -215,8 +213,7 @@ pub fn Visit.quote_to_accept(self, number: Int) -> Quote {
     result.party == @party
       and result.bags == @bags
       and @misread.is_empty()
-      and ((@original is not none and @bags.is_empty())
-        or every question: Question { @cleared.has(question) })
+      and (cancels(@original, @bags) or every question: Question { @cleared.has(question) })
   }
 
   offer = @offer else fail Refusal.stale_quote

@@ -1,12 +1,9 @@
 // A bag or a stroller, as the kiosk measured it.
 import ./measures { Centimeters, Weight }
+import ./tokens { is_token }
 
 // The kiosk chooses each bag's label, and uses it again to reweigh that bag.
-pub type Label = Text where is_label(it)
-
-fn is_label(text: Str) -> Bool {
-  1 <= text.size <= 20 and text.bytes.all(c => c is 'a'..='z' | '0'..='9' | '-')
-}
+pub type Label = Text where is_token(it, 20)
 
 pub type Kind = bag | stroller
 

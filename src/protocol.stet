@@ -96,10 +96,10 @@ pub fn parse(line: [u8]) -> Request {
   text = line.utf8() else fail Refusal.unknown_command
   words = text.words().list()
   match words {
-    ["PARTY", reference, _, ..] => :party(Lookup { reference, surname: words[2..].join(" ") })
-    ["AMEND", reference, _, ..] => :amend(Lookup { reference, surname: words[2..].join(" ") })
+    ["PARTY", _, _, ..] => :party(parse_lookup(words))
+    ["AMEND", _, _, ..] => :amend(parse_lookup(words))
     ["PARTY" | "AMEND", ..] => :unnamed_party
-    ["JOIN", reference, _, ..] => :join(Lookup { reference, surname: words[2..].join(" ") })
+    ["JOIN", _, _, ..] => :join(parse_lookup(words))
     ["ANSWER", ..] => parse_answer(words[1..])
     ["BAG", ..] => parse_reading(:bag, words[1..])
     ["STROLLER", ..] => parse_reading(:stroller, words[1..])
@@ -109,12 +109,25 @@ pub fn parse(line: [u8]) -> Request {
     ["ACCEPT", number, receipt] => :accept(parse_number(number), parse_receipt(receipt))
     ["OUTCOME", receipt] => :outcome(parse_receipt(receipt))
     ["REPRINT", number, _, ..] if number.size <= tags.number_digits =>
-      :reprint(parse_number(number), words[2..].join(" "))
+      :reprint(parse_number(number), parse_surname(words))
     ["QUIT"] => :quit
     ["JOIN" | "REMOVE" | "QUOTE" | "ACCEPT" | "OUTCOME" | "REPRINT" | "QUIT", ..] =>
       fail Refusal.bad_arguments
     else => fail Refusal.unknown_command
   }
+}
+
+fn parse_lookup(words: [Str]) -> Lookup {
+  require words.size >= 3
+
+  Lookup { reference: words[1], surname: parse_surname(words) }
+}
+
+// A surname may have spaces, so it's all that follows the command and its first argument.
+fn parse_surname(words: [Str]) -> Text {
+  require words.size >= 3
+
+  words[2..].join(" ")
 }
 
 fn parse_number(word: Str) -> Int { word.parse_digits(10) else fail Refusal.bad_arguments }

@@ -190,7 +190,8 @@ pub fn collections(route: [Flight], kind: Kind) -> List<Collection> {
     and every i, stop in result { describes(stop, route, legs[i], kind) }
 
   // Nothing is stranded: it's collected at the journey's end, and wherever the next flight leaves
-  // from another airport.
+  // from another airport. The claim above only implies this while `is_transferred` and `describes`
+  // are right. This one uses neither, so it catches a mistake that they share with the code.
   claim if route.last() is some(last) { result.last()?.airport == last.to }
   claim every leg in 1..route.size {
     route[leg].from == route[leg - 1].to or result.any(stop => stop.airport == route[leg - 1].to)

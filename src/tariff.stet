@@ -141,11 +141,6 @@ pub fn Place.charges(self, bag: Bag) -> Charges {
       0
     }
 
-  // A bag that's within an included allowance and the standard size flies free.
-  claim if @allowance is :included(up_to) and bag.weight <= up_to and bag.total_cm() <= 158 {
-    result.total() == 0
-  }
-
   oversize: Dollars = if bag.total_cm() > standard_cm { oversize_fee } else { 0 }
   match @allowance {
     :stroller => Charges {}

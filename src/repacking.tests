@@ -1,6 +1,9 @@
 import random
 import ./parties { Fare }
-import ./samples { any_bags, any_party, bag, lowest_limit, party_of, stroller }
+import ./samples {
+  any_bags, any_party, any_travelers, bag, bags_in_tenths, lowest_limit, party_of, party_with,
+  stroller,
+}
 
 fn shift(from: Label, to: Label, weight: Weight) -> Shift { Shift { from, to, weight } }
 
@@ -67,18 +70,17 @@ test "nothing is suggested when nothing helps" {
 
 fn kilos(whole: Int) -> Weight { Kg.units(10 * whole) }
 
-fn random_party(edit rng: random.Rng) -> Party {
-  var fares: List<Fare> = [Fare.all[rng.below(4)]]
-  for _ in 0..rng.below(3) { fares.push(Fare.all[rng.below(5)]) }
-
-  party_of(fares, kilos([9, 20, 23, 30, 32, 36][rng.below(6)]))
+// Up to three travelers, on a flight whose limit is whole kilograms.
+fn small_party(edit rng: random.Rng) -> Party {
+  travelers = any_travelers(edit rng, 3, with_children: false)
+  party_with(travelers, kilos([9, 20, 23, 30, 32, 36][rng.below(6)]))
 }
 
-fn random_bags(edit rng: random.Rng, count: Size) -> List<Bag> {
-  var all = List<Bag>()
-  for index in 0..count {
-    all.push(Bag { ..bag("b{index}", kilos(1 + rng.below(36))), length: 85 + rng.below(2) })
-  }
+// Half the time, a stroller follows the `count` bags.
+fn bags_in_kilos(edit rng: random.Rng, count: Size) -> List<Bag> {
+  var all = any_bags(edit rng, count, per_stroller: none, draw_weight: source => {
+    kilos(1 + source.below(36))
+  })
 
   if rng.below(2) == 0 { all.push(stroller("s", kilos(1 + rng.below(12)))) }
   all
@@ -99,9 +101,9 @@ fn follow(plan: Plan, before: [Bag]) -> List<Bag> {
 
 test "following a plan loses nothing, gets its fee, and leaves nothing to suggest" (seed: u64) {
   var rng = random.new(seed)
-  party = random_party(edit rng)
+  party = small_party(edit rng)
   count = rng.below(8)
-  var before = random_bags(edit rng, count)
+  var before = bags_in_kilos(edit rng, count)
   plan = suggest(party, before) else return
 
   after = follow(plan, before)
@@ -116,8 +118,8 @@ test "following a plan loses nothing, gets its fee, and leaves nothing to sugges
 
 test "no other way to pack three bags costs less, or the same for less work" (seed: u64) {
   var rng = random.new(seed)
-  party = random_party(edit rng)
-  before = random_bags(edit rng, 3)
+  party = small_party(edit rng)
+  before = bags_in_kilos(edit rng, 3)
   total = before[..3].sum(each => each.weight).units / 10
 
   var outcomes = List<(Int, Kg)>()
@@ -168,7 +170,7 @@ test "no other way to pack two bags in tenths costs less, or the same for less w
   party = any_party(edit rng)
   party_size = 1 + rng.below(3)
   small = Party { ..party, travelers: copy party.travelers.first_items(party_size) }
-  before = any_bags(edit rng, 2, 40).map(each => Bag { ..each, kind: :bag })
+  before = bags_in_tenths(edit rng, 2, 40).map(each => Bag { ..each, kind: :bag })
   total = before.sum(each => each.weight).units
 
   var outcomes = List<(Int, Kg)>()
@@ -190,7 +192,7 @@ test "after any packing is jumbled, the advice is at least as good as going back
   var rng = random.new(seed)
   party = any_party(edit rng)
   count = 2 + rng.below(23)
-  tidy = any_bags(edit rng, count, lowest_limit(party))
+  tidy = bags_in_tenths(edit rng, count, lowest_limit(party))
   tidy_fee = Quote(party, tidy)?.fee else panic("they can all fly")
 
   var jumbled = copy tidy

@@ -3,7 +3,7 @@ import random
 import ./fields { field, int_field }
 import ./flights { Airport }
 import ./quotes { Quote }
-import ./samples { any_bags, any_party, bag, lowest_limit, party_of, stroller }
+import ./samples { any_party, bag, bags_in_tenths, lowest_limit, party_of, stroller }
 
 test "a quote's lines add up to its fee, and give each traveler only what their fare does" (
   seed: u64,
@@ -11,7 +11,7 @@ test "a quote's lines add up to its fee, and give each traveler only what their 
   var rng = random.new(seed)
   party = any_party(edit rng)
   count = 1 + rng.below(24)
-  bags = any_bags(edit rng, count, lowest_limit(party))
+  bags = bags_in_tenths(edit rng, count, lowest_limit(party))
   quote = Quote(party, bags) else panic("they can all fly")
 
   reply = quoted(Offer { number: 1, quote }, none)

@@ -1,8 +1,7 @@
 import random
-import ./bags { Kind }
 import ./measures { Kg, Weight }
 import ./parties { Fare, Traveler }
-import ./samples { bag, stroller, traveler }
+import ./samples { any_bags, any_travelers, bag, stroller, traveler }
 import ./tariff
 
 fn lowest_fee(travelers: [Traveler], bags: [Bag]) -> Int {
@@ -94,41 +93,27 @@ fn model_fee(travelers: [Traveler], used: [Used], bags: [Bag]) -> Int {
   fees.min() else panic("an adult can take any bag")
 }
 
-fn random_travelers(edit rng: random.Rng, most: Size) -> List<Traveler> {
-  var travelers: List<Traveler> = [traveler(Fare.all[rng.below(4)])]
-  for _ in 0..rng.below(most) {
-    travelers.push(Traveler { ..traveler(Fare.all[rng.below(5)]), child: rng.below(3) == 0 })
-  }
-
-  travelers
-}
-
 const edge_weights: List<Weight> = [4, 10, 10.1, 23, 23.1, 32, 32.1]
 
-fn random_bags(edit rng: random.Rng, most: Size) -> List<Bag> {
-  var items = List<Bag>()
-  for index in 0..rng.below(most + 1) {
-    items.push(Bag {
-      ..bag("b{index}", edge_weights[rng.below(edge_weights.size)]),
-      kind: if rng.below(4) == 0 { Kind.stroller } else { :bag },
-      length: 85 + rng.below(2),
-    })
-  }
-
-  items
+// Up to `most` bags and strollers, nearly all at a weight step or a tenth over it.
+fn bags_at_edges(edit rng: random.Rng, most: Size) -> List<Bag> {
+  count = rng.below(most + 1)
+  any_bags(edit rng, count, per_stroller: 4, draw_weight: source => {
+    edge_weights[source.below(edge_weights.size)]
+  })
 }
 
 test "the fee is the lowest that the model finds" (seed: u64) {
   var rng = random.new(seed)
-  travelers = random_travelers(edit rng, 3)
-  items = random_bags(edit rng, 6)
+  travelers = any_travelers(edit rng, 3)
+  items = bags_at_edges(edit rng, 6)
   expect lowest_fee(travelers, items) == model_fee(travelers, travelers.map(_ => Used {}), items)
 }
 
 test "a large party's fee is the same in any order" (seed: u64) {
   var rng = random.new(seed)
-  travelers = random_travelers(edit rng, 12)
-  var items = random_bags(edit rng, 24)
+  travelers = any_travelers(edit rng, 12)
+  var items = bags_at_edges(edit rng, 24)
   first_fee = lowest_fee(travelers, items)
   rng.shuffle(edit items)
   expect lowest_fee(travelers, items) == first_fee

@@ -5,13 +5,13 @@ A scene can't do this: its slow disk holds up every kiosk, and its failing one c
 """
 import os
 import shutil
-import socket
 import subprocess
 import time
 from contextlib import contextmanager
 from pathlib import Path
 
-PORT = int(os.environ["PORT"])
+from kiosk import SAFE_ANSWERS, Kiosk, running_server
+
 BOOKINGS = Path(__file__).resolve().parent.parent / "sample" / "bookings.json"
 TOM = "P3LD9W de Groot"
 NOT_SAVED = "OK not_saved"
@@ -20,35 +20,17 @@ SLOW = ["fsync,fdatasync:delay_enter=300ms"]
 READ_ONLY = ["fsync,fdatasync:error=EIO:delay_enter=300ms", "ftruncate:error=EROFS"]
 
 
-class Kiosk:
-    def __init__(self):
-        with socket.create_connection(("127.0.0.1", PORT), timeout=50) as connection:
-            self.lines = connection.makefile("rw", encoding="utf-8")
-
-    def post(self, request):
-        self.lines.write(request + "\n")
-        self.lines.flush()
-
-    def read(self):
-        """Returns the reply's last line."""
-        return next(line for line in self.lines if line.startswith(("OK", "ERR"))).rstrip()
-
-    def send(self, request):
-        self.post(request)
-        return self.read()
-
-
 def quoted(command, change):
     """Returns a kiosk where Tom has quote 1, after this change to his bags."""
     kiosk = Kiosk()
-    for request in [f"{command} {TOM}", "ANSWER packed yes", "ANSWER others no", "ANSWER dangerous no", change, "QUOTE"]:
-        assert kiosk.send(request).startswith("OK"), request
+    for request in [f"{command} {TOM}", *SAFE_ANSWERS, change, "QUOTE"]:
+        kiosk.expect(request)
     return kiosk
 
 
 def ask(receipt):
     kiosk = Kiosk()
-    return kiosk.send(f"OUTCOME {receipt}"), kiosk.send(f"PARTY {TOM}")
+    return kiosk.send(f"OUTCOME {receipt}")[-1], kiosk.send(f"PARTY {TOM}")[-1]
 
 
 def ask_until_sure(receipt):
@@ -57,18 +39,6 @@ def ask_until_sure(receipt):
         assert time.monotonic() < deadline, "the server hasn't recovered"
         time.sleep(0.1)
     return answers
-
-
-@contextmanager
-def running_server(data):
-    """The server is killed at the end."""
-    command = [os.environ["PROGRAM"], "--listen", f"127.0.0.1:{PORT}", "--bookings", BOOKINGS, "--data", data]
-    with subprocess.Popen(command, stdout=subprocess.PIPE) as server:
-        try:
-            assert server.stdout.readline().startswith(b"listening")
-            yield server
-        finally:
-            server.kill()
 
 
 def skip(reason):
@@ -104,7 +74,7 @@ def hang_up_on_accepts(tries):
         command, change, amounts, shown_if_saved = steps[saves % len(steps)]
         kiosk = quoted(command, change)
         kiosk.post(f"ACCEPT 1 r{index}")
-        kiosk.lines.close()
+        kiosk.hang_up()
         answers = ask(f"r{index}")
         assert answers in [(f"OK saved {amounts}", shown_if_saved), (NOT_SAVED, shown)], answers
         outcomes[f"r{index}"], shown = answers
@@ -120,36 +90,36 @@ def check_unchanged(outcomes, shown):
 
 
 def cancel_on_a_failing_disk(data, heals):
-    with running_server(data) as server:
-        assert quoted("PARTY", "BAG a 25 70x45x28").send("ACCEPT 1") == "OK accepted fee=45"
+    with running_server(BOOKINGS, data) as server:
+        assert quoted("PARTY", "BAG a 25 70x45x28").send("ACCEPT 1")[-1] == "OK accepted fee=45"
         kiosk = quoted("AMEND", "REMOVE a")
         with disk_faults(server, READ_ONLY):
             kiosk.post("ACCEPT 1 r1")
             time.sleep(0.1)  # So this is asked while the sync that will fail is under way.
             assert ask("r1")[0].startswith("ERR down")
-            assert kiosk.read().startswith("ERR down")
-            assert kiosk.send("OUTCOME r1").startswith("ERR down")
+            assert kiosk.read()[-1].startswith("ERR down")
+            kiosk.expect("OUTCOME r1", "ERR down")
             if not heals:
                 server.kill()
 
         earlier = ask_until_sure("r1") if heals else None
 
-    with running_server(data):
+    with running_server(BOOKINGS, data):
         answers = ask("r1")
         assert answers in [("OK saved fee=0 due=0 refund=45", "OK party"), (NOT_SAVED, "OK checked_in fee=45")], answers
         assert not heals or answers == earlier, (earlier, answers)
 
 
-with running_server("fast"):
+with running_server(BOOKINGS, "fast"):
     told = hang_up_on_accepts(300)
     check_unchanged(*told)
-with running_server("fast"):
+with running_server(BOOKINGS, "fast"):
     check_unchanged(*told)
 
-with running_server("slow") as server, disk_faults(server, SLOW):
+with running_server(BOOKINGS, "slow") as server, disk_faults(server, SLOW):
     told = hang_up_on_accepts(8)
     check_unchanged(*told)
-with running_server("slow"):
+with running_server(BOOKINGS, "slow"):
     check_unchanged(*told)
 
 cancel_on_a_failing_disk("killed", heals=False)

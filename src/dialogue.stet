@@ -8,7 +8,6 @@ import ./good_tags
 import ./parties { Party }
 import ./protocol { Lookup, Request }
 import ./questions { Question }
-import ./quotes { Quote }
 import ./receipts { Receipt }
 import ./refusals { Refusal }
 import ./repacking { Plan }

@@ -6,8 +6,8 @@ import ./refusals { Refusal }
 import ./state { State }
 import ./tags { CheckIn }
 
-// Each booking that's in the check-in is still in the file, on flights that its tags are good
-// for. And each tag is in the name of someone who's now on one of them.
+// Each booking that's in the check-in is still in the file, on flights that its tags suit. And
+// each tag is in the name of someone who's now on one of them.
 pub spec fn are_good(saved: State, day: Bookings, date: time.Date, check_in: CheckIn) -> Bool {
   suit_flights = check_in.tags.is_empty() or every reference: Text {
     if saved.is_in(check_in, date, reference) {

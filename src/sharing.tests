@@ -1,6 +1,6 @@
 import random
 import ./measures { Kg, Weight }
-import ./parties { Fare, Traveler }
+import ./parties { Traveler }
 import ./samples { any_bags, any_travelers, bag, stroller, traveler }
 import ./tariff
 

@@ -11,6 +11,7 @@ pub fn send(kiosk: Str, request: Str) -> Text {
   write_bytes(kiosk, "{request}\n", 10s).bytes().utf8_lossy().trim_end()
 }
 
+// Like `send`, but returns the first two words of the last line, such as "ERR not_found".
 pub fn status(kiosk: Str, request: Str) -> Text { status_of(send(kiosk, request)) }
 
 // Weighs a bag of an ordinary size, given as its label and weight, or a stroller, given as its
@@ -29,6 +30,7 @@ pub fn get_quote(kiosk: Str, amounts: Str? = none) -> ignorable Text {
   "ACCEPT {int_field(reply, "number")}"
 }
 
+// Outlines the reply to PARTY.
 pub fn live_tags(kiosk: Str, booking: SampleBooking) -> Text {
   outline(send(kiosk, "PARTY {booking}"))
 }
@@ -99,7 +101,6 @@ pub const flights_changed =
 pub const toms_tag = "TAG 0000000001 bag=red kg=25.0 route=KA410:MAN-ORD,KA88:ORD-ASE"
   + " collect=ORD:customs,ASE:destination name=Tom de Groot"
 
-// The first two words of the reply's last line, such as "ERR not_found".
 fn status_of(reply: Str) -> Text {
   words = (reply.lines().last() else "").words().list()
   words.first_items(2).join(" ")

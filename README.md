@@ -1,33 +1,93 @@
 # Baggage kiosk dialogue
-A TCP server that takes an airline kiosk through checking in a party's bags. It identifies the
-party, asks the required questions, shares the travelers' allowances out for the lowest fee, suggests
-weight to shift, and issues tags once the quote is accepted. A party can come back to amend its check-in,
-or to reprint a spoiled tag.
+This is a TCP server that takes an airline's kiosks through checking in a party's bags. It identifies the
+party, asks the required questions, and shares the travelers' allowances out for the lowest fee. It suggests
+weight to shift between bags, and issues tags once the party accepts a quote. A party can come back to amend
+its check-in, or to reprint a spoiled tag. The kiosk takes the money and gives the refunds, and the server only
+records the amounts.
+
+## Running it
+Build the server, and start it on the sample bookings. It saves its check-ins in the `--data` folder, which is
+`data` by default.
 
     stet build
     tmp/main --listen 127.0.0.1:7400 --bookings sample/bookings.json --data data
 
-To play a family with five bags and a stroller, run this in another terminal. A booking is checked
-in only once, so give the server a new `--data` folder to play it again.
+In another terminal, play a kiosk that serves a family with five bags and a stroller:
 
-    bash -c 'exec 3<>/dev/tcp/127.0.0.1/7400; cat sample/family.txt >&3; cat <&3'
+    sample/play.sh < sample/family.txt
 
-They're quoted $125, shift some weight, and pay $40. These are some of the lines that come back:
+They're quoted $125, shift some weight, and pay $40. Each request follows a `>`, and `…` marks lines that are
+left out here.
 
+    > PARTY K7QX2M Rivera
+    FLIGHT KA410 MAN-ORD max_kg=32.0 max_cm=280
+    FLIGHT KA88 ORD-ASE max_kg=30.0 max_cm=203
+    TRAVELER 1 fare=plus name=Ana Rivera
+    …
+    > JOIN P3LD9W de Groot
+    …
+    TRAVELER 4 fare=standard name=Tom de Groot
+    ASK packed Did you pack all these bags yourselves?
+    OK party
+    > ANSWER packed yes
+    ASK others Are you carrying anything for someone else?
+    OK answered
+    …
+    > BAG red 26.5 75x48x30
+    OK weighed bags=1
+    …
+    > QUOTE
     ASSIGN red kg=26.5 traveler=4 allowance=included extra=0 overweight=45 oversize=0
+    …
     SHIFT kg=3.5 from=red to=duffel
     SHIFT kg=1.2 from=small to=blue
     REPACKED fee=40
     OK quote number=1 fee=125
-    TAG 0000000006 bag=pram kg=8.4 route=KA410:MAN-ORD,KA88:ORD-ASE collect=ORD:aircraft_door,ASE:aircraft_door name=Mia Rivera
+    > BAG red 23 75x48x30
+    OK weighed bags=6
+    …
+    > QUOTE
+    …
+    OK quote number=2 fee=40
+    > ACCEPT 2
+    TAG 0000000001 bag=red kg=23.0 route=KA410:MAN-ORD,KA88:ORD-ASE collect=ORD:customs,ASE:destination name=Tom de Groot
+    …
     OK accepted fee=40
+    > QUIT
+    OK goodbye
 
-The bookings file has one day's departures, in the form of sample/bookings.json, and is read at
-startup. A flight's `max_kg` and `max_cm` are its absolute limits for one bag, and `customs` means
-that bags go through customs where it lands. There's no sign-in, so listen only where kiosks are.
+A booking is checked in only once, so give the server a new `--data` folder to play this again.
 
-Airlines use references again, so the same reference in a file with another date is another booking. A
-party that's rebooked onto another day checks in and pays afresh, and can't amend the earlier check-in.
+| Exit code | What it means |
+|-|-|
+| 0 | The server was told to stop, as by SIGTERM. |
+| 1 | It failed for a reason that isn't below, such as a port that's in use. |
+| 2 | An option or the bookings file is bad. Standard error says why. |
+| 3 | Another server is using the data folder. |
+| 4 | The saved data is damaged. |
+
+## The bookings file
+The bookings file is JSON, like sample/bookings.json, and has one day's departures. The server reads it at
+startup, and won't start if any entry is bad or has an unknown field. Only `customs` and `child` may be left
+out, and they're false by default.
+
+| In | Field | What it holds |
+|-|-|-|
+| The file | `date` | The day of departure, such as `2027-03-01` |
+| | `flights`, `bookings` | A list of each |
+| A flight | `number` | 2 to 8 capitals or digits, which no other flight has |
+| | `from`, `to` | Airports, each of three capitals or digits |
+| | `max_kg` | The absolute limit on one bag's weight, from 0.1 to 9999.9 |
+| | `max_cm` | The absolute limit on its length, width and height added up, from 1 to 9999 |
+| | `customs` | Whether bags go through customs where the flight lands |
+| A booking | `reference` | Six capitals or digits, which no other booking has |
+| | `flights` | The numbers of 1 to 8 of the file's flights, in the order that they're flown |
+| | `travelers` | A list of 1 to 12, who can't all be infants |
+| A traveler | `given_name`, `surname` | Each 1 to 100 bytes of printable text, and not blank |
+| | `fare` | One of the tariff's fares |
+| | `child` | Whether the traveler is a child |
+
+Airlines use references again, so the same reference in a file with another date is another booking.
 
 ## The tariff
 | Fare | Included bags |
@@ -52,7 +112,7 @@ then one that begins with `OK` or `ERR code`. src/refusals.stet explains each co
 | Request | What it does | Details | Last line |
 |-|-|-|-|
 | `PARTY reference surname` | Ends any visit, and begins one | `FLIGHT`, `TRAVELER`, `ASK` | `OK party` |
-| | or, if the booking is checked in, repeats its tags | `TAG` | `OK checked_in fee=…` |
+| | or, if the booking is checked in, repeats all its party's tags | `TAG` | `OK checked_in fee=…` |
 | | or, if those tags are no longer good, sends the party to an agent | | `ERR flights_changed …` |
 | `AMEND reference surname` | Ends any visit, and begins one from the booking's check-in | `FLIGHT`, `TRAVELER`, `CHECKED`, `LIMIT`, `ASK` | `OK amending paid=…` |
 | `JOIN reference surname` | Adds a booking on the same flights, and asks the questions again | `FLIGHT`, `TRAVELER`, `ASK` | `OK party` |
@@ -97,22 +157,37 @@ then one that begins with `OK` or `ERR code`. src/refusals.stet explains each co
 ## Amending a check-in
 `AMEND` begins a visit for every booking in the check-in, as now loaded and in order of reference. The
 tagged bags are already weighed, and the questions are asked again. Nothing saved changes until `ACCEPT`.
-These are some of the lines for a traveler who adds a forgotten bag:
 
-    CHECKED a tag=0000000001 kind=bag kg=20.0 size=70x45x28
+After the family above, run `sample/play.sh < sample/forgotten_bag.txt`. A traveler checks in two bags, and
+comes back with a third:
+
+    …
+    > AMEND B5ZN4T Muller
+    …
+    CHECKED a tag=0000000007 kind=bag kg=20.0 size=70x45x28
+    CHECKED b tag=0000000008 kind=bag kg=30.0 size=70x45x28
+    ASK packed Did you pack all these bags yourselves?
     OK amending paid=0
-    OK quote number=1 fee=40 due=40 refund=0
-    KEEP 0000000001 bag=a
-    TAG 0000000002 bag=b kg=15.0 route=KA410:MAN-ORD,KA88:ORD-ASE collect=ORD:customs,ASE:destination name=Tom de Groot
+    …
+    > BAG c 15 70x45x28
+    OK weighed bags=3
+    > QUOTE
+    …
+    OK quote number=2 fee=40 due=40 refund=0
+    > ACCEPT 2 r2
+    KEEP 0000000007 bag=a
+    KEEP 0000000008 bag=b
+    TAG 0000000009 bag=c kg=15.0 route=KA12:MAN-LHR,KA700:LGW-DXB,KA702:DXB-SIN collect=LHR:airport_change,SIN:destination name=Zoë Müller
     OK amended fee=40 due=40 refund=0
+    …
 
 - It works after a change of flights or travelers too. But it gets `ERR flights_changed` if one of the bookings has left
   the file or they're no longer on the same flights, and `ERR not_checked_in` if there's no check-in.
 - The allowances are shared out afresh, and `fee` is for all the bags. `due` is how far that's above what
   was paid, and `refund` how far below. `JOIN` can add a booking that has no check-in.
 - A tag is kept if a bag with its label has the same kind, weight and sides, its `route` and `collect`
-  would read the same, and someone in the party has its name. Every other tag is void, and each bag that's
-  left without one gets the next number. `PARTY` then gives the kept and the new tags.
+  would read the same, and someone in the party has exactly its name. Every other tag is void, and each bag
+  that's left without one gets the next number. `PARTY` then gives the kept and the new tags.
 - Accepting no bags cancels the check-in, so each booking can check in afresh. That's quoted and accepted
   whatever the answers, or with none. Any bag or stroller needs the safe answers.
 - `ACCEPT` gets `ERR superseded`, and the visit ends, if the check-in's bookings, tags or fee aren't those

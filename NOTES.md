@@ -24,54 +24,52 @@
 12. Our surname finds our booking if it's typed as booked, in any case or spacing, even if it's only punctuation.
 
 ## Other rules
-- Bookings are read at startup, from a file of one day's departures. Their flights aren't checked for
-  order or repeats, so one that's out of order or listed twice shows on the tag as an `airport_change`.
-- The kiosk takes the money and gives the refunds. The server only records the amounts that were accepted.
-- An `ACCEPT` that's refused doesn't use its receipt up, though one that gets `ERR down` may have.
-- While the disk is full or failing, a receipt that's used up keeps its `OUTCOME` and its `ERR receipt_used`.
-  `OUTCOME` of any other gets `ERR down`, since `OK not_saved` has to be saved too.
-- Kiosks don't sign in. A reference and a surname open a booking, a tag's number and a surname get that
-  tag, and a receipt gets its amounts. Guesses aren't limited, so the server belongs on the airport's own
-  network.
+These are the ones that neither SPEC.md nor README.md gives.
+
+### Identifying a party
+- A reference matches in any case. Anyone's surname on the booking will do, and a wrong surname gets the same
+  reply as a wrong reference.
+- In a surname, spaces of every kind are ignored, and so are the hyphens U+00AD, U+2010 and U+2011. Dashes count,
+  as do marks on letters that aren't Latin.
+- A surname of which nothing is left, such as `-`, matches any other like it, such as `.`.
+
+### A visit
+- A `PARTY` or `AMEND` that's malformed or refused still ends the last visit. So does losing the connection.
+- A line that's over 512 bytes or isn't UTF-8 isn't a request, so it ends the visit even if it begins with
+  `REPRINT` or `OUTCOME`.
+- A `JOIN`, `REMOVE`, `QUOTE`, `ACCEPT` or `QUIT` with bad arguments changes nothing.
+- The questions can be answered in any order, before or after weighing.
 - A worrying answer can be changed, and blocks any quote for bags until it is. No agent is alerted.
-- A well-formed new label always means a new bag, so a kiosk that sends `rde` for `red` leaves red's
-  earlier reading in force.
-- A booking has one check-in at a time. It can only leave a party's check-in if that's canceled.
+
+### Weighing
+- A weight is 0.1 to 9999.9 kg, and one that's finer than a tenth is refused and not rounded. A side is 1 to
+  9999 cm. A bag that's exactly at a limit or a step is within it.
+- A well-formed new label always means a new bag, so a kiosk that sends `rde` for `red` leaves red's earlier
+  reading in force.
+- A refused reading with a new label doesn't add a bag, so the others can be checked in without it.
+- If a reading lacks a field and its first begins with a digit, its label counts as missing.
+
+### Quotes and advice
+- A party with no bags gets no quote, unless it's amending.
+- When sharings tie for the lowest fee, which traveler gets a bag may depend on the order of weighing.
+- Repacking advice reaches the lowest fee that shifting can, however small the saving, by moving the least
+  weight. It never involves a stroller or asks whether things will fit. There's none while some bag couldn't fly
+  anyway.
+- Advice doesn't empty a bag, so a basic fare with two 5 kg bags pays $110, and isn't told that one bag would
+  cost $40.
+
+### Check-ins and amendments
+- Tag numbers count up from 1, and check-ins never expire.
+- A booking can only leave a party's check-in if that's canceled.
 - An amendment uses the fares as now loaded, so a changed fare can make money due with the same bags.
-- A tag's name has to match a traveler's exactly, so even a corrected accent stops it being repeated,
-  and voids it in an amendment.
-- If a check-in's bookings now have more than 12 travelers between them, `AMEND` gets
-  `ERR party_too_large`, unless `ERR flights_changed` applies too. Tags that are good can still be reprinted.
+- If a check-in's bookings now have more than 12 travelers between them, `AMEND` gets `ERR party_too_large`,
+  unless `ERR flights_changed` applies too. Tags that are good can still be reprinted.
 - In an amendment, `ACCEPT` of a quote that doesn't stand gets `ERR stale_quote`, even if the check-in has
   changed. The visit goes on after that, and after `ERR checked_in` or `ERR down`.
 - An amendment that changes nothing, or one that's been undone, doesn't supersede another kiosk's.
-- A reference matches in any case. Anyone's surname on the booking will do, and a wrong surname gets
-  the same reply as a wrong reference.
-- In a surname, spaces of every kind are ignored, and so are the hyphens U+00AD, U+2010 and U+2011.
-  Dashes count, as do marks on letters that aren't Latin.
-- A surname of which nothing is left, such as `-`, matches any other like it, such as `.`.
-- A `PARTY` that's malformed, or whose booking isn't found, still ends the last visit. So does losing
-  the connection.
-- The questions can be answered in any order, before or after weighing.
-- A party with no bags gets no quote, unless it's amending.
-- A weight is 0.1 to 9999.9 kg, and one that's finer than a tenth is refused and not rounded. A side
-  is 1 to 9999 cm. A bag that's exactly at a limit or a step is within it.
-- A refused reading with a new label doesn't add a bag, so the others can be checked in without it.
-- If a reading lacks a field and its first begins with a digit, its label counts as missing.
-- A `JOIN`, `REMOVE`, `QUOTE`, `ACCEPT` or `QUIT` with bad arguments changes nothing.
-- When sharings tie for the lowest fee, which traveler gets a bag may depend on the order of weighing.
-- Repacking advice reaches the lowest fee that shifting can, however small the saving, by moving the
-  least weight. It never involves a stroller or asks whether things will fit. There's
-  none while some bag couldn't fly anyway.
-- Advice doesn't empty a bag, so a basic fare with two 5 kg bags pays $110, and isn't told that one
-  bag would cost $40.
-- A line that's over 512 bytes or isn't UTF-8 isn't a request, so it ends the visit even if it begins with
-  `REPRINT` or `OUTCOME`.
-- Tags from before `collect` named flights would be repeated with the flights named, but none is in use.
-- Any booking in a party shows all of that party's tags, or none if any of them is no longer good.
-- A voided tag, or one from another day's check-in, is an unknown number to `REPRINT`.
-- Tag numbers count up from 1, and check-ins never expire.
+
+### Receipts
 - Receipts are never dropped, and their number isn't limited.
-- The server doesn't compare the bookings' date with the clock.
-- A booking has 1 to 8 flights, and at least one traveler who isn't an infant. One bad entry in the
-  bookings file stops the server from starting.
+- An `ACCEPT` that's refused doesn't use its receipt up, though one that gets `ERR down` may have.
+- While the disk is full or failing, a receipt that's used up keeps its `OUTCOME` and its `ERR receipt_used`.
+  `OUTCOME` of any other gets `ERR down`, since `OK not_saved` has to be saved too.

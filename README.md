@@ -147,8 +147,8 @@ then one that begins with `OK` or `ERR code`. src/refusals.stet explains each co
   lands at that airport more than once, the arriving flight is named too, as in `ORD:customs:KA410`.
 - Tags are good while every booking that was in their check-in is still in the bookings file, on flights
   where each tag's `route` and `collect` would read the same and its bag is within the limits. Each tag's
-  `name` must also be exactly that of a traveler on one of those bookings. Otherwise `PARTY` gets
-  `ERR flights_changed`, for any of those bookings that's in the file. They stay checked in, and the same
+  `name` must also be exactly that of a traveler on one of those bookings, accents and all. Otherwise `PARTY`
+  gets `ERR flights_changed`, for any of those bookings that's in the file. They stay checked in, and the same
   tags return if the file is put back, unless an amendment has voided them.
 - After `ERR down` or a lost reply, a check-in or an amendment may or may not have been saved. `OUTCOME`
   says which, as below.
@@ -227,6 +227,22 @@ nothing. Even when it's refused or malformed, any visit keeps its answers and it
   that an accepted amendment has voided, or one from another day's check-in.
 - With the right number and surname, it gets `ERR flights_changed` while any tag in that check-in is no
   longer good, just as `PARTY` does.
+
+## Limits
+- Kiosks don't sign in, and guesses aren't limited. A reference and a surname open a booking, a tag's number and
+  a surname get that tag, and a receipt gets its amounts. So listen only on the airport's own network.
+- A booking's flights are one journey, so a day return is tagged straight home. Flights that are out of order or
+  listed twice give a wrong tag, with a false `airport_change`.
+- Anyone in a party can take its refund, even after the flight has left. The server doesn't compare the
+  bookings' date with the clock.
+- A joined party needs an agent if one of its bookings leaves the file or moves to other flights.
+- A party that's moved to another day checks in and pays afresh, and can't amend its earlier check-in.
+- A surname with ʻ, ´, a backtick, ə or a zero-width space has to be typed with it.
+- The bookings file can't have a traveler with no given name, a limit finer than 0.1 kg, or two legs with one
+  flight number.
+- Many large quotes at once hold up the others. The largest party's takes about a third of a second.
+- Replacing the data folder under a running server loses check-ins.
+- Earlier versions of the server refuse data that has receipts.
 
 ## How sure it is
 The proofs don't promise that every request gets an answer, and they trust the store to read back what it

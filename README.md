@@ -245,95 +245,38 @@ nothing. Even when it's refused or malformed, any visit keeps its answers and it
 - Earlier versions of the server refuse data that has receipts.
 
 ## How sure it is
-The proofs don't promise that every request gets an answer, and they trust the store to read back what it
-saved. The proved rules also rely on these steps, which are only tested:
-- Reading a request's numbers, weights, sizes, names and receipts, and telling whether they're malformed.
-- Loading the bookings, matching surnames, and looking up a booking and its saved check-in.
-- Writing the answer out as lines of text, apart from the amounts named below.
-
-**Proved of a visit**
-- A visit has all the flights and travelers of its bookings, and no others.
-- Any `PARTY` or `AMEND` ends the last visit, even a malformed one.
-- An unsafe or malformed `ANSWER` withdraws the earlier answer to its question.
-- Reweighing replaces that bag, leaves the others alone and cancels the quote. A refused reading of a
-  bag cancels the quote too, and there's no other until that bag is reweighed or removed.
-
-**Proved of a quote**
-- Bags within the flights' limits can always be priced, once the questions have their safe answers and no
-  bag is waiting to be reweighed. An amendment with no bags can be priced whatever the answers.
-- Only a successful `QUOTE` makes a quote, and its number is new on that connection.
-- A quote chooses among exactly the allowances that the tariff gives the party, and uses none twice. Each
-  bag is charged at the tariff's prices, and the `ASSIGN` lines' charges add up to the quoted fee.
-- Repacking advice only shifts weight between the party's own bags, and never empties one or involves a
-  stroller. Following it gives the promised fee, in whatever order the bags are repacked and reweighed.
-
-**Proved of a check-in**
+**These rules are proved.** The proofs trust the store to read back what it saved, and they don't promise that
+every request gets an answer.
+- Reweighing a bag replaces it and cancels the quote. After a bag's reading is refused, there's no quote until
+  it's reweighed or removed.
+- A quote uses only the allowances that the tariff gives the party, and none twice. Each bag is charged the
+  tariff's prices, and the charges add up to the fee.
+- Repacking advice only shifts weight between the party's own bags, and following it gives the promised fee.
 - Only a quote that the kiosk accepted by its number is checked in. It's for the party and bags as they are
-  then, with every question safely answered unless it cancels a check-in. Tags are only made as part of a save.
-- A check-in has the quote's fee and one tag for each bag. No bag in it is above any of its flights' limits.
-- Disk faults aside, a check-in is refused exactly when its receipt is used up, or one of its bookings
-  already has one. Only an accepted amendment replaces or removes one.
-- A save changes a check-in for all of its bookings or none. A new tag's number has never been used, and a
-  voided tag never returns. Each save is checked for these too.
-- A bag is collected at its destination, at customs and at a change of airport, in order, and nowhere
-  else. A stroller comes back after every flight. Where the route lands at an airport more than once,
-  the arriving flight is given too.
+  then, with every question safely answered unless it cancels a check-in.
+- A check-in or an amendment has the quote's fee and a tag for each bag, and no bag in it is above a flight's limit.
+- A tag lists just the places where its bag has to be collected, in order.
+- Only an accepted amendment replaces or removes a check-in, and it does so for all of its bookings or none.
+  A tag's number is never used again.
+- An amendment keeps a tag exactly when its bag, route and collection points are unchanged, and someone in the
+  party has its name. `OK amended` gives the difference from the fee that was replaced.
+- A receipt's amounts are saved in the same change as its check-in or amendment. `OUTCOME` only gives a saved
+  outcome, and a saved outcome never changes.
+- `PARTY` and `REPRINT` only repeat tags from a booking's present check-in, and only while they're all good.
+  `REPRINT` saves nothing, and leaves the visit as it was.
 
-**Proved of an amendment**
-- `AMEND` starts with the check-in's bags, all of its bookings, and no answers.
-- An amendment has the quote's fee and exactly one tag for each bag, and changes nobody else's check-in.
-- A tag is kept exactly when its bag, route and collection points are unchanged, and someone in the party
-  has its name. A kept tag reads the same after the amendment as before. Every tag that's kept or new, as in
-  a first check-in, names someone in the party.
-- Disk faults aside, an amendment is refused exactly when its receipt is used up, the check-in has changed
-  since `AMEND`, or a newly joined booking has checked in.
-- `OK amended` gives the difference from the fee that was replaced, as `due` or `refund` and never both.
-  A quote's `due` and `refund` are only tested.
-
-**Proved of receipts**
-- An `ACCEPT`'s receipt is saved in the same change as its check-in or amendment. It has the quote's fee,
-  and the difference from the fee that was replaced, as `due` or `refund` and never both.
-- A receipt's saved outcome is never changed or removed, and each save is checked for that too. No
-  `ACCEPT` is saved under a receipt that has one, and `ERR receipt_used` leaves the visit as it was.
-- `OUTCOME` only gives the outcome that the store has saved for that receipt, even if it's `not_saved`. It
-  changes no check-in and leaves the visit as it was.
-
-**Proved of repeating tags**
-- `PARTY` and `REPRINT` only repeat tags from a booking's present check-in, and only while they're all good
-  for every booking in it, and each names a traveler on one of those. Only they and `ACCEPT` give tags.
-- `PARTY` never begins a visit for a booking that's checked in.
-- `REPRINT` only gives the tag with that number, and only for a surname on a booking in its check-in.
-- `REPRINT` saves nothing and leaves the visit as it was, even if it's refused, and is never taken for
-  another request. That a malformed one keeps the connection open is only tested. A line that's over 512
-  bytes or isn't UTF-8 closes it, which ends the visit.
-
-**Checked at run time**
-- Every quote is checked to have the lowest fee. It's proved that a quote which passes is the cheapest, and
-  has the same fee in whatever order the bags were weighed. That every quote passes is only tested.
+**These are checked on every call.**
+- A quote is checked to have the lowest fee. It's proved that one which passes is the cheapest, and has the same
+  fee in whatever order the bags were weighed.
 - Advice is only given after checking that every bag could fly once it's followed.
-- `AMEND` checks that the saved check-in has at most 24 bags, each with its own label.
 
-**Only tested**
-- That advice is given whenever it would help, lowers the fee as far as it can and moves the least
-  weight. It's compared with every way to pack two bags in tenths and three in whole kilograms, and
-  for up to 24 bags, with going back to a packing that was jumbled.
-- Telling whether a refused reading has a label.
-- The text of the `SHIFT`, `REPACKED`, `CHECKED`, `VOID`, `KEEP`, `TAG` and `OK saved` lines. `TAG` lines
-  are read back for generated routes of up to 8 flights.
-- That each connection's requests are carried out in turn, that `QUOTE` sends the quote and the advice
-  for the visit's bags, and that `ACCEPT` saves a quote that stands and sends its tags.
-- That `PARTY` does repeat tags whenever they're good, and otherwise says `ERR flights_changed`. After
-  generated changes to the bookings file, it's compared with a new check-in on the same flights, and
-  with the travelers that it lists.
-- That `AMEND` begins a visit whenever it should, brings in no other booking and keeps its travelers in
-  order, and which number each new tag gets. Runs of check-ins and amendments at two kiosks are compared
-  with a model, and their payments and refunds are added up, with some replies lost and settled by `OUTCOME`.
-- That `REPRINT` gives a tag whenever it should, in just the line that `ACCEPT` gave, and otherwise which
-  refusal it gives. It's part of the two comparisons above.
-- Kiosks that accept or reprint at the same time, and that tags and amendments survive crashes and disk faults.
-- That `OUTCOME` answers whenever it can be sure, and that its answer survives races, crashes and disk faults.
-  test/lost_replies.py also tries the built server, with a slow disk and one that turns read-only. It needs
-  strace for those two, and is skipped without it.
-- Size: test/largest.py loads 50,000 bookings, runs 100 kiosks at once, and follows the advice for 24
-  bags. It also restarts and asks for the tags of 12 joined bookings, reprints each, and amends and cancels
-  their check-in. The largest party's quote takes about a third of a second.
+**The rest is only tested.**
+- The proved rules rely on reading a request's fields, loading the bookings, matching surnames, finding a
+  booking's check-in and writing most of a reply's text. Those steps are only tested.
+- Tests check that a request succeeds whenever it should, and otherwise gets the right refusal. They compare
+  generated visits, amendments and changes of bookings with models, and add up the payments and refunds.
+- Tests check that advice is given whenever it would help, reaches the lowest fee and moves the least weight.
+  For two or three bags, they compare it with every other way to pack them.
+- Simulations check that tags, amendments and outcomes survive races, crashes and disk faults.
+- test/largest.py runs the built server with 50,000 bookings, 100 kiosks and the largest party.
+  test/lost_replies.py runs it on a slow disk and a failing one, and is skipped without strace.

@@ -280,3 +280,10 @@ every request gets an answer.
 - Simulations check that tags, amendments and outcomes survive races, crashes and disk faults.
 - test/largest.py runs the built server with 50,000 bookings, 100 kiosks and the largest party.
   test/lost_replies.py runs it on a slow disk and a failing one, and is skipped without strace.
+
+## Working on it
+A change has to pass `stet prove --thorough`, and then `stet test --thorough --scripts`.
+
+In src/, talk.stet reads each line, protocol.stet parses it, dialogue.stet carries it out, and replies.stet writes
+the answer. Every change to the saved data goes through saving.stet, and state.stet has the rules for those changes.
+A module's own tests are beside it. Those that run the whole server are in main.tests and, by subject, in scenes/.

@@ -168,6 +168,19 @@ test "a reprint goes by the surnames as now loaded, however many, and has the na
   })
 }
 
+test "a surname that has moved within the party still finds its tag once its own booking has gone" {
+  with_server(() => {
+    check_in([riveras, tom], ["a 29"])
+    restart_with(file => {
+      file.apply(:replaced(tom, 0, moves_to: riveras))
+      remove_booking(edit file, tom)
+    })
+
+    expect send("a", "PARTY {tom}") == not_found
+    expect send("a", "REPRINT 1 {tom.surname}") == flights_changed
+  })
+}
+
 // ## Repeating tags after any few changes
 
 table Leg | number: Str {
@@ -292,7 +305,8 @@ test "tags are repeated exactly when they name the party's travelers, and each b
 
     for i, group in groups {
       twins = group.map(member => send("a", "PARTY {twin(member.reference)} {member.surname}"))
-      is_good = names(twins.join("\n")).has_all(names(issued[i])) and group.all(member => {
+      travelers = names(twins.join("\n"))
+      is_good = travelers.has_all(names(issued[i])) and group.all(member => {
         not changes.has(:canceled(member)) and fresh_routing(member, readings) == routing(issued[i])
       })
 
@@ -304,10 +318,13 @@ test "tags are repeated exactly when they name the party's travelers, and each b
           expect reply == if is_good { issued[i] } else { flights_changed }
         }
 
-        // REPRINT gives each of those tags, or the same refusal.
+        // REPRINT gives each of those tags, or refuses them all. It goes by a surname alone, which
+        // may have moved to the party's other booking before its own was canceled.
+        is_found = travelers.any(name => name.ends_with(" {member.surname}"))
+        refusal = if is_found { flights_changed } else { not_found }
         for number in i * readings.size + 1..=(i + 1) * readings.size {
           expect send("a", "REPRINT {number} {member.surname}")
-            == if is_good { reprint_of(issued[i], number) } else { reply }
+            == if is_good { reprint_of(issued[i], number) } else { refusal }
         }
       }
     }

@@ -1,6 +1,6 @@
 // Amending and canceling a check-in.
 import tasks
-import server/scenarios { power_loss, set_disk_fault, start }
+import server/scenarios { power_loss, set_disk_fault, start, wait }
 import ../main { with_server }
 import ./kiosks {
   accept_amendment, amend, amend_and_join, answer_safely, begin, begin_and_quote, check_in,
@@ -321,17 +321,17 @@ test "nothing is amended while the disk is full, and the quote still stands" {
   })
 }
 
-test "whatever fails, an amendment is saved for every booking or none, and one that was sent is kept" {
-  (requests, amended) = each(
-    (["BAG b 21 70x45x28", "BAG c 5 70x45x28"], "TAG 1 a, TAG 3 b, TAG 4 c, OK checked_in fee=0"),
-    (["REMOVE a", "REMOVE b"], "OK party"),
-  )
+// Accepts an amendment while things fail. `amended` is how PARTY's reply ends once it's saved.
+fn amend_through_faults(requests: [Str], amended: Str, replay: Str = "") {
   with_server(() => {
     check_in([tom, riveras], ["a 20", "b 29"], fee: 45)
     amend("a", tom, [])
     for request in requests { expect send("a", request).starts_with("OK ") }
     accept = get_quote("a", "refund=45")
-    reply = simulate(() => send("a", accept))
+    reply = simulate(replay: replay, () => send("a", accept))
+
+    // If the reply was lost, the save may still be on its way, and could land between two PARTYs.
+    if reply.is_empty() { wait(10s) }
 
     later = live_tags("b", tom)
     expect live_tags("b", riveras).ends_with(amended) == later.ends_with(amended)
@@ -340,4 +340,18 @@ test "whatever fails, an amendment is saved for every booking or none, and one t
       expect not reply.contains("VOID")
     }
   })
+}
+
+test "whatever fails, an amendment is saved for every booking or none, and one that was sent is kept" {
+  (requests, amended) = each(
+    (["BAG b 21 70x45x28", "BAG c 5 70x45x28"], "TAG 1 a, TAG 3 b, TAG 4 c, OK checked_in fee=0"),
+    (["REMOVE a", "REMOVE b"], "OK party"),
+  )
+  amend_through_faults(requests, amended)
+}
+
+test "a cancellation that's still being saved when its connection is reset is saved whole" {
+  faults = "random_fault(step, 1), random_fault(step, 2), random_fault(step, 4),"
+    + " order(3269913696), dice(599859035487)"
+  amend_through_faults(["REMOVE a", "REMOVE b"], "OK party", replay: faults)
 }
